@@ -1,0 +1,52 @@
+import random
+import ./plain
+
+fn plan_of(pools_of: [List<Size>], pool_count: Size, positives: Size) -> Plan {
+  Plan.new(pools_of.map(pools => BitSet.of(pools)), pool_count, 1000, positives)
+}
+
+test "in a grid, one batch hides nothing, but two on a diagonal do" {
+  grid: List<List<Size>> = [[0, 2], [0, 3], [1, 2], [1, 3]]
+  expect find(plan_of(grid, 4, 1)) is none
+  expect find(plan_of(grid, 4, 2)) == Hiding { batch: 0, group: [1, 2] }
+}
+
+test "batches with the same word hide each other, unless no positives are expected" {
+  expect find(plan_of([[0], [0]], 1, 1)) == Hiding { batch: 0, group: [1] }
+  expect find(plan_of([[0], [0]], 1, 0)) is none
+}
+
+test "a batch with a pool to itself can't be hidden" {
+  expect find(plan_of([[0, 1], [0, 2], [0, 3]], 4, 1_000_000)) is none
+}
+
+test "the largest share isn't always part of the group" {
+  plan = plan_of([[0, 1, 2, 3, 4, 5], [0, 1, 3, 4, 6], [0, 1, 2, 7], [3, 4, 5, 8]], 9, 2)
+  expect find(plan) == Hiding { batch: 0, group: [2, 3] }
+}
+
+test "a batch may be in more than 64 pools" {
+  var pools_of = List<List<Size>>()
+  pools_of.push(List.filled_by(70, pool => pool))
+  for pool in 0..70 { pools_of.push([pool, 70 + pool]) }
+  expect find(plan_of(pools_of, 140, 69)) is none
+  expect find(plan_of(pools_of, 140, 70))?.group.size == 70
+}
+
+test "it agrees with trying every group" (seed: u64) {
+  var rng = random.new(seed)
+  all_pools: List<Size> = List.filled_by(rng.between(6, 16), pool => pool)
+  weight = rng.between(2, 5)
+  var pools_of = List<List<Size>>()
+  for _ in 0..rng.between(1, 9) { pools_of.push(rng.sample(all_pools, weight + rng.below(2))) }
+
+  for positives in 0..=4 {
+    plan = plan_of(pools_of, all_pools.size, positives)
+    found = find(plan)
+    expect found?.batch == plain.first_hidden(plan)
+    if found is some(hiding) {
+      expect hiding.group.size <= positives
+      expect plain.hides(plain.pools_by_batch(plan), hiding.group, hiding.batch)
+    }
+  }
+}

@@ -1,0 +1,32 @@
+// Slow and obvious versions of the rules, written from the spec. They work on lists of numbers, and
+// call none of the code that they check.
+import ./plan { Plan }
+
+// Returns each batch's pools.
+pub fn pools_by_batch(plan: Plan) -> List<List<Int>> {
+  plan.words.map(word => List.filled_by(plan.pool_count, p => Int(p)).filter(p => word.has(p)))
+}
+
+pub fn hides(pools_of: [List<Int>], group: [Size], batch: Int) -> Bool {
+  not group.has(batch) and pools_of[batch].all(p => group.any(member => pools_of[member].has(p)))
+}
+
+// Returns every subset of the batches that has at most `largest` members.
+pub fn groups(batches: Size, largest: Int) -> List<List<Size>> {
+  var all = [List<Size>()].map(group => copy group)
+  for batch in 0..batches {
+    all.append(all.filter(group => group.size < largest).map(group => group + [batch]))
+  }
+
+  all
+}
+
+pub fn first_hidden(plan: Plan) -> Int? {
+  pools_of = pools_by_batch(plan)
+  candidates = groups(pools_of.size, plan.positives)
+  for batch in 0..pools_of.size {
+    if candidates.any(group => hides(pools_of, group, batch)) { return batch }
+  }
+
+  none
+}
