@@ -1,0 +1,67 @@
+// Chooses the smallest layout that any design offers, and checks it before it becomes a plan.
+import bitset { BitSet }
+import ./designs/layout { Layout }
+import ./designs/subsets
+import ./hiding
+import ./plan { Dilution, Plan, Positives }
+
+// The designs' arithmetic needs some bound, and memory runs out well before this one.
+pub type BatchCount = Int where 1 <= it < 1 << 32
+pub type TestCount = Int where it >= 1
+
+pub data Request { batches: BatchCount, tests: TestCount, dilution: Dilution, positives: Positives }
+
+pub type Refusal =
+  | no_room(needed: Int)  // The pools can't even hold every batch once.
+  | too_few_tests(needed: Int, positives_that_fit: Int)
+
+pub fn make_plan(request: Request) -> Plan {
+  claim if succeeds {
+    result.words.size == request.batches
+      and result.pool_count <= request.tests
+      and result.dilution == request.dilution
+      and result.positives == request.positives
+  }
+
+  claim if succeeds { hiding.find(result) is none }
+
+  fewest = request.batches.ceil_div(request.dilution)
+  if fewest > request.tests { fail Refusal.no_room(fewest) }
+
+  best = smallest_layout(request)
+  if best.pool_count > request.tests {
+    fail Refusal.too_few_tests(best.pool_count, positives_that_fit(request))
+  }
+
+  words = best.pools_by_batch.map(pools => BitSet.of(pools))
+  if words.size != request.batches { panic("a design has the wrong number of batches") }
+  plan = Plan.new(words, best.pool_count, request.dilution, request.positives) catch _ {
+    panic("a design overfills a pool or leaves a batch out")
+  }
+
+  if hiding.find(plan) is not none { panic("a design lets a group hide a batch") }
+  plan
+}
+
+fn smallest_layout(request: Request) -> Layout {
+  Request { batches, dilution, positives, .. } = request
+  if positives == 0 { return layout.in_runs(batches, dilution) }
+
+  pooled = if positives == 1 { subsets.design(batches, dilution, batches) } else { none }
+  pooled else layout.in_runs(batches, 1)
+}
+
+// Returns how many positives the tests would do for, when they do for none but not for the request.
+fn positives_that_fit(request: Request) -> Int {
+  var fits = 0, too_many = request.positives
+  while too_many - fits > 1 {
+    positives = fits + (too_many - fits) / 2
+    if smallest_layout(Request { ..request, positives }).pool_count <= request.tests {
+      fits = positives
+    } else {
+      too_many = positives
+    }
+  }
+
+  fits
+}
