@@ -2,13 +2,16 @@
 import cli
 import io
 import system
-import ./plan { Dilution, Positives }
+import ./hiding
+import ./lines { Mistake }
+import ./plan { Dilution, Plan, Positives }
 import ./plan_file
 import ./planner { BatchCount, Refusal, Request, TestCount }
 
 // Plans pooled screening of food batches, and works out what the results mean.
 type Command =
-  | plan(PlanOptions)  // assign the batches to pools, and print the plan
+  | plan(PlanOptions)      // assign the batches to pools, and print the plan
+  | check(plan: cli.File)  // check that no small group can hide a batch in a plan
 
 data PlanOptions {
   batches: BatchCount,   // how many batches there are
@@ -21,6 +24,7 @@ Command is cli.Cli
 PlanOptions is cli.Cli
 
 const answer_is_no: u8 = 1
+const bad_input: u8 = 2
 const output_lost: u8 = 3
 
 data Answer { text: Text, exit_code: u8 = 0 }
@@ -48,6 +52,16 @@ fn explain(refusal: Refusal, request: Request) -> Text {
   }
 }
 
+fn run_check(plan: Plan) -> Answer {
+  found = hiding.find(plan) else return Answer { text: "{no_hiding(plan.positives)}\n" }
+  noun = if found.group.size == 1 { "batch" } else { "batches" }
+  group = found.group.map(batch => "{batch + 1}").join(" ")
+  Answer {
+    text: "Batch {found.batch + 1} can be hidden by {noun} {group}.\n",
+    exit_code: answer_is_no,
+  }
+}
+
 fn no_hiding(positives: Positives) -> Text {
   match positives {
     0 => "No positives are expected, so any that turns up may need retests."
@@ -56,9 +70,30 @@ fn no_hiding(positives: Positives) -> Text {
   }
 }
 
+fn read_plan(file: cli.File) -> Plan {
+  plan_file.read(read_text(file.path())) catch Mistake(mistake) {
+    fail stop_at(file.text(), mistake)
+  }
+}
+
+// Reads standard input if there's no path. Only a comment can get away with not being UTF-8.
+fn read_text(path: Path?) -> Text {
+  bytes = io.reader_or_stdin(path).read_all() catch e {
+    fail Stop { message: "{e}", exit_code: bad_input }
+  }
+
+  bytes.utf8_lossy()
+}
+
+fn stop_at(file_name: Str, mistake: Mistake) -> Stop {
+  place = if mistake.line_number is some(number) { ":{number}" } else { "" }
+  Stop { message: "{file_name}{place}: {mistake.message}", exit_code: bad_input }
+}
+
 fn run(command: Command) -> u8 {
   answer = match command {
     :plan(options) => run_plan(options)
+    :check(file) => run_check(read_plan(file))
   }
 
   io.write_stdout(answer.text) catch e {

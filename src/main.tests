@@ -1,5 +1,5 @@
 // These tests run the real main on a simulated machine.
-import server/scenarios { CommandResult, run_command, start_command }
+import server/scenarios { CommandResult, run_command, start_command, write_file }
 
 const plan_command = "plan --batches 6 --tests 5 --dilution 3 --positives 1"
 
@@ -27,7 +27,9 @@ const six_batches = """
 
   """
 
-fn with_tool(scene: fn()) { scenarios.run(main, autostart: false, files: [], scene) }
+fn with_tool(scene: fn()) {
+  scenarios.run(main, autostart: false, files: [("plan", six_batches)], scene)
+}
 
 fn stopped(exit_code: u8, message: Str) -> CommandResult {
   CommandResult { exit_code, stderr: "poolscreen: {message}\n" }
@@ -63,6 +65,28 @@ test "a number that's missing or out of range is refused" with scenarios {
   with_tool(() => {
     result = run_command("plan {options}")
     expect result.exit_code == 2 and result.stdout == ""
+  })
+}
+
+test "check passes a sound plan, and names a group that hides a batch" with scenarios {
+  with_tool(() => {
+    expect run_command("check plan")
+      == CommandResult { stdout: "No single batch can hide another.\n" }
+    write_file("plan", six_batches.replace("positives 1", "positives 2"))
+    expect run_command("check plan")
+      == CommandResult { exit_code: 1, stdout: "Batch 1 can be hidden by batches 3 4.\n" }
+  })
+}
+
+test "a plan that's missing or wrong is refused" with scenarios {
+  with_tool(() => {
+    expect run_command("check other") == stopped(2, `"other": no such file or folder`)
+    write_file("plan", six_batches.replace("batch 6: 9", "batch 6: 8"))
+    expect run_command("check plan")
+      == stopped(2, "plan:9: pool 1 doesn't match the batches' words")
+    write_file("plan", six_batches.replace("dilution 3", "dilution 2"))
+    expect run_command("check plan")
+      == stopped(2, "plan: pool 1 holds 3 batches, but the dilution limit is 2")
   })
 }
 

@@ -1,7 +1,74 @@
-import bitset { BitSet }
-
 test "a wide word is written in full, with its highest pool first" {
   text = write(Plan.new([BitSet.of([0, 63, 64]), BitSet.of([4]), BitSet.of([68])], 69, 1, 0))
   expect text.lines().last_items(3)
     == ["batch 1: 018000000000000001", "batch 2: 000000000000000010", "batch 3: 100000000000000000"]
+}
+
+type Pool = Size where it < 150
+
+test "a plan reads back as it was written" (first: Pool, others: List<(Pool, Pool)>, spare: Pool) {
+  words = [BitSet.of([first])] + others.map(((a, b)) => BitSet.of([a, b]))
+  highest = words.filter_map(word => word.last()).max() else panic("there's a first word")
+  plan = Plan.new(words, highest + 1 + spare, words.size, spare)
+  again = read(write(plan))
+  expect again.pools() == plan.pools() and again.words.size == words.size
+  expect again.dilution == plan.dilution and again.positives == plan.positives
+}
+
+const settings = "batches 2\npools 3\ndilution 1\npositives 1\n"
+const two_words = "batch 1: 1\nbatch 2: 6\n"
+
+test "pool lines may be left out, or list their batches in any order" {
+  expect read(settings + two_words).pools() == [[0], [1], [1]]
+  text = "batches 2\npools 1\ndilution 2\npositives 0\nbatch 1: 1\nbatch 2: 1\npool 1: 2 1"
+  expect read(text).pools() == [[0, 1]]
+}
+
+fn mistake_in(text: Str) -> Text {
+  _ = read(text) catch mistake { return "{mistake.line_number else 0}: {mistake.message}" }
+  "none"
+}
+
+test "a mistake in the settings is named" {
+  expect mistake_in("") == "0: the plan ends before its batches line"
+  expect mistake_in("batches 0") == `1: expected "batches N", where N is at least 1`
+  expect mistake_in("batches 1\ndilution 1") == `2: expected "pools N", where N is at least 1`
+  expect mistake_in(settings + "tests 4") == "5: expected a line that begins with batch or pool"
+}
+
+test "a mistake in the words is named" {
+  expect mistake_in(settings + "batch 2: 1") == `5: expected "batch 1:"`
+  expect mistake_in(settings + "batch 1: {each("", "01", "g", "1 1")}")
+    == "5: expected a word of 1 hexadecimal digit"
+  expect mistake_in(settings + "batch 1: 1") == "0: expected 2 batch lines, but found 1"
+}
+
+test "a plan that breaks a rule is refused" {
+  start = settings + "batch 1: 1\nbatch 2: "
+  expect mistake_in(start + "0") == "0: batch 2 isn't in any pool"
+  expect mistake_in(start + "8") == "0: batch 2 is in pool 4, which doesn't exist"
+  expect mistake_in(start + "3") == "0: pool 1 holds 2 batches, but the dilution limit is 1"
+}
+
+test "pool lines that disagree with the words are refused" {
+  start = settings + two_words + "pool 1: 1\npool 2: 2\n"
+  expect mistake_in(start) == "0: expected 3 pool lines or none, but found 2"
+  expect mistake_in(start + "pool 3: x") == "9: expected only batch numbers"
+  expect mistake_in(start + "pool 3: {each("", "1", "1 2", "2 2")}")
+    == "9: pool 3 doesn't match the batches' words"
+}
+
+test "a huge count is refused before any memory is set aside for it" {
+  start = "batches 1\npools {Int.max_value()}\ndilution 1\npositives 1\n"
+  expect mistake_in(start) == "0: expected 1 batch line, but found 0"
+  expect mistake_in(start + "batch 1: 1").starts_with("5: expected a word of")
+}
+
+test "damage to a plan never changes its pools unnoticed" (position: u16, new_byte: u8?) {
+  plan = Plan.new([BitSet.of([0, 4]), BitSet.of([1, 4]), BitSet.of([2, 3])], 5, 2, 1)
+  var bytes = write(plan).into_bytes()
+  at = Int(position) % bytes.size
+  if new_byte is some(byte) { bytes[at] = byte } else { bytes.truncate(at) }
+  damaged = read(bytes.utf8_lossy()) catch _ { return }
+  expect damaged.pools() == plan.pools()
 }
