@@ -1,0 +1,40 @@
+fn mistake_in(text: Str) -> Text {
+  _ = read(text, 3) catch mistake { return "{mistake.line_number else 0}: {mistake.message}" }
+  "none"
+}
+
+test "pools come singly or in ranges, in any order" {
+  expect read("Positive 4  # faint\nnegative 5 1-2\ninvalid 3\npositive", 5)
+    == [:negative, :negative, :invalid, :positive, :negative]
+}
+
+test "results read back as they were written" (readings: List<Reading>) {
+  var text = ""
+  for pool, reading in reverse readings { text.add("{reading.name} {pool + 1}\n") }
+  expect read(text, readings.size) == readings
+}
+
+test "a pool with no result, or with two, is refused" {
+  expect mistake_in("") == "0: pool 1 has no result. If its test failed, list it as invalid."
+  expect mistake_in("negative 1 3").starts_with("0: pool 2 has no result")
+  expect mistake_in("positive 2\nnegative 1-3") == "2: pool 2 already has a result"
+}
+
+test "an unknown reading is refused" {
+  expect mistake_in("clean 1-3")
+    == "1: expected a line that begins with negative, positive or invalid"
+}
+
+test "a pool that doesn't exist is refused" {
+  field = each("0", "4", "1-4", "3-1", "-1", "1-", "1-2-3", "1,2", "x", "99999999999999999999")
+  expect mistake_in("negative {field}")
+    == "1: \"{field}\" isn't a pool or a range of pools from 1 to 3"
+}
+
+test "damage to the results never makes a pool negative" (position: u16, new_byte: u8?) {
+  var bytes = copy "negative 1-3 10\npositive 4 11\ninvalid 5\nnegative 6-9 12\n".bytes
+  at = Int(position) % bytes.size
+  if new_byte is some(byte) { bytes[at] = byte } else { bytes.truncate(at) }
+  readings = read(bytes.utf8_lossy(), 12) catch _ { return }
+  expect readings[3] == :positive and readings[10] == :positive and readings[4] == :invalid
+}
