@@ -7,11 +7,15 @@ import ./lines { Mistake }
 import ./plan { Dilution, Plan, Positives }
 import ./plan_file
 import ./planner { BatchCount, Refusal, Request, TestCount }
+import ./report
+import ./results_file
+import ./screening
 
 // Plans pooled screening of food batches, and works out what the results mean.
 type Command =
-  | plan(PlanOptions)      // assign the batches to pools, and print the plan
+  | plan(PlanOptions)  // assign the batches to pools, and print the plan
   | check(plan: cli.File)  // check that no small group can hide a batch in a plan
+  | decode(plan: cli.File, results: cli.FileOrDash)  // say what the results mean for each batch
 
 data PlanOptions {
   batches: BatchCount,   // how many batches there are
@@ -54,11 +58,22 @@ fn explain(refusal: Refusal, request: Request) -> Text {
 
 fn run_check(plan: Plan) -> Answer {
   found = hiding.find(plan) else return Answer { text: "{no_hiding(plan.positives)}\n" }
-  noun = if found.group.size == 1 { "batch" } else { "batches" }
-  group = found.group.map(batch => "{batch + 1}").join(" ")
   Answer {
-    text: "Batch {found.batch + 1} can be hidden by {noun} {group}.\n",
+    text: "Batch {found.batch + 1} can be hidden by {report.batch_list(found.group)}.\n",
     exit_code: answer_is_no,
+  }
+}
+
+fn run_decode(plan: Plan, results: cli.FileOrDash) -> Answer {
+  readings = results_file.read(read_text(results.path()), plan.pool_count) catch Mistake(mistake) {
+    fail stop_at(results.text(), mistake)
+  }
+
+  findings = screening.interpret(plan, readings)
+  is_all_clear = findings.contradictions.is_empty() and findings.verdicts.all(v => v is :cleared)
+  Answer {
+    text: report.write(plan, findings),
+    exit_code: if is_all_clear { 0 } else { answer_is_no },
   }
 }
 
@@ -94,6 +109,7 @@ fn run(command: Command) -> u8 {
   answer = match command {
     :plan(options) => run_plan(options)
     :check(file) => run_check(read_plan(file))
+    :decode(file, results) => run_decode(read_plan(file), results)
   }
 
   io.write_stdout(answer.text) catch e {

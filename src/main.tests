@@ -74,7 +74,7 @@ test "check passes a sound plan, and names a group that hides a batch" with scen
       == CommandResult { stdout: "No single batch can hide another.\n" }
     write_file("plan", six_batches.replace("positives 1", "positives 2"))
     expect run_command("check plan")
-      == CommandResult { exit_code: 1, stdout: "Batch 1 can be hidden by batches 3 4.\n" }
+      == CommandResult { exit_code: 1, stdout: "Batch 1 can be hidden by batches 3-4.\n" }
   })
 }
 
@@ -87,6 +87,69 @@ test "a plan that's missing or wrong is refused" with scenarios {
     write_file("plan", six_batches.replace("dilution 3", "dilution 2"))
     expect run_command("check plan")
       == stopped(2, "plan: pool 1 holds 3 batches, but the dilution limit is 2")
+  })
+}
+
+fn expect_report(results: Str, exit_code: u8, report: Str) {
+  expect run_command("decode plan -", input: results)
+    == CommandResult { exit_code, stdout: "{report}\n" }
+}
+
+test "decode clears every batch when every pool is negative" with scenarios {
+  report = "Cleared: 6\n  batches 1-6\nImplicated: 0\nUncertain: 0\nRetests: 0"
+  with_tool(() => expect_report("negative 1-4", 0, report))
+}
+
+test "decode finds the one positive" with scenarios {
+  report = """
+    Cleared: 5
+      batches 1-2 4-6
+    Implicated: 1
+      batch 3: nothing else explains positive pool 1
+    Uncertain: 0
+    Retests: 0
+    """
+  with_tool(() => expect_report("positive 1 2\nnegative 3 4", 1, report))
+}
+
+test "decode asks for retests when there are more positives than expected" with scenarios {
+  report = """
+    Cleared: 3
+      batches 2 4 6
+    Implicated: 0
+    Uncertain: 3
+      batch 1: no pool clears it or singles it out
+      batch 3: no pool clears it or singles it out
+      batch 5: no pool clears it or singles it out
+    Retests: 3
+      test each alone: batches 1 3 5
+    """
+  with_tool(() => expect_report("positive 1-3\nnegative 4", 1, report))
+}
+
+test "decode reports a contradiction, and withdraws its clearances" with scenarios {
+  report = """
+    Contradictions: 1
+      pool 1 is positive, but negative pools cleared all that it holds: batches 1 3 6
+    Cleared: 3
+      batches 2 4-5
+    Implicated: 0
+    Uncertain: 3
+      batch 1: its clearance is withdrawn
+      batch 3: its clearance is withdrawn
+      batch 6: its clearance is withdrawn
+    Retests: 3
+      test each alone: batches 1 3 6
+    """
+  with_tool(() => expect_report("positive 1\nnegative 2-4", 1, report))
+}
+
+test "decode says nothing about any batch if the results are wrong" with scenarios {
+  with_tool(() => {
+    write_file("results", "negative 1-3\npositive 3 4\n")
+    expect run_command("decode plan results")
+      == stopped(2, "results:2: pool 3 already has a result")
+    expect run_command("decode plan other") == stopped(2, `"other": no such file or folder`)
   })
 }
 

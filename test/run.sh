@@ -22,3 +22,15 @@ expect_exit 0 "$PROGRAM" plan --batches 6 --tests 5 --dilution 3 --positives 1
 expect_line 'pool 1: 1 3 6'
 
 expect_exit 1 "$PROGRAM" plan --batches 6 --tests 3 --dilution 3 --positives 1
+
+"$PROGRAM" plan --batches 6 --tests 5 --dilution 3 --positives 1 > plan
+expect_exit 0 "$PROGRAM" check plan
+
+printf 'positive 1 2\nnegative 3 4\n' | expect_exit 1 "$PROGRAM" decode plan -
+expect_line '  batch 3: nothing else explains positive pool 1'
+
+echo 'negative 1-4' > results
+expect_exit 0 "$PROGRAM" decode plan results
+expect_line 'Cleared: 6'
+
+expect_exit 2 "$PROGRAM" decode plan missing
