@@ -1,6 +1,7 @@
 // Chooses the smallest layout that any design offers, and checks it before it becomes a plan.
 import bitset { BitSet }
 import ./designs/layout { Layout }
+import ./designs/polynomials
 import ./designs/subsets
 import ./hiding
 import ./plan { Dilution, Plan, Positives }
@@ -44,11 +45,19 @@ pub fn make_plan(request: Request) -> Plan {
 }
 
 fn smallest_layout(request: Request) -> Layout {
-  Request { batches, dilution, positives, .. } = request
+  Request { batches, positives, .. } = request
+  dilution = min(request.dilution, batches)
   if positives == 0 { return layout.in_runs(batches, dilution) }
 
-  pooled = if positives == 1 { subsets.design(batches, dilution, batches) } else { none }
-  pooled else layout.in_runs(batches, 1)
+  // A batch with no pool to itself has to be in more pools than there are positives. So unless a
+  // pool holds more batches than that, pooling saves nothing.
+  alone = layout.in_runs(batches, 1)
+  if dilution - 1 <= positives { return alone }
+  if positives == 1 {
+    return subsets.design(batches, dilution, alone.pool_count) else alone
+  }
+
+  polynomials.design(batches, dilution, positives, alone.pool_count) else alone
 }
 
 // Returns how many positives the tests would do for, when they do for none but not for the request.

@@ -24,7 +24,7 @@ test "a test for each batch is always enough, and no group hides a batch" (
 }
 
 test "every set of expected positives is found exactly, with no retests" {
-  (batches, dilution, positives) = each((40, 20, 1), (40, 5, 1), (20, 6, 2))
+  (batches, dilution, positives) = each((40, 20, 1), (40, 5, 1), (20, 6, 2), (25, 5, 3))
   plan = plan_for(batches, dilution, positives)
   for group in plain.groups(batches, positives) {
     for batch, verdict in screening.interpret(plan, true_readings(plan, group)).verdicts {
@@ -34,7 +34,7 @@ test "every set of expected positives is found exactly, with no retests" {
 }
 
 test "one false negative doesn't clear a contaminated batch that has no pool to itself" {
-  (batches, dilution, positives) = each((40, 20, 1), (40, 5, 1))
+  (batches, dilution, positives) = each((40, 20, 1), (40, 5, 1), (25, 5, 2))
   plan = plan_for(batches, dilution, positives)
   expect plan.pools().all(members => members.size > 1)
   for group in plain.groups(batches, positives) {
