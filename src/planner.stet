@@ -1,6 +1,7 @@
 // Chooses the smallest layout that any design offers, and checks it before it becomes a plan.
 import bitset { BitSet }
 import ./designs/layout { Layout }
+import ./designs/packing
 import ./designs/polynomials
 import ./designs/subsets
 import ./hiding
@@ -57,7 +58,8 @@ fn smallest_layout(request: Request) -> Layout {
     return subsets.design(batches, dilution, alone.pool_count) else alone
   }
 
-  polynomials.design(batches, dilution, positives, alone.pool_count) else alone
+  coded = polynomials.design(batches, dilution, positives, alone.pool_count) else alone
+  packing.design(batches, dilution, positives, coded.pool_count) else coded
 }
 
 // Returns how many positives the tests would do for, when they do for none but not for the request.

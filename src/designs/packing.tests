@@ -1,0 +1,43 @@
+test "it reaches the bound, keeps the limit, and no two batches share two pools" {
+  (batches, dilution, positives, fewest) = each(
+    (12, 4, 2, 9),  // This is the affine plane of order 3.
+    (50, 10, 2, 19),
+    (101, 4, 2, 76),
+    (100, 5, 3, 80),
+  )
+  layout = design(batches, dilution, positives, batches) else panic("there's a smaller layout")
+  all = layout.pools_by_batch
+  expect layout.pool_count == fewest and all.size == batches
+  for pool in 0..fewest { expect all.count(pools => pools.has(pool)) <= dilution }
+  for batch, own in all {
+    expect Set.of(own).size == positives + 1
+    for other in all[..batch] { expect own.count(pool => other.has(pool)) <= 1 }
+  }
+}
+
+// Eleven pools have room for 18 triples by counting, but only 17 exist.
+test "it goes on to more pools when the bound can't be reached" {
+  expect lower_bound(18, 9, 3) == 11
+  expect design(18, 9, 2, 18)?.pool_count == 12
+}
+
+test "it gives nothing unless it does better" {
+  expect design(12, 4, 2, 9) is none
+  expect design(10_000, 10, 2, 10_000) is none
+}
+
+test "the count of clashes stays exact as batches trade places" (trades: List<u8>) {
+  var search = Search.new(10, 7, 3), rng = random.new(trades.size)
+  for place in trades { _ = search.trade_away(Int(place) % 30, edit rng) }
+
+  all = search.layout().pools_by_batch
+  var clashes = 0
+  for a in 0..7 {
+    for b in 0..a {
+      clashes += max(all.count(pools => pools.has(a) and pools.has(b)) - 1, 0)
+    }
+  }
+
+  expect search.clashes == clashes
+  expect all.all(pools => Set.of(pools).size == 3)
+}
