@@ -62,22 +62,46 @@ pub fn Plan.new(
 }
 
 // Returns each pool's batches, in ascending order.
-pub fn Plan.pools(self) -> List<List<Size>> { transpose(@words, @pool_count) }
+pub fn Plan.pools(self) -> List<List<Size>> {
+  claim result.size == @pool_count
+  claim every members in result { members.size <= @dilution }
+  claim every pool, members in result {
+    every batch: Size {
+      members.has(batch) == (batch < @words.size and @words[batch].has(pool))
+    }
+  }
+
+  transpose(@words, @pool_count)
+}
 
 fn transpose(words: [Word], pool_count: Size) -> List<List<Size>> {
   claim result.size == pool_count
   claim every pool in 0..pool_count { result[pool].size == load(words, pool) }
+  claim every pool in 0..pool_count {
+    every b: Size {
+      result[pool].has(b) == (b < words.size and words[b].has(pool))
+    }
+  }
 
   var pools = List.filled(pool_count, List<Size>())
   for batch, word in words {
     invariant pools.size == pool_count
     invariant every pool in 0..pool_count { pools[pool].size == load(words[..batch], pool) }
+    invariant every pool in 0..pool_count {
+      every b: Size { pools[pool].has(b) == (b < batch and words[b].has(pool)) }
+    }
 
     var next = 0
     while word.first_from(next) is some(member_of) {
       invariant pools.size == pool_count and next >= 0
       invariant every pool in 0..pool_count {
         pools[pool].size == load(words[..batch], pool) + Int(pool < next and word.has(pool))
+      }
+
+      invariant every pool in 0..pool_count {
+        every b: Size {
+          pools[pool].has(b) == (b < batch + Int(pool < next) and words[b].has(pool))
+        }
       }
 
       pools[member_of].push(batch)
