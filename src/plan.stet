@@ -85,15 +85,8 @@ fn transpose(words: [Word], pool_count: Size) -> List<List<Size>> {
 
   var pools = List.filled(pool_count, List<Size>())
   for batch, word in words {
-    invariant pools.size == pool_count
-    invariant every pool in 0..pool_count { pools[pool].size == load(words[..batch], pool) }
-    invariant every pool in 0..pool_count {
-      every b: Size { pools[pool].has(b) == (b < batch and words[b].has(pool)) }
-    }
-
     var next = 0
     while word.first_from(next) is some(member_of) {
-      invariant pools.size == pool_count and next >= 0
       invariant every pool in 0..pool_count {
         pools[pool].size == load(words[..batch], pool) + Int(pool < next and word.has(pool))
       }

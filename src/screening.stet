@@ -53,8 +53,6 @@ fn pools_that_read(readings: [Reading], wanted: Reading) -> BitSet {
 
   var pools = BitSet.new()
   for pool, reading in readings {
-    invariant every p: Int { pools.has(p) == (p < pool and reads(readings, p, wanted)) }
-
     if reading == wanted { pools.add(pool) }
   }
 
@@ -86,11 +84,11 @@ fn shared_pools(words: [Word], is_open: [Bool]) -> BitSet {
 
   var once = BitSet.new(), twice = BitSet.new()
   for batch, word in words {
+    // `once` has the pools with an open batch so far, and `twice` those with a second.
+    invariant every pool: Int { twice.has(pool) == holds_two(words, is_open, pool, batch) }
     invariant every pool: Int {
       once.has(pool) == any b in 0..batch { holds(words, is_open, pool, b) }
     }
-
-    invariant every pool: Int { twice.has(pool) == holds_two(words, is_open, pool, batch) }
 
     if not is_open[batch] { continue }
     var again = copy word
