@@ -19,3 +19,19 @@
    however many positives there really are.
 7. Every batch is listed exactly once, as cleared, implicated or uncertain, and every uncertain
    batch gets a retest.
+
+## Other rules
+- The same four numbers always give the same plan. Tests that it doesn't need are left unused.
+- The batch count is below 2^32. Memory runs out well before that, since a plan has a bit for every
+  batch and pool.
+- The retests are listed even if they're more than the tests that are left.
+- A withdrawn batch is uncertain, and never implicated. No other batch is implicated by a pool that
+  it shares with one.
+- An invalid pool neither clears nor implicates a batch.
+- Results that leave a pool out, or list one twice, are refused, and no batch gets a verdict.
+- A plan's four settings come first, in order. Its batch lines and its pool lines are each in order,
+  and a word has one digit for every four pools, rounded up.
+- A plan is refused if its pool lines disagree with its words.
+- `decode` refuses a plan that breaks rule 1 or leaves a batch untested, but accepts one in which a
+  batch can be hidden, since the verdicts are sound either way.
+- A plan that's written by hand may have an empty pool. If that's positive, it's a contradiction.
