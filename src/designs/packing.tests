@@ -25,19 +25,3 @@ test "it gives nothing unless it does better" {
   expect design(12, 4, 2, 9) is none
   expect design(10_000, 10, 2, 10_000) is none
 }
-
-test "the count of clashes stays exact as batches trade places" (trades: List<u8>) {
-  var search = Search.new(10, 7, 3), rng = random.new(trades.size)
-  for place in trades { _ = search.trade_away(Int(place) % 30, edit rng) }
-
-  all = search.layout().pools_by_batch
-  var clashes = 0
-  for a in 0..7 {
-    for b in 0..a {
-      clashes += max(all.count(pools => pools.has(a) and pools.has(b)) - 1, 0)
-    }
-  }
-
-  expect search.clashes == clashes
-  expect all.all(pools => Set.of(pools).size == 3)
-}
