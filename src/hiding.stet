@@ -10,14 +10,14 @@ pub data Hiding { batch: Size, group: List<Size> }
 
 // Returns the first batch that a group of at most `plan.positives` others hides, and such a group.
 pub fn find(plan: Plan) -> Hiding? {
-  pools = plan.pools()
+  pools = plan.pools
 
   // Bit k of a share is set if that batch is in the k-th pool of the one being checked. So however
   // wide the plan's words are, a share nearly always fits in one machine word.
-  var shares = List.filled(plan.words.size, BitSet.new()), rivals = List<Size>()
-  for batch, word in plan.words {
+  var shares = List.filled(plan.words.count(), BitSet.new()), rivals = List<Size>()
+  for batch in 0..plan.words.count() {
     // The smallest pools come first, since they leave the fewest members to choose from.
-    own_pools = word.list().sorted_by(pool => pools[pool].size)
+    own_pools = plan.words.at(batch).sorted_by(pool => (pools[pool].size, pool))
     for bit, pool in own_pools {
       for member in pools[pool] {
         if member == batch { continue }

@@ -2,7 +2,7 @@ import random
 import ./plain
 
 fn plan_of(pools_of: [List<Size>], pool_count: Size, positives: Size) -> Plan {
-  Plan.new(pools_of.map(pools => BitSet.of(pools)), pool_count, 1000, positives)
+  Plan.new(plain.words_of(pools_of), pool_count, 1000, positives)
 }
 
 test "in a grid, one batch hides nothing, but two on a diagonal do" {
@@ -46,7 +46,7 @@ test "it agrees with trying every group" (seed: u64) {
     expect found?.batch == plain.first_hidden(plan)
     if found is some(hiding) {
       expect hiding.group.size <= positives
-      expect plain.hides(plain.pools_by_batch(plan), hiding.group, hiding.batch)
+      expect plain.hides(plain.pools_by_batch(plan.words), hiding.group, hiding.batch)
     }
   }
 }

@@ -1,10 +1,18 @@
 // Slow and obvious versions of the rules, written from the spec. They work on lists of numbers, and
 // call none of the code that they check.
 import ./plan { Plan }
+import ./words { Words }
+
+// Returns the words of batches that go into these pools.
+pub fn words_of(pools_of: [List<Size>]) -> Words {
+  var words = Words.new()
+  for pools in pools_of { words.add(Set.of(pools).map(pool => u32(pool))) }
+  words
+}
 
 // Returns each batch's pools.
-pub fn pools_by_batch(plan: Plan) -> List<List<Int>> {
-  plan.words.map(word => List.filled_by(plan.pool_count, p => Int(p)).filter(p => word.has(p)))
+pub fn pools_by_batch(words: Words) -> List<List<Int>> {
+  List.filled_by(words.count(), batch => words.at(batch).map(pool => Int(pool)))
 }
 
 pub fn hides(pools_of: [List<Int>], group: [Size], batch: Int) -> Bool {
@@ -22,7 +30,7 @@ pub fn groups(batches: Size, largest: Int) -> List<List<Size>> {
 }
 
 pub fn first_hidden(plan: Plan) -> Int? {
-  pools_of = pools_by_batch(plan)
+  pools_of = pools_by_batch(plan.words)
   candidates = groups(pools_of.size, plan.positives)
   for batch in 0..pools_of.size {
     if candidates.any(group => hides(pools_of, group, batch)) { return batch }

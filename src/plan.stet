@@ -1,9 +1,6 @@
 // A plan says which batches go into which pools. Both are numbered from 0 in the code, and from 1
 // in everything that a person reads or writes.
-import bitset { BitSet }
-
-// A batch's word has bit p set if the batch goes into pool p.
-pub type Word = BitSet
+import ./words { Word, Words }
 
 // The most batches that one pool may hold.
 pub type Dilution = Int where it >= 1
@@ -12,93 +9,79 @@ pub type Dilution = Int where it >= 1
 pub type Positives = Int where it >= 0
 
 pub type Plan {
-  pub readonly words: List<Word>,
+  pub readonly words: Words,
+  pub readonly pools: List<List<u32>>,  // Each pool's batches, in ascending order.
   pub readonly pool_count: Size,
   pub readonly dilution: Dilution,
   pub readonly positives: Positives,
 }
   // No pool exceeds the dilution limit.
-  claim every pool in 0..@pool_count { load(@words, pool) <= @dilution }
+  claim every members in @pools { members.size <= @dilution }
   // Every batch is tested, and only in pools that exist.
-  claim every word in @words { is_tested(word, @pool_count) }
+  claim every batch in 0..@words.count() { is_tested(@words.at(batch), @pool_count) }
+  // The lists of each pool's batches match the words.
+  claim @pools.size == @pool_count and lists_match(@pools, @words, @words.count())
 
 pub type Flaw =
   | untested(batch: Int)
   | no_such_pool(batch: Int, pool: Int)
   | overfull(pool: Int, load: Int)
 
-spec fn load(words: [Word], pool: Int) -> Int { words.count(word => word.has(pool)) }
-
 spec fn is_tested(word: Word, pool_count: Int) -> Bool {
-  (any pool in 0..pool_count { word.has(pool) }) and every pool: Int {
-    if word.has(pool) { pool < pool_count }
+  word.size > 0 and every pool in word { pool < pool_count }
+}
+
+// Says that the pools list just those of the batches before `end` whose words have their bits.
+spec fn lists_match(pools: [List<u32>], words: Words, end: Int) -> Bool {
+  every pool, members in pools {
+    every batch: Int {
+      (any member in members { member == batch }) == (batch < end and words.has(batch, pool))
+    }
   }
 }
 
 // This is the only way to make a Plan, so the designs and the file reader can't break its rules.
 pub fn Plan.new(
-  take words: List<Word>,
+  take words: Words,
   pool_count: Size,
   dilution: Dilution,
   positives: Positives,
 ) -> Plan {
-  claim if succeeds {
+  tested claim if succeeds {
     identical(result.words, old words)
       and result.pool_count == pool_count
       and result.dilution == dilution
       and result.positives == positives
   }
 
-  for batch, word in words {
-    if word.first_from(0) is none { fail Flaw.untested(batch) }
-    if word.first_from(pool_count) is some(pool) { fail Flaw.no_such_pool(batch, pool) }
+  var loads = List.filled(pool_count, 0)
+  for batch in 0..words.count() {
+    word = words.at(batch)
+    if word.is_empty() { fail Flaw.untested(batch) }
+    for pool in word {
+      if pool >= pool_count {
+        fail Flaw.no_such_pool(batch, word.filter(bit => bit >= pool_count).min() else pool)
+      }
+
+      loads[pool] += 1
+    }
   }
 
-  for pool, members in transpose(words, pool_count) {
+  pools = transpose(words, loads)
+  for pool, members in pools {
     if members.size > dilution { fail Flaw.overfull(pool, members.size) }
   }
 
-  Plan { words, pool_count, dilution, positives }
+  Plan { words, pools, pool_count, dilution, positives }
 }
 
-// Returns each pool's batches, in ascending order.
-pub fn Plan.pools(self) -> List<List<Size>> {
-  claim result.size == @pool_count
-  claim every members in result { members.size <= @dilution }
-  claim every pool, members in result {
-    every batch: Size {
-      members.has(batch) == (batch < @words.size and @words[batch].has(pool))
-    }
-  }
-
-  transpose(@words, @pool_count)
-}
-
-fn transpose(words: [Word], pool_count: Size) -> List<List<Size>> {
-  claim result.size == pool_count
-  claim every pool in 0..pool_count { result[pool].size == load(words, pool) }
-  claim every pool in 0..pool_count {
-    every b: Size {
-      result[pool].has(b) == (b < words.size and words[b].has(pool))
-    }
-  }
-
-  var pools = List.filled(pool_count, List<Size>())
-  for batch, word in words {
-    var next = 0
-    while word.first_from(next) is some(member_of) {
-      invariant every pool in 0..pool_count {
-        pools[pool].size == load(words[..batch], pool) + Int(pool < next and word.has(pool))
-      }
-
-      invariant every pool in 0..pool_count {
-        every b: Size {
-          pools[pool].has(b) == (b < batch + Int(pool < next) and words[b].has(pool))
-        }
-      }
-
-      pools[member_of].push(batch)
-      next = member_of + 1
+fn transpose(words: Words, loads: [Int]) -> List<List<u32>> {
+  var pools = List.filled(loads.size, List<u32>())
+  for pool, load in loads { pools[pool].reserve(load) }
+  for batch in 0..words.count() {
+    for pool in words.at(batch) {
+      if pools[pool].last() == u32(batch) { panic("a word lists each of its bits once") }
+      pools[pool].push(u32(batch))
     }
   }
 

@@ -2,25 +2,26 @@
 // against.
 import bitset { BitSet }
 import ./lines { Line, Mistake, file_mistake }
-import ./plan { Flaw, Plan, Word }
+import ./plan { Flaw, Plan }
+import ./words { Word, Words }
 
 const digits_per_limb = 16
 
 pub fn write(plan: Plan) -> Text {
-  var text = "batches {plan.words.size}\npools {plan.pool_count}\n"
+  var text = "batches {plan.words.count()}\npools {plan.pool_count}\n"
   text.add("dilution {plan.dilution}\npositives {plan.positives}\n")
 
   text.add("\n# The batches that go into each pool.\n")
-  for pool, members in plan.pools() {
+  for pool, members in plan.pools {
     text.add("pool {pool + 1}:")
     for batch in members { text.add(" {batch + 1}") }
     text.add("\n")
   }
 
   text.add("\n# Each batch's word, in hexadecimal. The lowest bit is pool 1.\n")
-  for batch, word in plan.words {
+  for batch in 0..plan.words.count() {
     text.add("batch {batch + 1}: ")
-    write_word(edit text, word, plan.pool_count.ceil_div(4))
+    write_word(edit text, plan.words.at(batch), plan.pool_count.ceil_div(4))
     text.add("\n")
   }
 
@@ -28,7 +29,8 @@ pub fn write(plan: Plan) -> Text {
 }
 
 fn write_word(edit text: Text, word: Word, digits: Size) {
-  limbs = word.key()  // This leaves off the high limbs that are zero.
+  bits = BitSet.of(word.map(pool => Size(pool)))
+  limbs = bits.key()  // This leaves off the high limbs that are zero.
   for at in reverse 0..digits.ceil_div(digits_per_limb) {
     limb = if at < limbs.size { limbs[at] } else { 0 }
     text.add(limb.hex(min(digits - at * digits_per_limb, digits_per_limb)))
@@ -44,12 +46,12 @@ pub fn read(text: Str) -> Plan {
   dilution = read_setting(all, 2, "dilution", 1)
   positives = read_setting(all, 3, "positives", 0)
 
-  var words = List<Word>(), pool_lines = List<Line>()
+  var words = Words.new(), pool_lines = List<Line>()
   for line in all[4..] {
     match line.keyword {
       "batch" => {
-        check_label(line, words.size + 1)
-        words.push(read_word(line, pool_count.ceil_div(4)))
+        check_label(line, words.count() + 1)
+        words.add(read_word(line, pool_count.ceil_div(4)))
       }
       "pool" => {
         check_label(line, pool_lines.size + 1)
@@ -59,8 +61,8 @@ pub fn read(text: Str) -> Plan {
     }
   }
 
-  if words.size != batch_count {
-    fail file_mistake("expected {batch_count.with_noun("batch line")}, but found {words.size}")
+  if words.count() != batch_count {
+    fail file_mistake("expected {batch_count.with_noun("batch line")}, but found {words.count()}")
   }
 
   // A word has a digit for every four pools, so by now the file's size limits `pool_count`.
@@ -88,7 +90,7 @@ fn check_label(line: Line, number: Int) {
 }
 
 // A word has to be its full width, or one that was cut short would read as a different word.
-fn read_word(line: Line, digit_count: Int) -> Word {
+fn read_word(line: Line, digit_count: Int) -> List<u32> {
   bad_word = line.mistake("expected a word of {digit_count.with_noun("hexadecimal digit")}")
   [_, digits] = line.fields else fail bad_word
   if digits.size != digit_count { fail bad_word }
@@ -100,7 +102,7 @@ fn read_word(line: Line, digit_count: Int) -> Word {
     limbs[place / digits_per_limb] |= u64(value) << (4 * (place % digits_per_limb))
   }
 
-  BitSet.of_words(limbs)
+  BitSet.of_words(limbs).list().map(pool => u32(pool))
 }
 
 fn check_pool_lines(pool_lines: [Line], plan: Plan) {
@@ -109,7 +111,7 @@ fn check_pool_lines(pool_lines: [Line], plan: Plan) {
     fail file_mistake("expected {expected} or none, but found {pool_lines.size}")
   }
 
-  for pool, members in plan.pools() {
+  for pool, members in plan.pools {
     line = pool_lines[pool]
     listed = line.fields[1..].map(field => {
       number = field.parse_digits(10) else fail line.mistake("expected only batch numbers")

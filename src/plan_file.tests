@@ -1,5 +1,7 @@
+import ./plain
+
 test "a wide word is written in full, with its highest pool first" {
-  text = write(Plan.new([BitSet.of([0, 63, 64]), BitSet.of([4]), BitSet.of([68])], 69, 1, 0))
+  text = write(Plan.new(plain.words_of([[0, 63, 64], [4], [68]]), 69, 1, 0))
   expect text.lines().last_items(3)
     == ["batch 1: 018000000000000001", "batch 2: 000000000000000010", "batch 3: 100000000000000000"]
 }
@@ -7,11 +9,11 @@ test "a wide word is written in full, with its highest pool first" {
 type Pool = Size where it < 150
 
 test "a plan reads back as it was written" (first: Pool, others: List<(Pool, Pool)>, spare: Pool) {
-  words = [BitSet.of([first])] + others.map(((a, b)) => BitSet.of([a, b]))
-  highest = words.filter_map(word => word.last()).max() else panic("there's a first word")
-  plan = Plan.new(words, highest + 1 + spare, words.size, spare)
+  words = plain.words_of(([(first, first)] + others).map(((a, b)) => [Size(a), Size(b)]))
+  highest = words.bits.max() else panic("there's a first word")
+  plan = Plan.new(words, highest + 1 + spare, words.count(), spare)
   again = read(write(plan))
-  expect again.pools() == plan.pools() and again.words.size == words.size
+  expect again.pools == plan.pools and again.words.count() == words.count()
   expect again.dilution == plan.dilution and again.positives == plan.positives
 }
 
@@ -19,9 +21,9 @@ const settings = "batches 2\npools 3\ndilution 1\npositives 1\n"
 const two_words = "batch 1: 1\nbatch 2: 6\n"
 
 test "pool lines may be left out, or list their batches in any order" {
-  expect read(settings + two_words).pools() == [[0], [1], [1]]
+  expect read(settings + two_words).pools == [[0], [1], [1]]
   text = "batches 2\npools 1\ndilution 2\npositives 0\nbatch 1: 1\nbatch 2: 1\npool 1: 2 1"
-  expect read(text).pools() == [[0, 1]]
+  expect read(text).pools == [[0, 1]]
 }
 
 fn mistake_in(text: Str) -> Text {
@@ -65,10 +67,10 @@ test "a huge count is refused before any memory is set aside for it" {
 }
 
 test "damage to a plan never changes its pools unnoticed" (position: u16, new_byte: u8?) {
-  plan = Plan.new([BitSet.of([0, 4]), BitSet.of([1, 4]), BitSet.of([2, 3])], 5, 2, 1)
+  plan = Plan.new(plain.words_of([[0, 4], [1, 4], [2, 3]]), 5, 2, 1)
   var bytes = write(plan).into_bytes()
   at = Int(position) % bytes.size
   if new_byte is some(byte) { bytes[at] = byte } else { bytes.truncate(at) }
   damaged = read(bytes.utf8_lossy()) catch _ { return }
-  expect damaged.pools() == plan.pools()
+  expect damaged.pools == plan.pools
 }

@@ -1,11 +1,11 @@
 // Chooses the smallest layout that any design offers, and checks it before it becomes a plan.
-import bitset { BitSet }
 import ./designs/layout { Layout }
 import ./designs/packing
 import ./designs/polynomials
 import ./designs/subsets
 import ./hiding
 import ./plan { Dilution, Plan, Positives }
+import ./words { Words }
 
 // The designs' arithmetic needs some bound, and memory runs out well before this one.
 pub type BatchCount = Int where 1 <= it < 1 << 32
@@ -18,14 +18,14 @@ pub type Refusal =
   | too_few_tests(needed: Int, positives_that_fit: Int)
 
 pub fn make_plan(request: Request) -> Plan {
-  claim if succeeds {
-    result.words.size == request.batches
+  tested claim if succeeds {
+    result.words.count() == request.batches
       and result.pool_count <= request.tests
       and result.dilution == request.dilution
       and result.positives == request.positives
   }
 
-  claim if succeeds { hiding.find(result) is none }
+  tested claim if succeeds { hiding.find(result) is none }
 
   fewest = request.batches.ceil_div(request.dilution)
   if fewest > request.tests { fail Refusal.no_room(fewest) }
@@ -35,8 +35,9 @@ pub fn make_plan(request: Request) -> Plan {
     fail Refusal.too_few_tests(best.pool_count, positives_that_fit(request))
   }
 
-  words = best.pools_by_batch.map(pools => BitSet.of(pools))
-  if words.size != request.batches { panic("a design has the wrong number of batches") }
+  var words = Words.new()
+  for pools in best.pools_by_batch { words.add(pools.map(pool => u32(pool))) }
+  if words.count() != request.batches { panic("a design has the wrong number of batches") }
   plan = Plan.new(words, best.pool_count, request.dilution, request.positives) catch _ {
     panic("a design overfills a pool or leaves a batch out")
   }

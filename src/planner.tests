@@ -11,7 +11,11 @@ fn plan_for(batches: Int, dilution: Int, positives: Int) -> Plan {
 
 fn true_readings(plan: Plan, contaminated: [Size]) -> List<Reading> {
   List.filled_by(plan.pool_count, pool => {
-    if contaminated.any(batch => plan.words[batch].has(pool)) { :positive } else { :negative }
+    if contaminated.any(batch => plan.words.at(batch).has(u32(pool))) {
+      :positive
+    } else {
+      :negative
+    }
   })
 }
 
@@ -36,7 +40,7 @@ test "every set of expected positives is found exactly, with no retests" {
 test "one false negative doesn't clear a contaminated batch that has no pool to itself" {
   (batches, dilution, positives) = each((40, 20, 1), (40, 5, 1), (25, 5, 2))
   plan = plan_for(batches, dilution, positives)
-  expect plan.pools().all(members => members.size > 1)
+  expect plan.pools.all(members => members.size > 1)
   for group in plain.groups(batches, positives) {
     truth = true_readings(plan, group)
     for pool, reading in truth {
@@ -50,7 +54,7 @@ test "one false negative doesn't clear a contaminated batch that has no pool to 
 }
 
 test "with no positives expected, each batch goes into one pool" {
-  expect plan_for(5, 2, 0).pools() == [[0, 1], [2, 3], [4]]
+  expect plan_for(5, 2, 0).pools == [[0, 1], [2, 3], [4]]
 }
 
 test "the tests may be exactly enough, but no fewer" {
@@ -65,5 +69,6 @@ test "the tests may be exactly enough, but no fewer" {
 test "the largest numbers don't overflow" {
   huge = Int.max_value()
   positives = each(0, 1, 2, huge)
-  expect make_plan(Request { batches: 7, tests: huge, dilution: huge, positives }).words.size == 7
+  expect make_plan(Request { batches: 7, tests: huge, dilution: huge, positives }).words.count()
+    == 7
 }

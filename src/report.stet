@@ -22,8 +22,7 @@ pub fn write(plan: Plan, findings: Findings) -> Text {
   }
 
   var text = ""
-  pools = plan.pools()
-  contradictions = findings.contradictions.list().map(pool => contradiction(pool, pools[pool]))
+  contradictions = findings.contradictions.list().map(pool => contradiction(pool, plan.pools[pool]))
   if not contradictions.is_empty() { add_section(edit text, "Contradictions", contradictions) }
 
   text.add("Cleared: {cleared.size}\n")
@@ -35,12 +34,13 @@ pub fn write(plan: Plan, findings: Findings) -> Text {
   text
 }
 
-fn contradiction(pool: Size, members: [Size]) -> Text {
+fn contradiction(pool: Size, members: [u32]) -> Text {
   if members.is_empty() {
     return "pool {pool + 1} is positive, but it holds no batches"
   }
 
-  "pool {pool + 1} is positive, but negative pools cleared all that it holds: {batch_list(members)}"
+  held = batch_list(members.map(batch => Size(batch)))
+  "pool {pool + 1} is positive, but negative pools cleared all that it holds: {held}"
 }
 
 fn add_section(edit text: Text, title: Str, entries: [Text]) {

@@ -1,11 +1,12 @@
 import bitset { BitSet }
+import ./plain
 import ./screening { Verdict }
 
 expect batch_list([4]) == "batch 5"
 expect batch_list([0, 1, 2, 4, 6, 7]) == "batches 1-3 5 7-8"
 
 test "a positive pool with no batches is reported" {
-  plan = Plan.new([BitSet.of([0])], 2, 1, 1)
+  plan = Plan.new(plain.words_of([[0]]), 2, 1, 1)
   expect write(plan, screening.interpret(plan, [:negative, :positive]))
     .starts_with("Contradictions: 1\n  pool 2 is positive, but it holds no batches\nCleared: 1\n")
 }
@@ -32,7 +33,7 @@ fn listed_under(report: Str, title: Str) -> List<Int> {
 }
 
 test "each batch is listed once, and retested just if it's uncertain" (verdicts: List<Verdict>) {
-  plan = Plan.new(verdicts.map(_ => BitSet.of([0])), 1, verdicts.size + 1, 0)
+  plan = Plan.new(plain.words_of(verdicts.map(_ => [0])), 1, verdicts.size + 1, 0)
   report = write(plan, Findings { verdicts, contradictions: BitSet.new() })
 
   numbers = List.filled_by(verdicts.size, batch => batch + 1)

@@ -1,7 +1,8 @@
 // Works out what the pools' results say about each batch. Nothing here relies on the number of
 // positives that was expected, so the verdicts are still sound when there are more.
 import bitset { BitSet }
-import ./plan { Plan, Word }
+import ./plan { Plan }
+import ./words { Word, Words }
 
 // A pool whose test failed is invalid, and is no evidence either way.
 pub type Reading = negative | positive | invalid
@@ -17,39 +18,42 @@ pub data Findings { verdicts: List<Verdict>, contradictions: BitSet }
 pub fn interpret(plan: Plan, readings: [Reading]) -> Findings {
   require readings.size == plan.pool_count
 
-  claim result.verdicts.size == plan.words.size
-  claim every pool: Int {
+  tested claim result.verdicts.size == plan.words.count()
+  tested claim every pool: Int {
     result.contradictions.has(pool) == is_contradiction(plan.words, readings, pool)
   }
 
-  claim every batch, verdict in result.verdicts { is_right(verdict, plan.words, readings, batch) }
+  tested claim every batch, verdict in result.verdicts {
+    is_right(verdict, plan.words, readings, batch)
+  }
 
+  words = plan.words
   negative = pools_that_read(readings, :negative)
   positive = pools_that_read(readings, :positive)
-  contradictions = unexplained(plan.words, negative, positive)
+  is_suspect = List.filled_by(words.count(), batch => not touches(words.at(batch), negative))
+  contradictions = unexplained(words, is_suspect, positive)
 
   // A batch whose clearance is withdrawn may be why a pool is positive, so it counts here too.
-  is_open = plan.words.map(word => not word.has_any(negative) or word.has_any(contradictions))
-  prove every batch, word in plan.words {
-    is_open[batch] == not is_cleared(word, plan.words, readings)
-  }
+  has_contradiction = contradictions.first_from(0) is not none
+  is_open = List.filled_by(words.count(), batch => {
+    is_suspect[batch] or (has_contradiction and touches(words.at(batch), contradictions))
+  })
 
   var telling = copy positive
-  telling.remove_all(shared_pools(plan.words, is_open))
-  prove every batch, word in plan.words {
-    every pool: Int {
-      if is_open[batch] and word.has(pool) {
-        telling.has(pool) == singles_out(plan.words, readings, pool, batch)
-      }
-    }
-  }
+  telling.remove_all(shared_pools(words, is_open))
 
-  verdicts = plan.words.map(word => verdict_for(word, negative, contradictions, telling))
+  verdicts = List.filled_by(words.count(), batch => {
+    if not is_open[batch] { return Verdict.cleared }
+    if is_suspect[batch] { verdict_on_suspect(words.at(batch), telling) } else { Verdict.withdrawn }
+  })
+
   Findings { verdicts, contradictions }
 }
 
+inline fn touches(word: Word, pools: BitSet) -> Bool { word.any(pool => pools.has(pool)) }
+
 fn pools_that_read(readings: [Reading], wanted: Reading) -> BitSet {
-  claim every pool: Int { result.has(pool) == reads(readings, pool, wanted) }
+  tested claim every pool: Int { result.has(pool) == reads(readings, pool, wanted) }
 
   var pools = BitSet.new()
   for pool, reading in readings {
@@ -59,65 +63,59 @@ fn pools_that_read(readings: [Reading], wanted: Reading) -> BitSet {
   pools
 }
 
-// Returns the positive pools whose members are all in some negative pool.
-fn unexplained(words: [Word], negative: BitSet, positive: BitSet) -> BitSet {
-  claim every pool: Int {
+// Returns the positive pools that hold no suspect.
+fn unexplained(words: Words, is_suspect: [Bool], positive: BitSet) -> BitSet {
+  require is_suspect.size == words.count()
+  tested claim every pool: Int {
     result.has(pool)
       == (positive.has(pool)
-        and every word in words { not word.has(pool) or word.has_any(negative) })
+        and every b in 0..words.count() { not holds(words, is_suspect, pool, b) })
   }
 
   var pools = copy positive
-  for word in words {
-    if not word.has_any(negative) { pools.remove_all(word) }
+  for batch in 0..words.count() {
+    if not is_suspect[batch] { continue }
+    for pool in words.at(batch) { pools.remove(pool) }
   }
 
   pools
 }
 
 // Returns the pools that hold two or more open batches, by a two-bit counter for each pool.
-fn shared_pools(words: [Word], is_open: [Bool]) -> BitSet {
-  require is_open.size == words.size
-  claim every pool: Int {
-    result.has(pool) == holds_two(words, is_open, pool, words.size)
+fn shared_pools(words: Words, is_open: [Bool]) -> BitSet {
+  require is_open.size == words.count()
+  tested claim every pool: Int {
+    result.has(pool) == holds_two(words, is_open, pool, words.count())
   }
 
+  // `once` has the pools with an open batch so far, and `twice` those with a second.
   var once = BitSet.new(), twice = BitSet.new()
-  for batch, word in words {
-    // `once` has the pools with an open batch so far, and `twice` those with a second.
-    invariant every pool: Int { twice.has(pool) == holds_two(words, is_open, pool, batch) }
-    invariant every pool: Int {
-      once.has(pool) == any b in 0..batch { holds(words, is_open, pool, b) }
+  for batch in 0..words.count() {
+    if not is_open[batch] { continue }
+    for pool in words.at(batch) {
+      if once.has(pool) { twice.add(pool) }
     }
 
-    if not is_open[batch] { continue }
-    var again = copy word
-    again.retain_all(once)
-    twice.add_all(again)
-    once.add_all(word)
+    for pool in words.at(batch) { once.add(pool) }
   }
 
   twice
 }
 
-spec fn holds(words: [Word], is_open: [Bool], pool: Int, batch: Int) -> Bool {
-  0 <= batch < min(words.size, is_open.size) and is_open[batch] and words[batch].has(pool)
+spec fn holds(words: Words, is_counted: [Bool], pool: Int, batch: Int) -> Bool {
+  0 <= batch < is_counted.size and is_counted[batch] and words.has(batch, pool)
 }
 
-spec fn holds_two(words: [Word], is_open: [Bool], pool: Int, end: Int) -> Bool {
+spec fn holds_two(words: Words, is_open: [Bool], pool: Int, end: Int) -> Bool {
   any b in 0..end {
     holds(words, is_open, pool, b) and any a in 0..b { holds(words, is_open, pool, a) }
   }
 }
 
 // `telling` has the positive pools with at most one member that isn't cleared.
-fn verdict_for(word: Word, negative: BitSet, contradictions: BitSet, telling: BitSet) -> Verdict {
-  if word.has_any(contradictions) { return :withdrawn }
-  if word.has_any(negative) { return :cleared }
-
-  var evidence = copy word
-  evidence.retain_all(telling)
-  if evidence.first_from(0) is some(pool) { :implicated(pool) } else { :unresolved }
+fn verdict_on_suspect(word: Word, telling: BitSet) -> Verdict {
+  evidence = word.filter(pool => telling.has(pool))
+  if evidence.min() is some(pool) { :implicated(pool) } else { :unresolved }
 }
 
 // The rules, a pool and a batch at a time. The claims above say that the masks agree with them.
@@ -126,50 +124,49 @@ spec fn reads(readings: [Reading], pool: Int, reading: Reading) -> Bool {
   0 <= pool < readings.size and readings[pool] == reading
 }
 
-spec fn is_in_negative_pool(word: Word, readings: [Reading]) -> Bool {
-  any pool: Int { word.has(pool) and reads(readings, pool, :negative) }
+spec fn is_in_negative_pool(words: Words, readings: [Reading], batch: Int) -> Bool {
+  any pool: Int { words.has(batch, pool) and reads(readings, pool, :negative) }
 }
 
-spec fn is_contradiction(words: [Word], readings: [Reading], pool: Int) -> Bool {
-  reads(readings, pool, :positive)
-    and every word in words { not word.has(pool) or is_in_negative_pool(word, readings) }
+spec fn is_contradiction(words: Words, readings: [Reading], pool: Int) -> Bool {
+  reads(readings, pool, :positive) and every batch in 0..words.count() {
+    not words.has(batch, pool) or is_in_negative_pool(words, readings, batch)
+  }
 }
 
-spec fn is_withdrawn(word: Word, words: [Word], readings: [Reading]) -> Bool {
-  any pool: Int { word.has(pool) and is_contradiction(words, readings, pool) }
+spec fn is_withdrawn(words: Words, readings: [Reading], batch: Int) -> Bool {
+  any pool: Int {
+    words.has(batch, pool) and is_contradiction(words, readings, pool)
+  }
 }
 
-spec fn is_cleared(word: Word, words: [Word], readings: [Reading]) -> Bool {
-  is_in_negative_pool(word, readings) and not is_withdrawn(word, words, readings)
+spec fn is_cleared(words: Words, readings: [Reading], batch: Int) -> Bool {
+  is_in_negative_pool(words, readings, batch) and not is_withdrawn(words, readings, batch)
 }
 
-spec fn singles_out(words: [Word], readings: [Reading], pool: Int, batch: Int) -> Bool {
-  reads(readings, pool, :positive)
-    and 0 <= batch < words.size
-    and words[batch].has(pool)
-    and every other, word in words {
-      other == batch or not word.has(pool) or is_cleared(word, words, readings)
-    }
+spec fn singles_out(words: Words, readings: [Reading], pool: Int, batch: Int) -> Bool {
+  reads(readings, pool, :positive) and words.has(batch, pool) and every other in 0..words.count() {
+    other == batch or not words.has(other, pool) or is_cleared(words, readings, other)
+  }
 }
 
-spec fn is_right(verdict: Verdict, words: [Word], readings: [Reading], batch: Int) -> Bool {
-  word = words.get(batch) else return false
+spec fn is_right(verdict: Verdict, words: Words, readings: [Reading], batch: Int) -> Bool {
   match verdict {
-    :cleared => is_cleared(word, words, readings)
-    :withdrawn => is_withdrawn(word, words, readings)
+    :cleared => is_cleared(words, readings, batch)
+    :withdrawn => is_withdrawn(words, readings, batch)
     :implicated(pool) =>
-      not is_in_negative_pool(word, readings) and singles_out(words, readings, pool, batch)
-    :unresolved => not is_in_negative_pool(word, readings)
+      not is_in_negative_pool(words, readings, batch) and singles_out(words, readings, pool, batch)
+    :unresolved => not is_in_negative_pool(words, readings, batch)
       and every pool: Int { not singles_out(words, readings, pool, batch) }
   }
 }
 
 // Says that each valid pool is positive just when it holds a contaminated batch.
-spec fn is_truthful(words: [Word], readings: [Reading], is_contaminated: [Bool]) -> Bool {
-  is_contaminated.size == words.size and every pool, reading in readings {
+spec fn is_truthful(words: Words, readings: [Reading], is_contaminated: [Bool]) -> Bool {
+  is_contaminated.size == words.count() and every pool, reading in readings {
     reading == :invalid
       or (reading == :positive)
-        == any batch, word in words { word.has(pool) and is_contaminated[batch] }
+        == any batch in 0..words.count() { words.has(batch, pool) and is_contaminated[batch] }
   }
 }
 

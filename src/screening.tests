@@ -1,7 +1,8 @@
 import random
+import ./plain
 
 fn findings_for(pools_of: [List<Size>], readings: [Reading]) -> Findings {
-  interpret(Plan.new(pools_of.map(pools => BitSet.of(pools)), readings.size, 1000, 1), readings)
+  interpret(Plan.new(plain.words_of(pools_of), readings.size, 1000, 1), readings)
 }
 
 // Pools 0 and 1 are the rows, and 2 and 3 the columns.
@@ -45,7 +46,7 @@ test "it agrees with the spec's words, on any results" (seed: u64) {
   // These few pools lie in three different machine words.
   used: List<Size> = [0, 1, 62, 63, 64, 65, 128, 129]
   var pools_of = List<List<Size>>(), readings = List.filled(130, Reading.invalid)
-  for _ in 0..rng.between(1, 8) { pools_of.push(rng.sample(used, rng.between(1, 3)).sorted()) }
+  for _ in 0..rng.between(1, 8) { pools_of.push(rng.sample(used, rng.between(1, 3))) }
   for pool in used { readings[pool] = Reading.all[rng.below(5) % 3] }
 
   batches: List<Size> = List.filled_by(pools_of.size, batch => batch)
@@ -59,7 +60,7 @@ test "it agrees with the spec's words, on any results" (seed: u64) {
   expected = batches.map(batch => {
     if is_clear[batch] { return Verdict.cleared }
     if was_cleared[batch] { return Verdict.withdrawn }
-    for pool in pools_of[batch] {
+    for pool in pools_of[batch].sorted() {
       if readings[pool] == :positive and members[pool].count(other => not is_clear[other]) == 1 {
         return Verdict.implicated(pool)
       }

@@ -1,0 +1,44 @@
+// A batch's word has bit p set if the batch goes into pool p. A word may be thousands of bits wide,
+// with only a few of them set, so it's stored as the positions of those, in any order.
+pub type Word = [u32]
+
+// Every batch's word, end to end.
+pub type Words { pub readonly bits: List<u32> = [], ends: List<Size> = [] }
+  claim every at, end in @ends { end <= @bits.size and (at == 0 or @ends[at - 1] <= end) }
+
+pub fn Words.new() -> Words { Words {} }
+
+// Cuts the bits into words that each have `weight` of them.
+pub fn Words.of_weight(take bits: List<u32>, weight: Size) -> Words {
+  require weight >= 1, bits.size % weight == 0
+
+  ends: List<Size> = List.filled_by(bits.size / weight, batch => (batch + 1) * weight)
+  Words { bits, ends }
+}
+
+pub inline fn Words.count(self) -> Size { @ends.size }
+
+pub inline fn Words.at(self, batch: Int) -> Word {
+  require 0 <= batch < @count()
+
+  @bits[(if batch == 0 { 0 } else { @ends[batch - 1] })..@ends[batch]]
+}
+
+// Says that there's such a batch, and that its word has this pool's bit.
+pub spec fn Words.has(self, batch: Int, pool: Int) -> Bool {
+  0 <= batch < @count() and any bit in @at(batch) { bit == pool }
+}
+
+pub fn Words.add(edit self, word: Word) {
+  @bits.extend(word)
+  @ends.push(@bits.size)
+}
+
+test "words of any weight follow each other" {
+  var words = Words.of_weight([1, 2, 4, 3], 2)
+  words.add([])
+  words.add([70])
+  expect words.count() == 4
+  expect words.at(0) == [1, 2] and words.at(1) == [4, 3]
+  expect words.at(2).is_empty() and words.at(3) == [70]
+}
