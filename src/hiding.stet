@@ -4,18 +4,20 @@
 // The check enumerates subsets for each batch in turn. It grows a group one member at a time, and
 // only passes over the groups that can be seen not to work.
 import bitset { BitSet }
+import ./overlaps
 import ./plan { Plan }
 
 pub data Hiding { batch: Size, group: List<Size> }
 
 // Returns the first batch that a group of at most `plan.positives` others hides, and such a group.
 pub fn find(plan: Plan) -> Hiding? {
+  if plan.positives == 0 { return none }
   pools = plan.pools
 
   // Bit k of a share is set if that batch is in the k-th pool of the one being checked. So however
   // wide the plan's words are, a share nearly always fits in one machine word.
   var shares = List.filled(plan.words.count(), BitSet.new()), rivals = List<Size>()
-  for batch in 0..plan.words.count() {
+  for batch in overlaps.doubtful_batches(plan).list() {
     // The smallest pools come first, since they leave the fewest members to choose from.
     own_pools = plan.words.at(batch).sorted_by(pool => (pools[pool].size, pool))
     for bit, pool in own_pools {

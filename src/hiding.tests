@@ -1,5 +1,6 @@
 import random
 import ./plain
+import ./plain_hiding
 
 fn plan_of(pools_of: [List<Size>], pool_count: Size, positives: Size) -> Plan {
   Plan.new(plain.words_of(pools_of), pool_count, 1000, positives)
@@ -48,5 +49,23 @@ test "it agrees with trying every group" (seed: u64) {
       expect hiding.group.size <= positives
       expect plain.hides(plain.pools_by_batch(plan.words), hiding.group, hiding.batch)
     }
+  }
+}
+
+fn expect_as_before(plan: Plan) {
+  expect find(plan).map(found => (found.batch, found.group)) == plain_hiding.find(plan)
+}
+
+test "it names the batch and the group that the plain enumeration does" (seed: u64) {
+  var rng = random.new(seed)
+  all_pools: List<Size> = List.filled_by(rng.between(10, 60), pool => pool)
+  (weight, spread) = (rng.between(2, 12), rng.between(1, 4))
+  var pools_of = List<List<Size>>()
+  for _ in 0..rng.between(2, 50) {
+    pools_of.push(rng.sample(all_pools, weight + rng.below(spread)))
+  }
+
+  for positives in 1..=6 {
+    expect_as_before(plan_of(pools_of, all_pools.size, positives))
   }
 }
