@@ -4,6 +4,7 @@
 // The check enumerates subsets for each batch in turn. It grows a group one member at a time, and
 // only passes over the groups that can be seen not to work.
 import bitset { BitSet }
+import ./covers { Covers }
 import ./overlaps
 import ./plan { Plan }
 
@@ -12,42 +13,87 @@ pub data Hiding { batch: Size, group: List<Size> }
 // Returns the first batch that a group of at most `plan.positives` others hides, and such a group.
 pub fn find(plan: Plan) -> Hiding? {
   if plan.positives == 0 { return none }
-  pools = plan.pools
-
-  // Bit k of a share is set if that batch is in the k-th pool of the one being checked. So however
-  // wide the plan's words are, a share nearly always fits in one machine word.
-  var shares = List.filled(plan.words.count(), BitSet.new()), rivals = List<Size>()
-  for batch in overlaps.doubtful_batches(plan).list() {
-    // The smallest pools come first, since they leave the fewest members to choose from.
-    own_pools = plan.words.at(batch).sorted_by(pool => (pools[pool].size, pool))
-    for bit, pool in own_pools {
-      for member in pools[pool] {
-        if member == batch { continue }
-        if shares[member].is_empty() { rivals.push(member) }
-        shares[member].add(bit)
-      }
-    }
-
-    everything = BitSet.new().complement(own_pools.size)
-    if cover(everything, plan.positives, rivals, shares) is some(group) {
+  var checker = Checker.new(plan)
+  for batch in overlaps.doubtful_batches(plan).iter() {
+    if checker.group_that_hides(plan, batch) is some(group) {
       return Hiding { batch, group: group.sorted() }
     }
-
-    for rival in rivals { shares[rival].clear() }
-    rivals.clear()
   }
 
   none
 }
 
-// Returns at most `seats` of the rivals whose shares have all the uncovered bits between them.
-fn cover(uncovered: BitSet, seats: Int, rivals: [Size], shares: [BitSet]) -> List<Size>? {
-  first = uncovered.first_from(0) else return List<Size>()
-  if seats == 0 { return none }
+// A batch's rivals are the others in its pools. Bit k of a rival's share is set if it's in the k-th
+// of those. So however wide the plan's words are, a share nearly always fits in one machine word.
+type Checker {
+  rivals: List<u32>,  // The first `rival_count` of these.
+  rival_count: Size = 0,
+  numbers: List<u32>,  // Each batch's place among the rivals, counting from 1, or else 0.
+  covers: Covers = Covers.new(),
+}
 
-  // Some member has to cover at least an equal part of what's left.
-  equal_part = uncovered.count().ceil_div(seats)
-  if not rivals.any(rival => shares[rival].count_shared(uncovered) >= equal_part) { return none }
+fn Checker.new(plan: Plan) -> Checker {
+  zeros = List.filled(plan.words.count(), u32(0))
+  Checker { rivals: zeros, numbers: zeros }
+}
+
+fn Checker.group_that_hides(edit self, plan: Plan, batch: Size) -> List<Size>? {
+  own_pools = smallest_first(plan, plan.words.at(batch))
+  @number_rivals(plan, batch, own_pools)
+  if own_pools.size <= 64 {
+    @covers.reset(@rival_count)
+    each_share_bit(plan, batch, own_pools, (rival, bit) => @covers.add(@numbers[rival] - 1, bit))
+    if not @covers.exists(own_pools.size, plan.positives) { return none }
+  }
+
+  var shares = List.filled(@rival_count, BitSet.new())
+  each_share_bit(plan, batch, own_pools, (rival, bit) => { shares[@numbers[rival] - 1].add(bit) })
+  everything = BitSet.new().complement(own_pools.size)
+  everyone: List<Size> = List.filled_by(shares.size, rival => rival)
+  group = try cover(everything, plan.positives, everyone, shares, edit @covers)
+  group.map(rival => Size(@rivals[rival]))
+}
+
+// The smallest pools come first, since they leave the fewest members to choose from.
+fn smallest_first(plan: Plan, pools: [u32]) -> List<u32> {
+  var keys = pools.map(pool => (u64(plan.pools[pool].size) << 32) | pool)
+  keys.sort()
+  keys.map(key => u32.wrap(key))
+}
+
+inline fn each_share_bit(plan: Plan, batch: Size, own_pools: [u32], visit: fn(u32, Size)) {
+  for bit, pool in own_pools {
+    for member in plan.pools[pool] {
+      if member != batch { visit(member, bit) }
+    }
+  }
+}
+
+fn Checker.number_rivals(edit self, plan: Plan, batch: Size, own_pools: [u32]) {
+  for rival in @rivals[..@rival_count] { @numbers[rival] = 0 }
+  var count: u32 = 0
+  each_share_bit(plan, batch, own_pools, (rival, _) => {
+    // Whether it's new is hard to predict, so there's no branch on that.
+    is_new = u32(Int(@numbers[rival] == 0))
+    @rivals[count] = rival
+    count += is_new
+    @numbers[rival] += is_new * count
+  })
+
+  @rival_count = count
+}
+
+// Returns at most `seats` of the rivals whose shares have all the uncovered bits between them. Of
+// all such groups, it's the first in the order of the bits, and then of the rivals.
+fn cover(
+  uncovered: BitSet,
+  seats: Int,
+  rivals: [Size],
+  shares: [BitSet],
+  edit covers: Covers,
+) -> List<Size>? {
+  first = uncovered.first_from(0) else return List<Size>()
+  if seats == 0 or not may_cover(uncovered, seats, rivals, shares, edit covers) { return none }
 
   // Some member has to cover the first bit, so try each rival that does.
   var untried = copy rivals
@@ -59,8 +105,34 @@ fn cover(uncovered: BitSet, seats: Int, rivals: [Size], shares: [BitSet]) -> Lis
     // A rival with nothing in `rest` adds nothing to this member. It needn't be tried in the
     // member's place either, since the member would do at least as well in any group.
     untried.retain(rival => shares[rival].has_any(rest))
-    if cover(rest, seats - 1, untried, shares) is some(others) { return others + [member] }
+    if cover(rest, seats - 1, untried, shares, edit covers) is some(others) {
+      return others + [member]
+    }
   }
 
   none
+}
+
+// Returns false only if there's no such group. With up to 64 bits to cover, it's exact.
+fn may_cover(
+  uncovered: BitSet,
+  seats: Int,
+  rivals: [Size],
+  shares: [BitSet],
+  edit covers: Covers,
+) -> Bool {
+  // Some member has to cover at least an equal part of what's left.
+  width = uncovered.count()
+  equal_part = width.ceil_div(seats)
+  if not rivals.any(rival => shares[rival].count_shared(uncovered) >= equal_part) { return false }
+  if width > 64 { return true }
+
+  covers.reset(rivals.size)
+  for number, rival in rivals {
+    for bit in shares[rival].iter() {
+      if uncovered.has(bit) { covers.add(number, uncovered.count_in(0, bit)) }
+    }
+  }
+
+  covers.exists(width, seats)
 }

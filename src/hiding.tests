@@ -69,3 +69,12 @@ test "it names the batch and the group that the plain enumeration does" (seed: u
     expect_as_before(plan_of(pools_of, all_pools.size, positives))
   }
 }
+
+test "it does so with words of about 64 pools, and with over 512 rivals" {
+  (batches, pool_count, weight, positives) =
+    each((14, 100, 63, 3), (14, 110, 63, 4), (14, 150, 64, 6), (700, 40, 9, 2))
+  var rng = random.new(batches)
+  all_pools: List<Size> = List.filled_by(pool_count, pool => pool)
+  pools_of = List.filled_by(batches, _ => rng.sample(all_pools, weight + rng.below(4)))
+  expect_as_before(plan_of(pools_of, pool_count, positives))
+}
