@@ -31,10 +31,9 @@ const answer_is_no: u8 = 1
 const bad_input: u8 = 2
 const output_lost: u8 = 3
 
-data Answer { text: Text, exit_code: u8 = 0 }
 data Stop { message: Text, exit_code: u8 }
 
-fn run_plan(options: PlanOptions) -> Answer {
+fn run_plan(options: PlanOptions) -> u8 {
   PlanOptions { batches, tests, dilution, positives } = options
   request = Request { batches, tests, dilution, positives }
   plan = planner.make_plan(request) catch refusal {
@@ -42,7 +41,8 @@ fn run_plan(options: PlanOptions) -> Answer {
   }
 
   heading = "# This plan takes {plan.pool_count} of {tests.with_noun("available test")}.\n"
-  Answer { text: "{heading}# {no_hiding(positives)}\n{plan_file.write(plan)}" }
+  plan_file.write(plan, "{heading}# {no_hiding(positives)}\n", piece => print(piece))
+  0
 }
 
 fn explain(refusal: Refusal, request: Request) -> Text {
@@ -56,25 +56,25 @@ fn explain(refusal: Refusal, request: Request) -> Text {
   }
 }
 
-fn run_check(plan: Plan) -> Answer {
-  found = hiding.find(plan) else return Answer { text: "{no_hiding(plan.positives)}\n" }
-  Answer {
-    text: "Batch {found.batch + 1} can be hidden by {report.batch_list(found.group)}.\n",
-    exit_code: answer_is_no,
+fn run_check(plan: Plan) -> u8 {
+  found = hiding.find(plan) else {
+    print("{no_hiding(plan.positives)}\n")
+    return 0
   }
+
+  print("Batch {found.batch + 1} can be hidden by {report.batch_list(found.group)}.\n")
+  answer_is_no
 }
 
-fn run_decode(plan: Plan, results: cli.FileOrDash) -> Answer {
+fn run_decode(plan: Plan, results: cli.FileOrDash) -> u8 {
   readings = results_file.read(read_text(results.path()), plan.pool_count) catch Mistake(mistake) {
     fail stop_at(results.text(), mistake)
   }
 
   findings = screening.interpret(plan, readings)
   is_all_clear = findings.contradictions.is_empty() and findings.verdicts.all(v => v is :cleared)
-  Answer {
-    text: report.write(plan, findings),
-    exit_code: if is_all_clear { 0 } else { answer_is_no },
-  }
+  print(report.write(plan, findings))
+  if is_all_clear { 0 } else { answer_is_no }
 }
 
 fn no_hiding(positives: Positives) -> Text {
@@ -105,18 +105,19 @@ fn stop_at(file_name: Str, mistake: Mistake) -> Stop {
   Stop { message: "{file_name}{place}: {mistake.message}", exit_code: bad_input }
 }
 
+fn print(bytes: [u8]) {
+  io.write_stdout(bytes) catch e {
+    fail Stop { message: "the output is incomplete: {e}", exit_code: output_lost }
+  }
+}
+
+// Returns the exit code.
 fn run(command: Command) -> u8 {
-  answer = match command {
+  match command {
     :plan(options) => run_plan(options)
     :check(file) => run_check(read_plan(file))
     :decode(file, results) => run_decode(read_plan(file), results)
   }
-
-  io.write_stdout(answer.text) catch e {
-    fail Stop { message: "the output is incomplete: {e}", exit_code: output_lost }
-  }
-
-  answer.exit_code
 }
 
 fn main() -> u8 {

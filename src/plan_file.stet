@@ -7,33 +7,55 @@ import ./words { Word, Words }
 
 const digits_per_limb = 16
 
-pub fn write(plan: Plan) -> Text {
-  var text = "batches {plan.words.count()}\npools {plan.pool_count}\n"
-  text.add("dilution {plan.dilution}\npositives {plan.positives}\n")
+// A plan's text may be a hundred times the size of the plan, so it's passed on in pieces.
+const piece_size = 64 * 1024
 
-  text.add("\n# The batches that go into each pool.\n")
+pub fn write<E>(plan: Plan, heading: Str, emit: fn([u8]) fails E) {
+  var piece = List<u8>()
+  piece.reserve(2 * piece_size)
+  piece.extend("{heading}batches {plan.words.count()}\npools {plan.pool_count}\n")
+  piece.extend("dilution {plan.dilution}\npositives {plan.positives}\n")
+
+  piece.extend("\n# The batches that go into each pool.\n")
   for pool, members in plan.pools {
-    text.add("pool {pool + 1}:")
-    for batch in members { text.add(" {batch + 1}") }
-    text.add("\n")
+    piece.extend("pool ")
+    piece.extend_number(pool + 1, 10)
+    piece.push(':')
+    for batch in members {
+      piece.push(' ')
+      piece.extend_number(Int(batch) + 1, 10)
+    }
+
+    end_line(edit piece, emit)
   }
 
-  text.add("\n# Each batch's word, in hexadecimal. The lowest bit is pool 1.\n")
+  piece.extend("\n# Each batch's word, in hexadecimal. The lowest bit is pool 1.\n")
+  digit_count = plan.pool_count.ceil_div(4)
   for batch in 0..plan.words.count() {
-    text.add("batch {batch + 1}: ")
-    write_word(edit text, plan.words.at(batch), plan.pool_count.ceil_div(4))
-    text.add("\n")
+    piece.extend("batch ")
+    piece.extend_number(batch + 1, 10)
+    piece.extend(": ")
+    write_word(edit piece, plan.words.at(batch), digit_count)
+    end_line(edit piece, emit)
   }
 
-  text
+  emit(piece)
 }
 
-fn write_word(edit text: Text, word: Word, digits: Size) {
-  bits = BitSet.of(word.map(pool => Size(pool)))
-  limbs = bits.key()  // This leaves off the high limbs that are zero.
-  for at in reverse 0..digits.ceil_div(digits_per_limb) {
-    limb = if at < limbs.size { limbs[at] } else { 0 }
-    text.add(limb.hex(min(digits - at * digits_per_limb, digits_per_limb)))
+inline fn end_line<E>(edit piece: List<u8>, emit: fn([u8]) fails E) {
+  piece.push('\n')
+  if piece.size >= piece_size {
+    emit(piece)
+    piece.clear()
+  }
+}
+
+inline fn write_word(edit piece: List<u8>, word: Word, digit_count: Size) {
+  piece.grow_by(digit_count, '0')
+  for pool in word {
+    edit digit = piece[piece.size - 1 - pool / 4]
+    value = (digit & 15) + 9 * (digit >> 6)
+    digit = "0123456789abcdef".bytes[value | (u8(1) << (pool % 4))]
   }
 }
 

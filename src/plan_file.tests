@@ -1,7 +1,22 @@
 import ./plain
+import ./plain_plan_file
+
+fn text_of(plan: Plan) -> Text {
+  var bytes = List<u8>()
+  write(plan, "", piece => bytes.extend(piece))
+  text = bytes.utf8_lossy()
+  expect text == plain_plan_file.write(plan)
+  text
+}
+
+test "a plan of several pieces reads back" {
+  pools_of: List<List<Size>> = List.filled_by(300, batch => [batch, 1999 - batch * 5])
+  plan = Plan.new(plain.words_of(pools_of), 2000, 2, 1)
+  expect read(text_of(plan)).pools == plan.pools
+}
 
 test "a wide word is written in full, with its highest pool first" {
-  text = write(Plan.new(plain.words_of([[0, 63, 64], [4], [68]]), 69, 1, 0))
+  text = text_of(Plan.new(plain.words_of([[0, 63, 64], [4], [68]]), 69, 1, 0))
   expect text.lines().last_items(3)
     == ["batch 1: 018000000000000001", "batch 2: 000000000000000010", "batch 3: 100000000000000000"]
 }
@@ -12,7 +27,7 @@ test "a plan reads back as it was written" (first: Pool, others: List<(Pool, Poo
   words = plain.words_of(([(first, first)] + others).map(((a, b)) => [Size(a), Size(b)]))
   highest = words.bits.max() else panic("there's a first word")
   plan = Plan.new(words, highest + 1 + spare, words.count(), spare)
-  again = read(write(plan))
+  again = read(text_of(plan))
   expect again.pools == plan.pools and again.words.count() == words.count()
   expect again.dilution == plan.dilution and again.positives == plan.positives
 }
@@ -68,7 +83,7 @@ test "a huge count is refused before any memory is set aside for it" {
 
 test "damage to a plan never changes its pools unnoticed" (position: u16, new_byte: u8?) {
   plan = Plan.new(plain.words_of([[0, 4], [1, 4], [2, 3]]), 5, 2, 1)
-  var bytes = write(plan).into_bytes()
+  var bytes = text_of(plan).into_bytes()
   at = Int(position) % bytes.size
   if new_byte is some(byte) { bytes[at] = byte } else { bytes.truncate(at) }
   damaged = read(bytes.utf8_lossy()) catch _ { return }
