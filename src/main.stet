@@ -86,9 +86,18 @@ fn no_hiding(positives: Positives) -> Text {
 }
 
 fn read_plan(file: cli.File) -> Plan {
-  plan_file.read(read_text(file.path())) catch Mistake(mistake) {
-    fail stop_at(file.text(), mistake)
+  parse_plan(file.path()) catch e {
+    match e {
+      Mistake(mistake) => fail stop_at(file.text(), mistake)
+      io.Error(error) => fail Stop { message: "{error}", exit_code: bad_input }
+    }
   }
+}
+
+fn parse_plan(path: Path) -> Plan {
+  var parser = plan_file.Parser.new()
+  io.reader(path).each_line(line => parser.add_line(line))
+  parser.finish()
 }
 
 // Reads standard input if there's no path. Only a comment can get away with not being UTF-8.

@@ -1,11 +1,9 @@
 // The text of a plan, which is both the technician's worksheet and what the results are read
 // against.
-import bitset { BitSet }
-import ./lines { Line, Mistake, file_mistake }
+import masks
+import ./lines { Mistake, file_mistake }
 import ./plan { Flaw, Plan }
 import ./words { Word, Words }
-
-const digits_per_limb = 16
 
 // A plan's text may be a hundred times the size of the plan, so it's passed on in pieces.
 const piece_size = 64 * 1024
@@ -61,27 +59,50 @@ inline fn write_word(edit piece: List<u8>, word: Word, digit_count: Size) {
 
 // A plan that's written by hand may leave out its pool lines. If it has them, they have to agree
 // with the words, since the technician follows the one and the results are read against the other.
-pub fn read(text: Str) -> Plan {
-  all = lines.split(text)
-  batch_count = read_setting(all, 0, "batches", 1)
-  pool_count = read_setting(all, 1, "pools", 1)
-  dilution = read_setting(all, 2, "dilution", 1)
-  positives = read_setting(all, 3, "positives", 0)
+pub type Parser {
+  line_number: Int = 0,
+  settings: List<Int> = [],  // The values so far, in the order of `Setting`.
+  words: Words = Words.new(),
+  pool_lines: List<PoolLine> = [],
+  listed: List<u32> = [],  // The numbers on the pool lines, with 0 for any that's too large.
+  scratch: List<u32> = [],
+}
 
-  var words = Words.new(), pool_lines = List<Line>()
-  for line in all[4..] {
-    match line.keyword {
-      "batch" => {
-        check_label(line, words.count() + 1)
-        words.add(read_word(line, pool_count.ceil_div(4)))
-      }
-      "pool" => {
-        check_label(line, pool_lines.size + 1)
-        pool_lines.push(line)
-      }
-      else => fail line.mistake("expected a line that begins with batch or pool")
-    }
+table Setting | least: Int {
+  batches     | 1
+  pools       | 1
+  dilution    | 1
+  positives   | 0
+}
+
+// Its numbers stop at `end` in the parser's list.
+data PoolLine { line_number: Int, end: Size, is_numeric: Bool }
+
+pub fn Parser.new() -> Parser { Parser {} }
+
+pub fn Parser.add_line(edit self, line: [u8]) {
+  @line_number += 1
+  content = if @line_number == 1 { line.strip_prefix("\u{feff}") else line } else { line }
+  (keyword, rest) = first_field(content)
+  if keyword.is_empty() { return }
+
+  if Setting.all.get(@settings.size) is some(setting) {
+    @add_setting(setting, keyword, rest)
+  } else if keyword == "batch".bytes {
+    @add_word(after_label(rest, "batch", @words.count() + 1, @line_number))
+  } else if keyword == "pool".bytes {
+    numbers = after_label(rest, "pool", @pool_lines.size + 1, @line_number)
+    is_numeric = read_numbers(numbers, edit @listed)
+    @pool_lines.push(PoolLine { line_number: @line_number, end: @listed.size, is_numeric })
+  } else {
+    fail @mistake("expected a line that begins with batch or pool")
   }
+}
+
+pub fn Parser.finish(take self) -> Plan {
+  Parser { settings, words, pool_lines, listed, .. } = take self
+  [batch_count, pool_count, dilution, positives] = settings
+    else fail file_mistake("the plan ends before its {Setting.all[settings.size].name} line")
 
   if words.count() != batch_count {
     fail file_mistake("expected {batch_count.with_noun("batch line")}, but found {words.count()}")
@@ -92,58 +113,173 @@ pub fn read(text: Str) -> Plan {
     fail file_mistake(describe(flaw, dilution))
   }
 
-  if not pool_lines.is_empty() { check_pool_lines(pool_lines, plan) }
+  if not pool_lines.is_empty() { check_pool_lines(pool_lines, listed, plan) }
   plan
 }
 
-fn read_setting(all: [Line], at: Size, name: Str, least: Int) -> Int {
-  line = all.get(at) else fail file_mistake("the plan ends before its {name} line")
-  if line.keyword == name and line.fields is [digits] {
-    if digits.parse_digits(10) is some(number) and number >= least { return number }
-  }
+fn Parser.mistake(self, message: Str) -> Mistake { Mistake { line_number: @line_number, message } }
 
-  fail line.mistake("expected \"{name} N\", where N is at least {least}")
+// Returns the first field and what follows it. The field is empty if there's only a comment left.
+inline fn first_field(text: [u8]) -> ([u8], [u8]) {
+  var start = 0
+  while start < text.size and text[start].is_space() { start += 1 }
+  var end = start
+  while end < text.size and not text[end].is_space() and text[end] != '#' { end += 1 }
+  (text[start..end], text[end..])
 }
 
-fn check_label(line: Line, number: Int) {
-  if line.fields.first() != "{number}:" {
-    fail line.mistake("expected \"{line.keyword} {number}:\"")
+fn Parser.add_setting(edit self, setting: Setting, keyword: [u8], rest: [u8]) {
+  value = rest.cut('#').0.trim().parse_digits(10)
+  if keyword == setting.name.bytes and value is some(number) and number >= setting.least {
+    @settings.push(number)
+  } else {
+    fail @mistake("expected \"{setting.name} N\", where N is at least {setting.least}")
   }
+}
+
+inline fn after_label(text: [u8], keyword: Str, number: Int, line_number: Int) -> [u8] {
+  (label, rest) = first_field(text)
+  if label.strip_suffix(":") is some(digits) and digits.parse_digits(10) == number {
+    if digits[0] != '0' { return rest }
+  }
+
+  fail Mistake { line_number, message: "expected \"{keyword} {number}:\"" }
 }
 
 // A word has to be its full width, or one that was cut short would read as a different word.
-fn read_word(line: Line, digit_count: Int) -> List<u32> {
-  bad_word = line.mistake("expected a word of {digit_count.with_noun("hexadecimal digit")}")
-  [_, digits] = line.fields else fail bad_word
-  if digits.size != digit_count { fail bad_word }
-
-  var limbs = List.filled(digit_count.ceil_div(digits_per_limb), u64(0))
-  for at, digit in digits.bytes {
-    value = digit.to_digit(16) else fail bad_word
-    place = digit_count - 1 - at
-    limbs[place / digits_per_limb] |= u64(value) << (4 * (place % digits_per_limb))
+fn Parser.add_word(edit self, text: [u8]) {
+  digit_count = @settings[Int(Setting.pools)].ceil_div(4)
+  trimmed = text.trim()
+  digits = if trimmed.size > digit_count { trimmed.cut('#').0.trim() } else { trimmed }
+  if digits.size == digit_count and read_bits(digits, edit @scratch) is some(count) {
+    @words.add(@scratch[..count])
+  } else {
+    fail @mistake("expected a word of {digit_count.with_noun("hexadecimal digit")}")
   }
-
-  BitSet.of_words(limbs).list().map(pool => u32(pool))
 }
 
-fn check_pool_lines(pool_lines: [Line], plan: Plan) {
+// What each byte means as a hexadecimal digit.
+data Digit { bits: [u32; 4] = [0; 4], count: u8 = 0, is_valid: Bool = false }
+
+const digit_table = make_digit_table()
+
+fn make_digit_table() -> [Digit; 256] {
+  var digits = [Digit {}; 256]
+  for byte, edit digit in digits {
+    value = u8(byte).to_digit(16) else continue
+    digit.is_valid = true
+    for bit in 0..4 {
+      if (value >> bit) & 1 == 0 { continue }
+      digit.bits[digit.count] = u32(bit)
+      digit.count += 1
+    }
+  }
+
+  digits
+}
+
+// Puts the positions of a hexadecimal number's set bits at the start of `bits`, and returns how
+// many there are. Most digits are 0, and it passes over those 64 at a time.
+simd fn read_bits(digits: [u8], edit bits: List<u32>) -> Size? {
+  var count: Size = 0
+  for start in 0..digits.size by 64 {
+    var used = nonzero_digits(digits[start..])
+    if used == 0 { continue }
+    if bits.size < count + 4 * 64 { bits.grow_by(2 * 4 * 64, 0) }
+    while used != 0 {
+      at = start + masks.first_set_bit(used)
+      digit = digit_table[digits[at]]
+      if not digit.is_valid { return none }
+      lowest = u32(4 * (digits.size - 1 - at))
+      edit next = bits[count..count + 4]
+      for k in 0..4 { next[k] = lowest | digit.bits[k] }
+      count += digit.count
+      used = masks.clear_first_set_bit(used)
+    }
+  }
+
+  count
+}
+
+// Returns a bit for each of the first 64 bytes that isn't the digit 0.
+inline fn nonzero_digits(digits: [u8]) -> u64 {
+  if digits.size >= 64 { return masks.bitmask_x64(k => digits[k] != '0') }
+  var used: u64 = 0
+  if digits.size < 16 {
+    for at, digit in digits { used |= u64(Int(digit != '0')) << at }
+    return used
+  }
+
+  for start in 0..digits.size by 16 {
+    at = min(start, digits.size - 16)
+    used |= u64(masks.bitmask_x16(k => digits[at + k] != '0')) << at
+  }
+
+  used
+}
+
+// Appends the line's numbers. Returns false if it has anything else.
+fn read_numbers(text: [u8], edit numbers: List<u32>) -> Bool {
+  var at: Size = 0
+  loop {
+    while text.le64(at) is some(bytes) and short_number(bytes) is some((number, size)) {
+      numbers.push(number)
+      at += size
+    }
+
+    (field, rest) = first_field(text[at..])
+    if field.is_empty() { return true }
+    number = field.parse_digits(10) else return false
+    numbers.push(u32.of(number) else 0)
+    at = text.size - rest.size
+  }
+}
+
+// If eight bytes begin with digits between two spaces, returns their value and where they end.
+inline fn short_number(bytes: u64) -> (u32, Size)? {
+  values = (bytes >> 8) ^ 0x3030_3030_3030_3030
+  others = (values | (values +% 0x7676_7676_7676_7676)) & 0x8080_8080_8080_8080
+  count = others.trailing_zeros() / 8
+  if u8.wrap(bytes) != ' ' or not (1 <= count <= 6) or u8.wrap(bytes >> (8 * count + 8)) != ' ' {
+    return none
+  }
+
+  // Each product joins neighbors: digits into pairs, pairs into fours, and those into the number.
+  pairs = (((values <<% (64 - 8 * count)) *% ((10 << 8) + 1)) >> 8) & 0x00ff_00ff_00ff_00ff
+  fours = ((pairs *% ((100 << 16) + 1)) >> 16) & 0x0000_ffff_0000_ffff
+  (u32((fours *% ((10_000 << 32) + 1)) >> 32), count + 1)
+}
+
+fn check_pool_lines(pool_lines: [PoolLine], listed: [u32], plan: Plan) {
   if pool_lines.size != plan.pool_count {
     expected = plan.pool_count.with_noun("pool line")
     fail file_mistake("expected {expected} or none, but found {pool_lines.size}")
   }
 
+  var start = 0
   for pool, members in plan.pools {
-    line = pool_lines[pool]
-    listed = line.fields[1..].map(field => {
-      number = field.parse_digits(10) else fail line.mistake("expected only batch numbers")
-      number - 1
-    })
-
-    if listed.sorted() != members.map(batch => Int(batch)) {
-      fail line.mistake("pool {pool + 1} doesn't match the batches' words")
+    PoolLine { line_number, end, is_numeric } = pool_lines[pool]
+    if not is_numeric {
+      fail Mistake { line_number, message: "expected only batch numbers" }
     }
+
+    numbers = listed[start..end]
+    if not names(numbers, members) and not names(numbers.sorted(), members) {
+      fail Mistake { line_number, message: "pool {pool + 1} doesn't match the batches' words" }
+    }
+
+    start = end
   }
+}
+
+// Returns true if the numbers name just these batches, in order.
+fn names(numbers: [u32], batches: [u32]) -> Bool {
+  if numbers.size != batches.size { return false }
+  for at, batch in batches {
+    if numbers[at] != Int(batch) + 1 { return false }
+  }
+
+  true
 }
 
 fn describe(flaw: Flaw, dilution: Int) -> Text {

@@ -1,3 +1,4 @@
+import random
 import ./plain
 import ./plain_plan_file
 
@@ -7,6 +8,88 @@ fn text_of(plan: Plan) -> Text {
   text = bytes.utf8_lossy()
   expect text == plain_plan_file.write(plan)
   text
+}
+
+fn parse(bytes: [u8]) -> Plan {
+  var parser = Parser.new()
+  for line in bytes.lines() { parser.add_line(line) }
+  parser.finish()
+}
+
+// Parses a file, and checks that the plain reader makes the same of it.
+fn read(bytes: [u8]) -> Plan {
+  expected = plain_plan_file.read(bytes.utf8_lossy()) catch mistake {
+    var found: Mistake? = none
+    _ = parse(bytes) catch other { found = other }
+    expect found == mistake
+    fail mistake
+  }
+
+  plan = parse(bytes) catch _ {
+    panic("the parser refuses a plan that the plain reader accepts")
+  }
+
+  expect plain_plan_file.write(plan) == plain_plan_file.write(expected)
+  plan
+}
+
+const scraps: List<Text> = [
+  " ",
+  "\t",
+  "\r",
+  "\n",
+  "\u{b}",
+  "\u{c}",
+  "#",
+  " # é",
+  "é",
+  "\u{feff}",
+  ":",
+  "/",
+  "0",
+  "00000",
+  "1",
+  " 1",
+  "F",
+  "g",
+  "4294967296",
+  "99999999999999999999",
+  "pool",
+  "batch",
+]
+
+test "it reads an edited plan as the plain reader does" (seed: u64) {
+  var rng = random.new(seed)
+  all_pools: List<Size> = List.filled_by(rng.between(1, [8, 70, 300][rng.below(3)]), pool => pool)
+  pools_of = List.filled_by(rng.between(1, 12), _ => {
+    rng.sample(all_pools, rng.between(1, all_pools.size))
+  })
+
+  text = text_of(Plan.new(plain.words_of(pools_of), all_pools.size, 12, 1))
+  var bytes = text.into_bytes()
+  for _ in 0..rng.below(3) {
+    at = rng.below(bytes.size)
+    bytes = concat([bytes[..at], scraps[rng.below(scraps.size)].bytes, bytes[at + rng.below(2)..]])
+  }
+
+  _ = read(bytes) catch _ {}
+}
+
+test "it reads a small plan as the plain reader does, with any scrap put anywhere" {
+  scrap = each(scraps)
+  text =
+    "batches 2\npools 5\ndilution 2\npositives 0\npool 1: 1 2       \npool 2:\npool 3:\npool 4:\n"
+      + "pool 5: 2\nbatch 1: 01\nbatch 2: 11"
+  for at in 0..=text.size {
+    _ = read(concat([text.bytes[..at], scrap.bytes, text.bytes[at..]])) catch _ {}
+  }
+}
+
+test "numbers of any length are read" (numbers: List<(u32, u8)>) {
+  expected = numbers.map(((number, shift)) => number >> (shift % 32))
+  var found = List<u32>()
+  expect read_numbers(expected.map(number => " {number}").join(""), edit found)
+  expect found == expected
 }
 
 test "a plan of several pieces reads back" {
@@ -86,6 +169,6 @@ test "damage to a plan never changes its pools unnoticed" (position: u16, new_by
   var bytes = text_of(plan).into_bytes()
   at = Int(position) % bytes.size
   if new_byte is some(byte) { bytes[at] = byte } else { bytes.truncate(at) }
-  damaged = read(bytes.utf8_lossy()) catch _ { return }
+  damaged = read(bytes) catch _ { return }
   expect damaged.pools == plan.pools
 }
