@@ -1,7 +1,7 @@
 // Chooses the smallest layout that any design offers, and checks it before it becomes a plan.
-import ./designs/layout { Layout }
-import ./designs/packing
+import ./designs/packing { Packing }
 import ./designs/polynomials
+import ./designs/runs
 import ./designs/subsets
 import ./hiding
 import ./plan { Dilution, Plan, Positives }
@@ -16,6 +16,12 @@ pub data Request { batches: BatchCount, tests: TestCount, dilution: Dilution, po
 pub type Refusal =
   | no_room(needed: Int)  // The pools can't even hold every batch once.
   | too_few_tests(needed: Int, positives_that_fit: Int)
+
+// What a design proposes. Only the one that's chosen is laid out, and that's checked before it's
+// used.
+data Proposal { pool_count: Size, design: Design }
+
+type Design = runs(size: Int) | subsets(subsets.Shape) | coded(polynomials.Shape) | packed(Packing)
 
 pub fn make_plan(request: Request) -> Plan {
   tested claim if succeeds {
@@ -35,8 +41,7 @@ pub fn make_plan(request: Request) -> Plan {
     fail Refusal.too_few_tests(best.pool_count, positives_that_fit(request))
   }
 
-  var words = Words.new()
-  for pools in best.pools_by_batch { words.add(pools.map(pool => u32(pool))) }
+  words = best.design.lay_out(request.batches)
   if words.count() != request.batches { panic("a design has the wrong number of batches") }
   plan = Plan.new(words, best.pool_count, request.dilution, request.positives) catch _ {
     panic("a design overfills a pool or leaves a batch out")
@@ -46,21 +51,37 @@ pub fn make_plan(request: Request) -> Plan {
   plan
 }
 
-fn smallest_layout(request: Request) -> Layout {
+fn Design.lay_out(self, batches: Size) -> Words {
+  match self {
+    :runs(size) => runs.lay_out(batches, size)
+    :subsets(shape) => shape.lay_out(batches)
+    :coded(shape) => shape.lay_out(batches)
+    :packed(found) => found.lay_out()
+  }
+}
+
+fn smallest_layout(request: Request) -> Proposal {
   Request { batches, positives, .. } = request
   dilution = min(request.dilution, batches)
-  if positives == 0 { return layout.in_runs(batches, dilution) }
+  if positives == 0 {
+    return Proposal { pool_count: batches.ceil_div(dilution), design: :runs(dilution) }
+  }
 
   // A batch with no pool to itself has to be in more pools than there are positives. So unless a
   // pool holds more batches than that, pooling saves nothing.
-  alone = layout.in_runs(batches, 1)
-  if dilution - 1 <= positives { return alone }
+  var best = Proposal { pool_count: batches, design: :runs(1) }
+  if dilution - 1 <= positives { return best }
   if positives == 1 {
-    return subsets.design(batches, dilution, alone.pool_count) else alone
+    shape = subsets.design(batches, dilution, best.pool_count) else return best
+    return Proposal { pool_count: shape.pool_count, design: :subsets(shape) }
   }
 
-  coded = polynomials.design(batches, dilution, positives, alone.pool_count) else alone
-  packing.design(batches, dilution, positives, coded.pool_count) else coded
+  if polynomials.design(batches, dilution, positives, best.pool_count) is some(shape) {
+    best = Proposal { pool_count: shape.pool_count(batches), design: :coded(shape) }
+  }
+
+  found = packing.design(batches, dilution, positives, best.pool_count) else return best
+  Proposal { pool_count: found.pool_count, design: :packed(found) }
 }
 
 // Returns how many positives the tests would do for, when they do for none but not for the request.

@@ -38,7 +38,23 @@ pub fn Field.new(order: Int) -> Field {
   panic("every finite field has a primitive polynomial")
 }
 
-pub fn Field.add(self, a: Int, b: Int) -> Int { add_multiple(a, b, 1, @prime) }
+// Sets `sums[b]` to a + b, for every element b. Each digit of b repeats the sums for those below
+// it.
+pub fn Field.list_sums(self, a: Int, edit sums: [u32]) {
+  require sums.size == @logs.size
+
+  sums[0] = 0
+  var place = 1
+  while place < sums.size {
+    own = a / place % @prime
+    for digit in reverse 0..@prime {
+      high = u32((own + digit - (if own + digit >= @prime { @prime } else { 0 })) * place)
+      for low in 0..place { sums[digit * place + low] = high + sums[low] }
+    }
+
+    place *= @prime
+  }
+}
 
 pub fn Field.multiply(self, a: Int, b: Int) -> Int {
   if a == 0 or b == 0 { 0 } else { @powers[(@logs[a] + @logs[b]) % @powers.size] }

@@ -1,3 +1,5 @@
+fn Field.add(self, a: Int, b: Int) -> Int { add_multiple(a, b, 1, @prime) }
+
 test "only the powers of primes are orders" {
   orders = List.filled_by(31, i => i + 2).filter(order => prime_of(order) is not none)
   expect orders == [2, 3, 4, 5, 7, 8, 9, 11, 13, 16, 17, 19, 23, 25, 27, 29, 31, 32]
@@ -10,6 +12,9 @@ test "the laws of a field hold" {
   for a in elements {
     expect field.add(a, 0) == a and field.multiply(a, 1) == a
     expect elements.map(b => field.add(a, b)).sorted() == elements
+    var sums = List.filled(order, u32(0))
+    field.list_sums(a, edit sums)
+    expect sums == elements.map(b => u32(field.add(a, b)))
     expect a == 0 or elements.map(b => field.multiply(a, b)).sorted() == elements
     for b in elements {
       for c in elements {

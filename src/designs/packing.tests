@@ -1,3 +1,5 @@
+import ../plain
+
 test "it reaches the bound, keeps the limit, and no two batches share two pools" {
   (batches, dilution, positives, fewest) = each(
     (12, 4, 2, 9),  // This is the affine plane of order 3.
@@ -6,7 +8,7 @@ test "it reaches the bound, keeps the limit, and no two batches share two pools"
     (100, 5, 3, 80),
   )
   layout = design(batches, dilution, positives, batches) else panic("there's a smaller layout")
-  all = layout.pools_by_batch
+  all = plain.pools_by_batch(layout.lay_out())
   expect layout.pool_count == fewest and all.size == batches
   for pool in 0..fewest { expect all.count(pools => pools.has(pool)) <= dilution }
   for batch, own in all {

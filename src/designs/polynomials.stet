@@ -2,10 +2,10 @@
 // coefficients over a field. The pools come in layers, one for each of some points, and a batch
 // goes into the pool for its value at that point. Two polynomials agree at no more than k - 1
 // points, so with d(k - 1) + 1 layers, d batches can't cover all of another's pools.
+import ../words { Words }
 import ./field { Field }
-import ./layout { Layout }
 
-data Shape {
+pub data Shape {
   order: Int,  // The field's size, which is also the number of pools in a layer.
   points: Int,
   // The leading coefficient can serve as one more point. It stays the same for this many batches in
@@ -14,15 +14,15 @@ data Shape {
   pooled: Int,  // Any batches after these are tested alone.
 }
 
-// Returns the smallest such layout, if it has fewer pools than `to_beat`.
-pub fn design(batches: Size, dilution: Int, positives: Int, to_beat: Size) -> Layout? {
+// Returns the shape of the smallest such layout, if it has fewer pools than `to_beat`.
+pub fn design(batches: Size, dilution: Int, positives: Int, to_beat: Size) -> Shape? {
   require positives >= 2, 1 <= dilution <= batches
 
   var best: Shape? = none, fewest = Int(to_beat), order = positives
   while order <= fewest / positives {
     if field.prime_of(order) is not none {
       for shape in shapes(order, batches, dilution, positives) {
-        pool_count = shape.shared_pool_count() + batches - shape.pooled
+        pool_count = shape.pool_count(batches)
         if pool_count < fewest { (best, fewest) = (shape, pool_count) }
       }
     }
@@ -30,7 +30,7 @@ pub fn design(batches: Size, dilution: Int, positives: Int, to_beat: Size) -> La
     order += 1
   }
 
-  best.map(shape => shape.lay_out(batches))
+  best
 }
 
 fn shapes(order: Int, batches: Size, dilution: Int, positives: Int) -> List<Shape> {
@@ -56,30 +56,31 @@ fn Shape.shared_pool_count(self) -> Int {
   @points * @order + if @leading_run is some(run) { @pooled.ceil_div(run) } else { 0 }
 }
 
-fn Shape.lay_out(self, batches: Size) -> Layout {
-  arithmetic = Field.new(@order)
-  var pools_by_batch = List<List<Size>>(), pool_count = @shared_pool_count()
-  for batch in 0..@pooled {
-    var pools: List<Size> = List.filled_by(@points, point => {
-      point * @order + value_at(point, batch, @order, arithmetic)
-    })
-
-    if @leading_run is some(run) { pools.push(@points * @order + batch / run) }
-    pools_by_batch.push(pools)
-  }
-
-  for _ in @pooled..batches {
-    pools_by_batch.push([pool_count])
-    pool_count += 1
-  }
-
-  Layout { pool_count, pools_by_batch }
-}
+pub fn Shape.pool_count(self, batches: Size) -> Size { @shared_pool_count() + batches - @pooled }
 
 // The coefficients are the digits of the batch's number. The constant is the lowest, so each
 // `order` batches in a row go into different pools of a layer, and the pools fill evenly.
-fn value_at(point: Int, batch: Size, order: Int, arithmetic: Field) -> Int {
-  if batch == 0 { return 0 }
-  higher = value_at(point, batch / order, order, arithmetic)
-  arithmetic.add(arithmetic.multiply(higher, point), batch % order)
+pub fn Shape.lay_out(self, batches: Size) -> Words {
+  arithmetic = Field.new(@order)
+  weight = @points + Int(@leading_run is not none)
+  var bits = List.filled(@pooled * weight, u32(0)), values = List.filled(@order, u32(0))
+  for first in 0..@pooled by @order {
+    count = min(@order, @pooled - first)
+    for point in 0..@points {
+      // The higher coefficients make an earlier batch's polynomial, whose value is known by now.
+      layer = u32(point * @order)
+      higher = if first == 0 { 0 } else { bits[first / @order * weight + point] - layer }
+      arithmetic.list_sums(arithmetic.multiply(higher, point), edit values)
+      for at, value in values[..count] { bits[(first + at) * weight + point] = layer + value }
+    }
+
+    if @leading_run is some(run) {
+      pool = u32(@points * @order + first / run)
+      for batch in first..first + count { bits[batch * weight + @points] = pool }
+    }
+  }
+
+  var words = Words.of_weight(bits, weight)
+  for pool in @shared_pool_count()..@pool_count(batches) { words.add([u32(pool)]) }
+  words
 }

@@ -7,7 +7,6 @@ import hint
 import masks
 import random { Rng }
 import cpu/simd512
-import ./layout { Layout }
 
 // This bounds the search's tables, and not the plan. A larger plan is left to the polynomials.
 pub const most_pools = 2048
@@ -40,7 +39,7 @@ type Cell = Size where it < 1 << 24
 pub type Search {
   pool_count: PoolCount,
   weight: Weight,
-  places: List<u16>,  // Each place's pool.
+  pub readonly places: List<u16>,  // Each place's pool.
   cells: List<u8>,
   clashes: Int,  // The sum, over pairs of pools, of the batches that they share after the first.
 
@@ -441,11 +440,4 @@ inline fn Search.move(
   @cells[cell] = @cells[cell] +% u8.wrap(gained)
   @clashes -= gained
   @set_pool(place, cell, to)
-}
-
-pub fn Search.layout(self) -> Layout {
-  Layout {
-    pool_count: @pool_count,
-    pools_by_batch: @places.chunks(@weight).map(pools => pools.map(pool => Size(pool))),
-  }
 }

@@ -31,7 +31,7 @@ test "the count of clashes stays exact as batches trade places" (effort: u16) {
   var search = Search.new(10, 7, 3)
   _ = search.untangle(effort)
 
-  all = search.layout().pools_by_batch
+  all = search.places.chunks(3).map(pools => pools.map(pool => Int(pool)))
   var clashes = 0
   for a in 0..7 {
     for b in 0..a {

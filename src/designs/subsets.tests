@@ -1,7 +1,37 @@
+import ../plain
+
+// The layout as it was before it was tuned, which keeps a set of the subsets so far.
+fn plain_layout(batches: Size, pool_count: Size, weight: Size) -> List<List<Size>> {
+  require 1 <= weight < pool_count
+
+  var chosen = Set<List<Size>>(), subset: List<Size> = List.filled_by(weight, pool => pool)
+  run = copy subset
+  runs = Set.of(List.filled_by(pool_count, turn => rotated(run, turn, pool_count)))
+  while batches - chosen.size > pool_count {
+    advance(edit subset, pool_count)
+    if runs.has(subset) or chosen.has(subset) { continue }
+    for turn in 0..pool_count { chosen.add(rotated(subset, turn, pool_count)) }
+  }
+
+  // Runs are laid end to end. When they come back to where they began, they move on by one pool.
+  runs_per_lap = pool_count / pool_count.gcd(weight)
+  for i in 0..batches - chosen.size {
+    chosen.add(rotated(run, i * weight + i / runs_per_lap, pool_count))
+  }
+
+  chosen.keys()
+}
+
+fn rotated(subset: [Size], turn: Size, pool_count: Size) -> List<Size> {
+  subset.map(pool => Size((pool + turn) % pool_count)).sorted()
+}
+
 test "any number of the subsets can be chosen, with even loads" {
   (pool_count, weight, most) = each((4, 2, 6), (6, 3, 20), (7, 3, 35), (8, 4, 70), (9, 3, 84))
   for batches in 1..=most {
-    subsets = balanced(batches, pool_count, weight).pools_by_batch
+    words = Shape { pool_count, weight }.lay_out(batches)
+    subsets = plain.pools_by_batch(words).map(pools => pools.map(pool => Size(pool)).sorted())
+    expect subsets == plain_layout(batches, pool_count, weight)
     expect subsets.size == batches and Set.of(subsets).size == batches
     expect subsets.all(subset => Set.of(subset).size == weight)
     for pool in 0..pool_count {
