@@ -1,5 +1,5 @@
 // Chooses the smallest layout that any design offers, and checks it before it becomes a plan.
-import ./designs/packing { Packing }
+import ./designs/packing { Attempts }
 import ./designs/polynomials
 import ./designs/runs
 import ./designs/subsets
@@ -21,7 +21,7 @@ pub type Refusal =
 // used.
 data Proposal { pool_count: Size, design: Design }
 
-type Design = runs(size: Int) | subsets(subsets.Shape) | coded(polynomials.Shape) | packed(Packing)
+type Design = runs(size: Int) | subsets(subsets.Shape) | coded(polynomials.Shape) | packed
 
 pub fn make_plan(request: Request) -> Plan {
   tested claim if succeeds {
@@ -36,14 +36,9 @@ pub fn make_plan(request: Request) -> Plan {
   fewest = request.batches.ceil_div(request.dilution)
   if fewest > request.tests { fail Refusal.no_room(fewest) }
 
-  best = smallest_layout(request)
-  if best.pool_count > request.tests {
-    fail Refusal.too_few_tests(best.pool_count, positives_that_fit(request))
-  }
-
-  words = best.design.lay_out(request.batches)
+  (pool_count, words) = lay_out_smallest(request)
   if words.count() != request.batches { panic("a design has the wrong number of batches") }
-  plan = Plan.new(words, best.pool_count, request.dilution, request.positives) catch _ {
+  plan = Plan.new(words, pool_count, request.dilution, request.positives) catch _ {
     panic("a design overfills a pool or leaves a batch out")
   }
 
@@ -51,16 +46,33 @@ pub fn make_plan(request: Request) -> Plan {
   plan
 }
 
-fn Design.lay_out(self, batches: Size) -> Words {
-  match self {
-    :runs(size) => runs.lay_out(batches, size)
-    :subsets(shape) => shape.lay_out(batches)
-    :coded(shape) => shape.lay_out(batches)
-    :packed(found) => found.lay_out()
+fn lay_out_smallest(request: Request) -> (Size, Words) {
+  var attempts = packing.make_attempts(request.batches, (edit known) => {
+    _ = choose(request, edit known) catch _ {}
+  })
+
+  Proposal { pool_count, design } = choose(request, edit attempts)
+  words = match design {
+    :runs(size) => runs.lay_out(request.batches, size)
+    :subsets(shape) => shape.lay_out(request.batches)
+    :coded(shape) => shape.lay_out(request.batches)
+    :packed => attempts.lay_out(pool_count, request.positives)
   }
+
+  (pool_count, words)
 }
 
-fn smallest_layout(request: Request) -> Proposal {
+fn choose(request: Request, edit attempts: Attempts) -> Proposal {
+  best = propose(request, edit attempts)
+  if best.pool_count > request.tests {
+    fail Refusal.too_few_tests(best.pool_count, positives_that_fit(request, edit attempts))
+  }
+
+  best
+}
+
+// Returns the smallest proposal. With a `goal`, it may return another on the same side of that.
+fn propose(request: Request, edit attempts: Attempts, goal: Int? = none) -> Proposal {
   Request { batches, positives, .. } = request
   dilution = min(request.dilution, batches)
   if positives == 0 {
@@ -80,20 +92,17 @@ fn smallest_layout(request: Request) -> Proposal {
     best = Proposal { pool_count: shape.pool_count(batches), design: :coded(shape) }
   }
 
-  found = packing.design(batches, dilution, positives, best.pool_count) else return best
-  Proposal { pool_count: found.pool_count, design: :packed(found) }
+  pool_count = attempts.fewest_pools(dilution, positives, best.pool_count, goal)
+  if pool_count < best.pool_count { Proposal { pool_count, design: :packed } } else { best }
 }
 
 // Returns how many positives the tests would do for, when they do for none but not for the request.
-fn positives_that_fit(request: Request) -> Int {
+fn positives_that_fit(request: Request, edit attempts: Attempts) -> Int {
   var fits = 0, too_many = request.positives
   while too_many - fits > 1 {
     positives = fits + (too_many - fits) / 2
-    if smallest_layout(Request { ..request, positives }).pool_count <= request.tests {
-      fits = positives
-    } else {
-      too_many = positives
-    }
+    proposal = propose(Request { ..request, positives }, edit attempts, request.tests)
+    if proposal.pool_count <= request.tests { fits = positives } else { too_many = positives }
   }
 
   fits

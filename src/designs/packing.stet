@@ -1,37 +1,113 @@
 // A search for layouts in which each batch is in d + 1 pools, and no two batches share more than
 // one. Then d batches can't cover all of another's pools. Unlike the polynomials, it can use any
 // number of pools, so it does better when the dilution limit is tight.
+import parallel
 import ../words { Words }
 import ./search { Search, most_pools }
 
-pub data Packing { pool_count: Size, weight: Size, places: List<u16> }
+// Attempts that are further ahead than this are too often wasted on a wrong guess.
+const attempts_at_once = 4
 
-pub fn Packing.lay_out(self) -> Words { Words.of_weight(@places.map(pool => u32(pool)), @weight) }
+data Attempt { pool_count: Size, weight: Size }
+type Outcome = running | failed | found(places: List<u16>)
 
-// Returns the smallest layout that it finds, if that has fewer pools than `to_beat`. The same
-// arguments always give the same layout.
-pub fn design(batches: Size, dilution: Int, positives: Int, to_beat: Size) -> Packing? {
-  require 1 <= positives < dilution <= batches, to_beat <= batches
+// The attempts that have been made to pack one number of batches.
+pub type Attempts {
+  batches: Size,
+  outcomes: List<(Attempt, Outcome)> = [],
+  wanted: Attempt? = none,  // The first that was asked about and hasn't been started.
+}
 
-  if to_beat > most_pools { return none }
+// Makes every attempt that `ask` depends on, so that its answer then rests on no guess.
+//
+// Each attempt depends on how the last one went, but that's usually easy to guess. So `ask` is run
+// on guesses, to see which attempt another core should start. A wrong guess only wastes that core.
+pub fn make_attempts(batches: Size, ask: pure fn(edit Attempts)) -> Attempts {
+  parallel.work_through(
+    Attempts { batches },
+    at_once: attempts_at_once,
+    next: (edit attempts) => {
+      ask(edit attempts)
+      attempts.start_wanted()
+    },
+    run: (take job) => (job.0, make_attempt(batches, job.1)),
+    finish: (edit attempts, take done) => { attempts.outcomes[done.0].1 = done.1 },
+  )
+}
+
+// Returns the attempt to make next, and its place in `outcomes`.
+fn Attempts.start_wanted(edit self) -> (Size, Attempt)? {
+  attempt = try @wanted.take()
+  @outcomes.push((attempt, :running))
+  (@outcomes.size - 1, attempt)
+}
+
+// Returns the fewest pools that it can pack the batches into, or `to_beat` if that's no more. With
+// a `goal`, it stops when it can tell which side of that they're on. The same arguments always give
+// the same answer.
+pub fn Attempts.fewest_pools(
+  edit self,
+  dilution: Int,
+  positives: Int,
+  to_beat: Size,
+  goal: Int? = none,
+) -> Size {
+  require 1 <= positives < dilution <= @batches, to_beat <= @batches
+
+  if to_beat > most_pools { return to_beat }
   weight = positives + 1
-  var low = lower_bound(batches, dilution, weight), high = Int(to_beat), best: Packing? = none
+  var low = lower_bound(@batches, dilution, weight), high = to_beat
 
   // The bound is often reached, so it's tried first. After that, each attempt halves the range.
   var pool_count = low
-  while low < high {
-    var search = Search.new(batches, pool_count, weight)
-    if search.untangle(effort(batches, weight)) {
-      best = Packing { pool_count, weight, places: search.places }
-      high = pool_count
-    } else {
-      low = pool_count + 1
-    }
-
+  while low <= (goal else low) < high {
+    if @works(Attempt { pool_count, weight }) { high = pool_count } else { low = pool_count + 1 }
     pool_count = (low + high) / 2
   }
 
-  best
+  high
+}
+
+// Returns the layout behind an answer of `fewest_pools` that beat the other designs.
+pub fn Attempts.lay_out(self, pool_count: Size, positives: Int) -> Words {
+  weight = positives + 1
+  some(:found(places)) =
+    @outcome_of(Attempt { pool_count, weight }) else panic("the chosen attempt has succeeded")
+  Words.of_weight(places.map(pool => u32(pool)), weight)
+}
+
+fn Attempts.outcome_of(self, attempt: Attempt) -> read Outcome? {
+  (try @outcomes.first_where(entry => entry.0 == attempt)).1
+}
+
+fn Attempts.works(edit self, attempt: Attempt) -> Bool {
+  match @outcome_of(attempt) {
+    some(:found(_)) => return true
+    some(:failed) => return false
+    some(:running) => {}
+    none => @wanted = @wanted else attempt
+  }
+
+  is_promising(@batches, attempt)
+}
+
+// Guesses from the percentage of all the pairs of pools that the batches would take up.
+fn is_promising(batches: Size, attempt: Attempt) -> Bool {
+  Attempt { pool_count, weight } = attempt
+  100 * batches * weight * (weight - 1) <= usual_reach(weight) * pool_count * (pool_count - 1)
+}
+
+// These were measured.
+table usual_reach(weight: Size) -> Int {
+  0..=3 => 96
+  4     => 86
+  5     => 75
+  else  => 390 / weight
+}
+
+fn make_attempt(batches: Size, attempt: Attempt) -> Outcome {
+  var search = Search.new(batches, attempt.pool_count, attempt.weight)
+  if search.untangle(effort(batches, attempt.weight)) { :found(search.places) } else { :failed }
 }
 
 // The fullest pool has to keep the dilution limit, and each of its batches needs other pools that
