@@ -3,6 +3,7 @@
 // number of pools, so it does better when the dilution limit is tight.
 import parallel
 import ../words { Words }
+import ./roomy_search { RoomySearch }
 import ./search { Search, most_pools }
 
 // Attempts that are further ahead than this are too often wasted on a wrong guess.
@@ -88,26 +89,35 @@ fn Attempts.works(edit self, attempt: Attempt) -> Bool {
     none => @wanted = @wanted else attempt
   }
 
-  is_promising(@batches, attempt)
+  // The effort is capped, so a larger search doesn't get as far.
+  crowding(@batches, attempt) <= usual_reach(attempt.weight) - @batches * attempt.weight / 1000
 }
 
-// Guesses from the percentage of all the pairs of pools that the batches would take up.
-fn is_promising(batches: Size, attempt: Attempt) -> Bool {
+// Returns how many thousandths of all the pairs of pools the batches would take up.
+fn crowding(batches: Size, attempt: Attempt) -> Int {
   Attempt { pool_count, weight } = attempt
-  100 * batches * weight * (weight - 1) <= usual_reach(weight) * pool_count * (pool_count - 1)
+  1000 * batches * weight * (weight - 1) / (pool_count * (pool_count - 1))
 }
 
-// These were measured.
+// The most crowding that the search usually copes with, as measured. This only affects its speed.
 table usual_reach(weight: Size) -> Int {
-  0..=3 => 96
-  4     => 86
-  5     => 75
-  else  => 390 / weight
+  0..=3 => 965
+  4     => 860
+  5     => 750
+  else  => 3900 / weight
 }
 
 fn make_attempt(batches: Size, attempt: Attempt) -> Outcome {
-  var search = Search.new(batches, attempt.pool_count, attempt.weight)
-  if search.untangle(effort(batches, attempt.weight)) { :found(search.places) } else { :failed }
+  Attempt { pool_count, weight } = attempt
+  if 3 * crowding(batches, attempt) < usual_reach(weight) {
+    var search = RoomySearch.new(batches, pool_count, weight)
+    if search.untangle(effort(batches, weight)) { return :found(search.places) }
+  } else {
+    var search = Search.new(batches, pool_count, weight)
+    if search.untangle(effort(batches, weight)) { return :found(search.places) }
+  }
+
+  :failed
 }
 
 // The fullest pool has to keep the dilution limit, and each of its batches needs other pools that

@@ -18,7 +18,7 @@ type Weight = Size where 2 <= it <= most_weight
 type PoolCount = Size where it <= most_pools
 
 // One trade in this many may add a clash, which gets the search out of dead ends.
-const uphill_odds = 200
+pub const uphill_odds = 200
 
 const lanes = 64
 type Row = [u8; lanes]
@@ -67,7 +67,7 @@ pub fn Search.new(batches: Size, pool_count: PoolCount, weight: Weight) -> Searc
     places: List.filled(batches * weight, u16(0)),
     cells: List.filled(batches.ceil_div(lanes) * weight * slot_size, no_batch),
     clashes: 0,
-    pairs: List.filled(pool_count * (pool_count - 1) / 2, u64(0)),
+    pairs: List.filled(line_start(u16(pool_count)), u64(0)),
     linked: List.filled(pool_count * stride, u8(0)),
     stride,
   }
@@ -106,10 +106,10 @@ inline fn cell_of(batch: Place, slot: Slot, weight: Weight) -> Cell {
   (batch / lanes * weight + slot) * slot_size + batch % lanes
 }
 
-inline fn pair_index(a: u16, b: u16) -> Int {
-  high = max(Int(a), Int(b))
-  ((high * (high - 1)) >> 1) + min(Int(a), Int(b))
-}
+// The table is a triangle, with a line for the higher pool. That makes the larger of the two sums.
+pub inline fn pair_index(a: u16, b: u16) -> Int { max(line_start(a) + b, line_start(b) + a) }
+
+inline fn line_start(pool: u16) -> Int { (Int(pool) * (Int(pool) + 1)) >> 1 }
 
 // A tag has a 1 in its low 16 bits, and above that two of a batch's cells, in 24 bits each. So a
 // sum of tags, which may wrap, counts a pair's holders, and names the cells when there's just one.
@@ -249,16 +249,6 @@ inline fn trade_away<slots>(
   clashing = weight - 1 - search.cells[cell_of(place / weight, place % weight, weight)]
   limit = u8(weight + clashing + Int(rng.below(uphill_odds) == 0))
   first = rng.below(size)
-
-  // With many pools, pricing them all costs more than trying a few trades, which is often enough.
-  if search.stride > 5 * lanes {
-    for other in first..min(first + search.stride / (3 * lanes), size) {
-      if search.cost(place, other, weight) <= limit and trade<slots>(edit search, place, other) {
-        return other - first + 1
-      }
-    }
-  }
-
   search.set_prices(place, weight, edit prices)
   var from: Place = first, end = size
   loop {
@@ -272,20 +262,6 @@ inline fn trade_away<slots>(
       from = other + 1
     }
   }
-}
-
-// A trade's cost is the clashes that it adds, less those that `other` gets out of, plus `weight`.
-inline fn Search.cost(self, place: Place, other: Place, weight: Weight) -> Int {
-  unshared = @cells[cell_of(other / weight, other % weight, weight)]
-  @links(place, @places[other], weight) + @links(other, @places[place], weight) + unshared + 1
-}
-
-// Counts the batch's pools, apart from the one at `place`, that are linked to `pool`.
-inline fn Search.links(self, place: Place, pool: u16, weight: Weight) -> Int {
-  line = @linked[Int(pool) * @stride..]
-  var count = -Int(line[@places[place]])
-  for slot in 0..weight { count += line[@places[place / weight * weight + slot]] }
-  count
 }
 
 // A pool's price is how many of the batch's other pools it's linked to. If it isn't linked to the
@@ -310,8 +286,11 @@ inline fn Search.set_prices(self, place: Place, weight: Weight, edit prices: Pri
 }
 
 // Returns the first place from `from` on whose trade costs at most `limit`. If there's none before
-// `end`, it returns `end` or more. The cost is the sum of the place's price, its unshared pairs,
-// and the number of its batch's prices that have `linked_bit`.
+// `end`, it returns `end` or more.
+//
+// A trade's cost is the clashes that it adds, less those that this place gets out of, plus
+// `weight`. That comes to the place's price, plus its unshared pairs, plus its batch's prices with
+// `linked_bit`.
 inline fn next_affordable<slots>(
   search: Search,
   from: Place,

@@ -1,20 +1,24 @@
 import ./plain_search
+import ./roomy_search { RoomySearch }
 
 fn expect_same_trades(batches: Size, pool_count: Size, weight: Size, effort: Int) {
   var fast = Search.new(batches, pool_count, weight)
   var plain = plain_search.Search.new(batches, pool_count, weight)
-  expect fast.untangle(effort) == plain.untangle(effort)
+  var roomy = RoomySearch.new(batches, pool_count, weight)
+  is_untangled = plain.untangle(effort)
+  expect fast.untangle(effort) == is_untangled and roomy.untangle(effort) == is_untangled
   expect fast.places == plain.places and fast.clashes == plain.clashes
+  expect roomy.places == plain.places and roomy.clashes == plain.clashes
 }
 
-test "it makes the plain search's trades, wherever its effort runs out" (seed: u64) {
+test "both make the plain search's trades, wherever the effort runs out" (seed: u64) {
   var rng = random.new(seed)
   weight = rng.between(2, 11)
   pool_count = rng.between(weight, 20 * weight)
   expect_same_trades(rng.between(1, 200), pool_count, weight, rng.below(100_000))
 }
 
-test "it makes the plain search's trades in long searches, and at the edges of its rows" {
+test "both make the plain search's trades in long searches, and at the edges of rows" {
   (batches, pool_count, weight) = each(
     (18, 11, 3),
     (64, 21, 3),
