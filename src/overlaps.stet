@@ -2,9 +2,12 @@
 // hides a batch is in at least an equal part of its pools. In a well-made plan no batch has such a
 // rival.
 import bitset { BitSet }
+import parallel
 import cpu/simd512
 import ./plan { Plan }
 import ./tally { mask_bits }
+
+const steps_worth_a_thread = 500_000
 
 // Returns a set that has every batch that can be hidden, and usually few others.
 pub fn doubtful_batches(plan: Plan) -> BitSet {
@@ -60,12 +63,17 @@ fn by_pairs(plan: Plan) -> BitSet {
 
 // Returns the batches that share `overlap` pools with another, and any that share 16.
 fn by_tallies(plan: Plan, overlap: Int) -> BitSet {
-  var found = BitSet.new()
-  for stripe in 0..plan.words.count().ceil_div(mask_bits) {
-    tally_stripe(plan, stripe * mask_bits, overlap, edit found)
-  }
+  stripes = plan.words.count().ceil_div(mask_bits)
+  parts = max(min(stripes * plan.words.bits.size / steps_worth_a_thread, stripes), 1)
 
-  found
+  // The last stripe takes the longest, so it's started first.
+  parallel.fold(
+    stripes,
+    parts,
+    BitSet.new(),
+    (edit found, at) => tally_stripe(plan, (stripes - 1 - at) * mask_bits, overlap, edit found),
+    (edit found, take more) => found.add_all(more),
+  )
 }
 
 // Compares the 512 batches from `first` on with each other, and with all the earlier ones.
