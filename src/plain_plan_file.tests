@@ -1,8 +1,12 @@
 // Plans as they were written and read before that was tuned, with the whole text in memory.
 import bitset { BitSet }
-import ./lines { Line, Mistake, file_mistake }
+import ./lines { Mistake, file_mistake }
 import ./plan { Flaw, Plan }
 import ./words { Word, Words }
+
+data Line { number: Int, keyword: Str, fields: List<Str> }
+
+fn Line.mistake(self, message: Str) -> Mistake { Mistake { line_number: @number, message } }
 
 const digits_per_limb = 16
 
@@ -39,7 +43,7 @@ fn write_word(edit text: Text, word: Word, digits: Size) {
 // A plan that's written by hand may leave out its pool lines. If it has them, they have to agree
 // with the words, since the technician follows the one and the results are read against the other.
 pub fn read(text: Str) -> Plan {
-  all = lines.split(text)
+  all = split(text)
   batch_count = read_setting(all, 0, "batches", 1)
   pool_count = read_setting(all, 1, "pools", 1)
   dilution = read_setting(all, 2, "dilution", 1)
@@ -71,6 +75,18 @@ pub fn read(text: Str) -> Plan {
 
   if not pool_lines.is_empty() { check_pool_lines(pool_lines, plan) }
   plan
+}
+
+fn split(text: Str) -> List<Line> {
+  var all = List<Line>()
+  for index, line in text.trim_prefix("\u{feff}").lines() {
+    var fields = line.cut('#').0.words().list()
+    if fields.is_empty() { continue }
+    keyword = fields.remove(0)
+    all.push(Line { number: index + 1, keyword, fields })
+  }
+
+  all
 }
 
 fn read_setting(all: [Line], at: Size, name: Str, least: Int) -> Int {

@@ -64,8 +64,11 @@ pub type Parser {
   settings: List<Int> = [],  // The values so far, in the order of `Setting`.
   words: Words = Words.new(),
   pool_lines: List<PoolLine> = [],
-  listed: List<u32> = [],  // The numbers on the pool lines, with 0 for any that's too large.
-  scratch: List<u32> = [],
+  listed: Size = 0,  // How many numbers those have.
+
+  // Space that's reused from one line to the next.
+  numbers: List<u32> = [],
+  bits: List<u32> = [],
 }
 
 table Setting | least: Int {
@@ -75,8 +78,8 @@ table Setting | least: Int {
   positives   | 0
 }
 
-// Its numbers stop at `end` in the parser's list.
-data PoolLine { line_number: Int, end: Size, is_numeric: Bool }
+// It has no numbers if anything else is among them, and 0 for one that's too large.
+data PoolLine { line_number: Int, numbers: List<u32>? }
 
 pub fn Parser.new() -> Parser { Parser {} }
 
@@ -91,16 +94,18 @@ pub fn Parser.add_line(edit self, line: [u8]) {
   } else if keyword == "batch".bytes {
     @add_word(after_label(rest, "batch", @words.count() + 1, @line_number))
   } else if keyword == "pool".bytes {
-    numbers = after_label(rest, "pool", @pool_lines.size + 1, @line_number)
-    is_numeric = read_numbers(numbers, edit @listed)
-    @pool_lines.push(PoolLine { line_number: @line_number, end: @listed.size, is_numeric })
+    text = after_label(rest, "pool", @pool_lines.size + 1, @line_number)
+    @numbers.clear()
+    numbers = if read_numbers(text, edit @numbers) { some(copy @numbers) } else { none }
+    @pool_lines.push(PoolLine { line_number: @line_number, numbers })
+    @listed += @numbers.size
   } else {
     fail @mistake("expected a line that begins with batch or pool")
   }
 }
 
 pub fn Parser.finish(take self) -> Plan {
-  Parser { settings, words, pool_lines, listed, .. } = take self
+  Parser { settings, words, pool_lines, .. } = take self
   [batch_count, pool_count, dilution, positives] = settings
     else fail file_mistake("the plan ends before its {Setting.all[settings.size].name} line")
 
@@ -113,7 +118,7 @@ pub fn Parser.finish(take self) -> Plan {
     fail file_mistake(describe(flaw, dilution))
   }
 
-  if not pool_lines.is_empty() { check_pool_lines(pool_lines, listed, plan) }
+  if not pool_lines.is_empty() { check_pool_lines(pool_lines, plan) }
   plan
 }
 
@@ -151,8 +156,12 @@ fn Parser.add_word(edit self, text: [u8]) {
   digit_count = @settings[Int(Setting.pools)].ceil_div(4)
   trimmed = text.trim()
   digits = if trimmed.size > digit_count { trimmed.cut('#').0.trim() } else { trimmed }
-  if digits.size == digit_count and read_bits(digits, edit @scratch) is some(count) {
-    @words.add(@scratch[..count])
+  if digits.size == digit_count and read_bits(digits, edit @bits) is some(count) {
+    if @words.count() == 0 {
+      @words.reserve(min(@settings[Int(Setting.batches)], @listed), @listed)
+    }
+
+    @words.add(@bits[..count])
   } else {
     fail @mistake("expected a word of {digit_count.with_noun("hexadecimal digit")}")
   }
@@ -250,25 +259,19 @@ inline fn short_number(bytes: u64) -> (u32, Size)? {
   (u32((fours *% ((10_000 << 32) + 1)) >> 32), count + 1)
 }
 
-fn check_pool_lines(pool_lines: [PoolLine], listed: [u32], plan: Plan) {
+fn check_pool_lines(pool_lines: [PoolLine], plan: Plan) {
   if pool_lines.size != plan.pool_count {
     expected = plan.pool_count.with_noun("pool line")
     fail file_mistake("expected {expected} or none, but found {pool_lines.size}")
   }
 
-  var start = 0
   for pool, members in plan.pools {
-    PoolLine { line_number, end, is_numeric } = pool_lines[pool]
-    if not is_numeric {
-      fail Mistake { line_number, message: "expected only batch numbers" }
-    }
-
-    numbers = listed[start..end]
+    line_number = pool_lines[pool].line_number
+    numbers = pool_lines[pool].numbers
+      else fail Mistake { line_number, message: "expected only batch numbers" }
     if not names(numbers, members) and not names(numbers.sorted(), members) {
       fail Mistake { line_number, message: "pool {pool + 1} doesn't match the batches' words" }
     }
-
-    start = end
   }
 }
 

@@ -5,17 +5,18 @@ import ./screening { Findings }
 pub fn write(plan: Plan, findings: Findings) -> Text {
   var cleared = List<Size>(), retests = List<Size>()
   var implicated = List<Text>(), uncertain = List<Text>()
+  cleared.reserve(findings.verdicts.size)
   for batch, verdict in findings.verdicts {
-    name = "batch {batch + 1}"
     match verdict {
       :cleared => cleared.push(batch)
-      :implicated(pool) => implicated.push("{name}: nothing else explains positive pool {pool + 1}")
+      :implicated(pool) =>
+        implicated.push("batch {batch + 1}: nothing else explains positive pool {pool + 1}")
       :unresolved => {
-        uncertain.push("{name}: no pool clears it or singles it out")
+        uncertain.push("batch {batch + 1}: no pool clears it or singles it out")
         retests.push(batch)
       }
       :withdrawn => {
-        uncertain.push("{name}: its clearance is withdrawn")
+        uncertain.push("batch {batch + 1}: its clearance is withdrawn")
         retests.push(batch)
       }
     }

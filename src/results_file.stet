@@ -8,18 +8,18 @@ pub fn read(text: Str, pool_count: Size) -> List<Reading> {
   claim if succeeds { result.size == pool_count }
 
   var given: List<Reading?> = List.filled(pool_count, none)
-  for line in lines.split(text) {
+  lines.visit_all(text, line => {
     reading = Reading.from_name(line.keyword.lower_ascii())
       else fail line.mistake("expected a line that begins with negative, positive or invalid")
 
-    for field in line.fields {
+    for field in line.fields.words() {
       (first, last) = read_range(line, field, pool_count)
       for number in first..=last {
         if given[number - 1] is not none { fail line.mistake("pool {number} already has a result") }
         given[number - 1] = reading
       }
     }
-  }
+  })
 
   var readings = List<Reading>()
   for pool, entry in given {

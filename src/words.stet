@@ -29,6 +29,11 @@ pub spec fn Words.has(self, batch: Int, pool: Int) -> Bool {
   0 <= batch < @count() and any bit in @at(batch) { bit == pool }
 }
 
+pub fn Words.reserve(edit self, words: Size, bits: Size) {
+  @ends.reserve(words)
+  @bits.reserve(bits)
+}
+
 pub fn Words.add(edit self, word: Word) {
   @bits.extend(word)
   @ends.push(@bits.size)
