@@ -47,7 +47,7 @@ pub fn Plan.new(
   dilution: Dilution,
   positives: Positives,
 ) -> Plan {
-  tested claim if succeeds {
+  claim if succeeds {
     identical(result.words, old words)
       and result.pool_count == pool_count
       and result.dilution == dilution
@@ -76,10 +76,27 @@ pub fn Plan.new(
 }
 
 fn transpose(words: Words, loads: [Int]) -> List<List<u32>> {
+  claim result.size == loads.size and lists_match(result, words, words.count())
+
   var pools = List.filled(loads.size, List<u32>())
-  for pool, load in loads { pools[pool].reserve(load) }
+  for pool, load in loads {
+    invariant every members in pools { members.size == 0 }
+
+    pools[pool].reserve(load)
+  }
+
   for batch in 0..words.count() {
-    for pool in words.at(batch) {
+    invariant lists_match(pools, words, batch)
+
+    word = words.at(batch)
+    for at, pool in word {
+      invariant every p, members in pools {
+        every b: Int {
+          (any member in members { member == b })
+            == ((b < batch and words.has(b, p)) or (b == batch and any i in 0..at { word[i] == p }))
+        }
+      }
+
       if pools[pool].last() == u32(batch) { panic("a word lists each of its bits once") }
       pools[pool].push(u32(batch))
     }

@@ -24,14 +24,14 @@ data Proposal { pool_count: Size, design: Design }
 type Design = runs(size: Int) | subsets(subsets.Shape) | coded(polynomials.Shape) | packed
 
 pub fn make_plan(request: Request) -> Plan {
-  tested claim if succeeds {
+  claim if succeeds {
     result.words.count() == request.batches
       and result.pool_count <= request.tests
       and result.dilution == request.dilution
       and result.positives == request.positives
   }
 
-  tested claim if succeeds { hiding.find(result) is none }
+  claim if succeeds { hiding.find(result) is none }
 
   fewest = request.batches.ceil_div(request.dilution)
   if fewest > request.tests { fail Refusal.no_room(fewest) }

@@ -2,7 +2,7 @@
 // positives that was expected, so the verdicts are still sound when there are more.
 import bitset { BitSet }
 import ./plan { Plan }
-import ./words { Word, Words }
+import ./words { Word, Words, has_bit }
 
 // A pool whose test failed is invalid, and is no evidence either way.
 pub type Reading = negative | positive | invalid
@@ -18,14 +18,12 @@ pub data Findings { verdicts: List<Verdict>, contradictions: BitSet }
 pub fn interpret(plan: Plan, readings: [Reading]) -> Findings {
   require readings.size == plan.pool_count
 
-  tested claim result.verdicts.size == plan.words.count()
-  tested claim every pool: Int {
+  claim result.verdicts.size == plan.words.count()
+  claim every pool: Int {
     result.contradictions.has(pool) == is_contradiction(plan.words, readings, pool)
   }
 
-  tested claim every batch, verdict in result.verdicts {
-    is_right(verdict, plan.words, readings, batch)
-  }
+  claim every batch, verdict in result.verdicts { is_right(verdict, plan.words, readings, batch) }
 
   words = plan.words
   negative = pools_that_read(readings, :negative)
@@ -39,8 +37,17 @@ pub fn interpret(plan: Plan, readings: [Reading]) -> Findings {
     is_suspect[batch] or (has_contradiction and touches(words.at(batch), contradictions))
   })
 
+  prove every batch in 0..words.count() { is_open[batch] == not is_cleared(words, readings, batch) }
+
   var telling = copy positive
   telling.remove_all(shared_pools(words, is_open))
+  prove every batch in 0..words.count() {
+    every pool: Int {
+      if is_open[batch] and words.has(batch, pool) {
+        telling.has(pool) == singles_out(words, readings, pool, batch)
+      }
+    }
+  }
 
   verdicts = List.filled_by(words.count(), batch => {
     if not is_open[batch] { return Verdict.cleared }
@@ -53,7 +60,7 @@ pub fn interpret(plan: Plan, readings: [Reading]) -> Findings {
 inline fn touches(word: Word, pools: BitSet) -> Bool { word.any(pool => pools.has(pool)) }
 
 fn pools_that_read(readings: [Reading], wanted: Reading) -> BitSet {
-  tested claim every pool: Int { result.has(pool) == reads(readings, pool, wanted) }
+  claim every pool: Int { result.has(pool) == reads(readings, pool, wanted) }
 
   var pools = BitSet.new()
   for pool, reading in readings {
@@ -66,7 +73,7 @@ fn pools_that_read(readings: [Reading], wanted: Reading) -> BitSet {
 // Returns the positive pools that hold no suspect.
 fn unexplained(words: Words, is_suspect: [Bool], positive: BitSet) -> BitSet {
   require is_suspect.size == words.count()
-  tested claim every pool: Int {
+  claim every pool: Int {
     result.has(pool)
       == (positive.has(pool)
         and every b in 0..words.count() { not holds(words, is_suspect, pool, b) })
@@ -84,22 +91,38 @@ fn unexplained(words: Words, is_suspect: [Bool], positive: BitSet) -> BitSet {
 // Returns the pools that hold two or more open batches, by a two-bit counter for each pool.
 fn shared_pools(words: Words, is_open: [Bool]) -> BitSet {
   require is_open.size == words.count()
-  tested claim every pool: Int {
+  claim every pool: Int {
     result.has(pool) == holds_two(words, is_open, pool, words.count())
   }
 
   // `once` has the pools with an open batch so far, and `twice` those with a second.
   var once = BitSet.new(), twice = BitSet.new()
   for batch in 0..words.count() {
-    if not is_open[batch] { continue }
-    for pool in words.at(batch) {
-      if once.has(pool) { twice.add(pool) }
+    invariant every pool: Int { twice.has(pool) == holds_two(words, is_open, pool, batch) }
+    invariant every pool: Int {
+      once.has(pool) == any b in 0..batch { holds(words, is_open, pool, b) }
     }
 
-    for pool in words.at(batch) { once.add(pool) }
+    if is_open[batch] { count_in(words.at(batch), edit once, edit twice) }
   }
 
   twice
+}
+
+fn count_in(word: Word, edit once: BitSet, edit twice: BitSet) {
+  claim every pool: Int {
+    once.has(pool) == ((old once).has(pool) or has_bit(word, pool))
+  }
+
+  claim every pool: Int {
+    twice.has(pool) == ((old twice).has(pool) or ((old once).has(pool) and has_bit(word, pool)))
+  }
+
+  for pool in word {
+    if once.has(pool) { twice.add(pool) }
+  }
+
+  for pool in word { once.add(pool) }
 }
 
 spec fn holds(words: Words, is_counted: [Bool], pool: Int, batch: Int) -> Bool {
@@ -114,6 +137,12 @@ spec fn holds_two(words: Words, is_open: [Bool], pool: Int, end: Int) -> Bool {
 
 // `telling` has the positive pools with at most one member that isn't cleared.
 fn verdict_on_suspect(word: Word, telling: BitSet) -> Verdict {
+  claim result is :implicated(_) | :unresolved
+  claim if result is :implicated(pool) { has_bit(word, pool) and telling.has(pool) }
+  claim if result is :unresolved {
+    every pool in word { not telling.has(pool) }
+  }
+
   evidence = word.filter(pool => telling.has(pool))
   if evidence.min() is some(pool) { :implicated(pool) } else { :unresolved }
 }

@@ -2,6 +2,10 @@
 // with only a few of them set, so it's stored as the positions of those, in any order.
 pub type Word = [u32]
 
+pub spec fn has_bit(word: Word, pool: Int) -> Bool {
+  any bit in word { bit == pool }
+}
+
 // Every batch's word, end to end.
 pub type Words { pub readonly bits: List<u32> = [], ends: List<Size> = [] }
   claim every at, end in @ends { end <= @bits.size and (at == 0 or @ends[at - 1] <= end) }
@@ -26,7 +30,7 @@ pub inline fn Words.at(self, batch: Int) -> Word {
 
 // Says that there's such a batch, and that its word has this pool's bit.
 pub spec fn Words.has(self, batch: Int, pool: Int) -> Bool {
-  0 <= batch < @count() and any bit in @at(batch) { bit == pool }
+  0 <= batch < @count() and has_bit(@at(batch), pool)
 }
 
 pub fn Words.reserve(edit self, words: Size, bits: Size) {
