@@ -79,15 +79,9 @@ fn transpose(words: Words, loads: [Int]) -> List<List<u32>> {
   claim result.size == loads.size and lists_match(result, words, words.count())
 
   var pools = List.filled(loads.size, List<u32>())
-  for pool, load in loads {
-    invariant every members in pools { members.size == 0 }
-
-    pools[pool].reserve(load)
-  }
+  for pool, load in loads { pools[pool].reserve(load) }
 
   for batch in 0..words.count() {
-    invariant lists_match(pools, words, batch)
-
     word = words.at(batch)
     for at, pool in word {
       invariant every p, members in pools {

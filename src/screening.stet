@@ -28,6 +28,8 @@ pub fn interpret(plan: Plan, readings: [Reading]) -> Findings {
   words = plan.words
   negative = pools_that_read(readings, :negative)
   positive = pools_that_read(readings, :positive)
+
+  // A suspect is a batch that's in no negative pool.
   is_suspect = List.filled_by(words.count(), batch => not touches(words.at(batch), negative))
   contradictions = unexplained(words, is_suspect, positive)
 
@@ -95,9 +97,9 @@ fn shared_pools(words: Words, is_open: [Bool]) -> BitSet {
     result.has(pool) == holds_two(words, is_open, pool, words.count())
   }
 
-  // `once` has the pools with an open batch so far, and `twice` those with a second.
   var once = BitSet.new(), twice = BitSet.new()
   for batch in 0..words.count() {
+    // `once` has the pools with an open batch so far, and `twice` those with a second.
     invariant every pool: Int { twice.has(pool) == holds_two(words, is_open, pool, batch) }
     invariant every pool: Int {
       once.has(pool) == any b in 0..batch { holds(words, is_open, pool, b) }
