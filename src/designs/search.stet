@@ -3,7 +3,6 @@
 // The batches are dealt evenly to the pools, and then trade places. Trades don't change the loads.
 // A place that clashes takes the first trade that adds no clashes, counting from a random place.
 // That's often hundreds of places on, so the trades are priced 64 at a time.
-import hint
 import masks
 import random { Rng }
 import cpu/simd512
@@ -354,7 +353,6 @@ inline fn look_up(page: Row, offsets: Row) -> Row {
 
 // Swaps the pools of two places, or returns false if that would put a batch in a pool twice.
 simd fn trade<slots>(edit search: Search, place: Place, other: Place) -> Bool {
-  hint.no_inline()
   weight = weight_for<slots>(search)
   (pool, other_pool) = (search.places[place], search.places[other])
   own = search.places[place / weight * weight..][..weight]
