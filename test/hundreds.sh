@@ -47,3 +47,7 @@ screen 500 57 30 64 65
 screen 300 66 20 7 150 299
 screen 999 75 999 1 500 999
 screen 999 400 32 3 99 100 512 640 998
+
+# A whole year's stock, with the widest words and with the fullest pools.
+screen 30000 9100 10 1 30000
+screen 30000 200 30000 512 513 29999
