@@ -22,8 +22,8 @@
 
 ## Other rules
 - The same four numbers always give the same plan. Tests that it doesn't need are left unused.
-- The batch count is below 2^32. Memory runs out well before that, since a plan has a bit for every
-  batch and pool.
+- The batch count is below 2^32. Batches and pools are numbered in 32 bits, and a plan with that many
+  of either would need over 60 GB of memory.
 - The retests are listed even if they're more than the tests that are left.
 - A withdrawn batch is uncertain, and never implicated. No other batch is implicated by a pool that
   it shares with one.

@@ -46,15 +46,10 @@ puts each batch in one pool, and leaves the rest to retests.
 | 500 | 250 | 1 | 12 |
 | 999 | 999 | 3 | 75 |
 
-Up to a thousand batches, planning takes under a second. Ten thousand take up to about two.
-
 To check a plan that you wrote or changed, which may leave out the `pool` lines:
 
     $ poolscreen check plan.txt
     No single batch can hide another.
-
-That can take much longer on a plan of your own, if each batch is in dozens of pools and there are
-seven or more positives.
 
 ## Reading the results
 List every pool once, as `negative`, `positive` or `invalid` (its test failed). Ranges such as `5-9`
@@ -88,6 +83,23 @@ and `#` comments are allowed. Name a file, or `-` for standard input.
 | 2 | An option or a file is wrong |
 | 3 | The output couldn't be written |
 
+## Speed
+These are the slowest runs in a season of screening, on four cores with AVX-512. Its 704 runs take
+1.3 s in all, or 1.6 s with AVX2, and none needs over 8 MB.
+
+| Job | At most |
+|-|-:|
+| Planning up to 999 batches, for up to 8 positives | 10 ms |
+| Checking or decoding such a plan | 2 ms |
+| Checking a hand-written plan of 500 batches, each in up to 44 pools, for up to 8 positives | 6 ms |
+| Planning 10,000 to 30,000 batches, for 2 or 3 positives | 45 ms |
+| Checking or decoding such a plan, of up to 69 MB | 20 ms |
+
+`bench/season.py FOLDER PROGRAM...` times that season, and checks that the builds print the same.
+Other requests can take longer: 20,000 batches, 150 to a pool, take 0.14 s for 3 positives, and 2,047
+batches take about a second and 77 MB for 40. At worst, the time to check a plan of your own grows
+exponentially with the positives.
+
 ## How sure it is
 **Proved,** for every plan and every set of results:
 - A batch is cleared just when it's in a negative pool and in no contradiction.
@@ -106,10 +118,17 @@ and `#` comments are allowed. Name a file, or `-` for standard input.
 
 **Only tested:**
 - That the enumeration misses no group. It's compared with trying every subset.
-- That a plan is found, and how small it is.
+- That a plan is found, how small it is, and that it's the same on any number of cores.
+- That the tuned search, enumeration and plan files give just what their plain versions do.
 - Reading and printing the files and the report, including the retests.
 
 ## The code
-src/plan.stet has the words, src/hiding.stet the enumeration, and src/screening.stet the verdicts.
+src/words.stet and src/plan.stet have the words, and src/screening.stet the verdicts.
+
+src/hiding.stet runs the enumeration. src/overlaps.stet first rules out the batches that no other
+overlaps enough, and src/covers.stet tries the groups for the rest. Both count with the bit masks of
+src/tally.stet.
+
 src/planner.stet takes the smallest layout from src/designs/: balanced subsets for one positive, and
-polynomial codes or a search for more.
+polynomial codes or a search for more. The plain versions of the tuned code are in the plain_*.tests
+files.
