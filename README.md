@@ -97,7 +97,7 @@ These are the slowest runs in a season of screening, on four cores with AVX-512.
 
 `bench/season.py FOLDER PROGRAM...` times that season, and checks that the builds print the same.
 Other requests can take longer: 20,000 batches, 150 to a pool, take 0.14 s for 3 positives, and 2,047
-batches take about a second and 77 MB for 40. At worst, the time to check a plan of your own grows
+batches take 0.3 s and 18 MB for 40. At worst, the time to check a plan of your own grows
 exponentially with the positives.
 
 ## How sure it is

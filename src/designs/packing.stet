@@ -107,9 +107,18 @@ table usual_reach(weight: Size) -> Int {
   else  => 3900 / weight
 }
 
+// Returns true if a trade will usually be found in a few tries, so that pricing 64 doesn't pay.
+// That's so if most pairs stay free, or if the effort will run out while the early, easy trades
+// last.
+fn has_quick_trades(batches: Size, attempt: Attempt) -> Bool {
+  weight = attempt.weight
+  tries_per_place = effort(batches, weight) / (3 * weight) / (batches * weight)
+  3 * crowding(batches, attempt) < usual_reach(weight) or tries_per_place < 32
+}
+
 fn make_attempt(batches: Size, attempt: Attempt) -> Outcome {
   Attempt { pool_count, weight } = attempt
-  if 3 * crowding(batches, attempt) < usual_reach(weight) {
+  if has_quick_trades(batches, attempt) {
     var search = RoomySearch.new(batches, pool_count, weight)
     if search.untangle(effort(batches, weight)) { return :found(search.places) }
   } else {

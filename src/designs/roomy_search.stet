@@ -1,5 +1,5 @@
-// The same search as in search.stet, for when most pairs of pools stay free. Then nearly any trade
-// will do, so it's quicker to try them one at a time, and that takes a fifth of the memory.
+// The same search as in search.stet, for when there's room for nearly any trade. Then it's quicker
+// to try them one at a time, and that takes a fifth of the memory.
 import random { Rng }
 import ./search { most_pools, pair_index, uphill_odds }
 
