@@ -78,3 +78,12 @@ test "it does so with words of about 64 pools, and with over 512 rivals" {
   pools_of = List.filled_by(batches, _ => rng.sample(all_pools, weight + rng.below(4)))
   expect_as_before(plan_of(pools_of, pool_count, positives))
 }
+
+test "it finds the one batch that's hidden among thousands" {
+  (batches, weight, prime) = each((4200, 4, 67), (2100, 9, 47))
+  hidden = each(0, 511, 512, batches - 1)
+  plan = plain.plan_that_hides(hidden, [1, 1023, batches - 2], batches, weight, prime)
+  found = find(plan) else panic("the hidden batch is missed")
+  expect found.batch == hidden and found.group.size <= 3
+  expect plain.hides(plain.pools_by_batch(plan.words), found.group, hidden)
+}

@@ -38,3 +38,33 @@ pub fn first_hidden(plan: Plan) -> Int? {
 
   none
 }
+
+// Returns a plan in which `group` hides one batch, and no group of that size hides any other.
+//
+// The batches are lines across `weight` rows of `prime` pools, so two of them share at most one
+// pool. The hidden one takes its pools from the group's members in turn, so that their overlaps are
+// as small as they can be. Whichever batches then share two pools with it get one to themselves.
+pub fn plan_that_hides(
+  hidden: Size,
+  group: [Size],
+  batches: Size,
+  weight: Size,
+  prime: Size,
+) -> Plan {
+  require group.size < weight <= prime, batches <= prime * prime
+
+  var pools_of: List<List<Size>> = List.filled_by(batches, batch => {
+    List.filled_by(weight, row => Size(row * prime + (batch + row * (batch / prime)) % prime))
+  })
+
+  word = List.filled_by(weight, row => pools_of[group[row % group.size]][row])
+  var pool_count = weight * prime
+  for edit pools in pools_of {
+    if pools.count(pool => word.has(pool)) < 2 { continue }
+    pools.push(pool_count)
+    pool_count += 1
+  }
+
+  pools_of[hidden] = word
+  Plan.new(words_of(pools_of), pool_count, batches, group.size)
+}
