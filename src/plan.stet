@@ -1,6 +1,6 @@
 // A plan says which batches go into which pools. Both are numbered from 0 in the code, and from 1
 // in everything that a person reads or writes.
-import ./words { Word, Words }
+import ./words { Word, Words, has_no_repeats }
 
 // The most batches that one pool may hold.
 pub type Dilution = Int where it >= 1
@@ -10,7 +10,7 @@ pub type Positives = Int where it >= 0
 
 pub type Plan {
   pub readonly words: Words,
-  pub readonly pools: List<List<u32>>,  // Each pool's batches, in ascending order.
+  pub readonly pools: List<List<u32>>,  // Each pool's batches.
   pub readonly pool_count: Size,
   pub readonly dilution: Dilution,
   pub readonly positives: Positives,
@@ -21,14 +21,25 @@ pub type Plan {
   claim every batch in 0..@words.count() { is_tested(@words.at(batch), @pool_count) }
   // The lists of each pool's batches match the words.
   claim @pools.size == @pool_count and lists_match(@pools, @words, @words.count())
+  // A pool's batches are in ascending order, so none is there twice.
+  claim every members in @pools { is_ascending(members) }
+  // No word has a pool twice.
+  claim every batch in 0..@words.count() { has_no_repeats(@words.at(batch)) }
 
 pub type Flaw =
   | untested(batch: Int)
   | no_such_pool(batch: Int, pool: Int)
+  | repeated(batch: Int, pool: Int)
   | overfull(pool: Int, load: Int)
 
 spec fn is_tested(word: Word, pool_count: Int) -> Bool {
   word.size > 0 and every pool in word { pool < pool_count }
+}
+
+pub spec fn is_ascending(members: [u32]) -> Bool {
+  every j in 0..members.size {
+    every i in 0..j { members[i] < members[j] }
+  }
 }
 
 // Says that the pools list just those of the batches before `end` whose words have their bits.
@@ -76,14 +87,28 @@ pub fn Plan.new(
 }
 
 fn transpose(words: Words, loads: [Int]) -> List<List<u32>> {
-  claim result.size == loads.size and lists_match(result, words, words.count())
+  claim if succeeds {
+    result.size == loads.size and lists_match(result, words, words.count())
+  }
+
+  claim if succeeds {
+    every members in result { is_ascending(members) }
+  }
+
+  claim succeeds == every batch in 0..words.count() { has_no_repeats(words.at(batch)) }
 
   var pools = List.filled(loads.size, List<u32>())
   for pool, load in loads { pools[pool].reserve(load) }
 
   for batch in 0..words.count() {
+    invariant lists_match(pools, words, batch)
+    invariant every members in pools { is_ascending(members) }
+    invariant every b in 0..batch { has_no_repeats(words.at(b)) }
+
     word = words.at(batch)
     for at, pool in word {
+      invariant every members in pools { is_ascending(members) }
+      invariant has_no_repeats(word[..at])
       invariant every p, members in pools {
         every b: Int {
           (any member in members { member == b })
@@ -91,8 +116,12 @@ fn transpose(words: Words, loads: [Int]) -> List<List<u32>> {
         }
       }
 
-      if pools[pool].last() == u32(batch) { panic("a word lists each of its bits once") }
+      if pools[pool].last() == u32(batch) { fail Flaw.repeated(batch, pool) }
+      prove every member in pools[pool] { member <= batch }
+      prove every member in pools[pool] { member < batch }
+      prove every i in 0..at { word[i] != pool }
       pools[pool].push(u32(batch))
+      prove is_ascending(pools[pool])
     }
   }
 

@@ -19,6 +19,7 @@ test "each flaw is named" {
   expect Plan.new(words_of([0b01, 0b00]), 2, 2, 1) fails :untested(1)
   expect Plan.new(words_of([0b001, 0b101]), 2, 2, 1) fails :no_such_pool(1, 2)
   expect Plan.new(plain.words_of([[3, 0, 2]]), 2, 2, 1) fails :no_such_pool(0, 2)
+  expect Plan.new(Words.of_weight([0, 1, 2, 1, 0, 1], 3), 3, 3, 1) fails :repeated(1, 1)
   expect Plan.new(words_of([0b11, 0b10, 0b10]), 2, 2, 1) fails :overfull(1, 3)
 }
 

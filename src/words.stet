@@ -6,6 +6,12 @@ pub spec fn has_bit(word: Word, pool: Int) -> Bool {
   any bit in word { bit == pool }
 }
 
+pub spec fn has_no_repeats(word: Word) -> Bool {
+  every j in 0..word.size {
+    every i in 0..j { word[i] != word[j] }
+  }
+}
+
 // Every batch's word, end to end.
 pub type Words { pub readonly bits: List<u32> = [], ends: List<Size> = [] }
   claim every at, end in @ends { end <= @bits.size and (at == 0 or @ends[at - 1] <= end) }
