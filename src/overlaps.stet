@@ -1,32 +1,45 @@
 // The enumeration's first step, taken for all the batches at once. Some member of a group that
 // hides a batch is in at least an equal part of its pools. In a well-made plan no batch has such a
 // rival.
+part proofs/overlaps
+
 import bitset { BitSet }
 import parallel
 import cpu/simd512
+import ./groups { can_be_hidden, hides }
 import ./plan { Plan }
-import ./tally { mask_bits }
+import ./tally { Mask, mask_bits }
+import ./words { Word, Words, has_bit, has_no_repeats }
 
 const steps_worth_a_thread = 500_000
 
 // Returns a set that has every batch that can be hidden, and usually few others.
 pub fn doubtful_batches(plan: Plan) -> BitSet {
   require plan.positives >= 1
-
-  // A batch with a pool to itself is safe.
-  var exposed = BitSet.new().complement(plan.words.count())
-  for members in plan.pools {
-    if members is [batch] { exposed.remove(batch) }
+  claim every batch in 0..plan.words.count() {
+    if can_be_hidden(plan, batch) { result.has(batch) }
   }
 
+  var exposed = exposed_batches(plan)
   var lightest = Int.max_value(), heaviest = 0
-  for batch in exposed.iter() {
+  for batch in 0..plan.words.count() {
+    invariant every b in 0..batch {
+      if exposed.has(b) { lightest <= plan.words.at(b).size }
+    }
+
+    if not exposed.has(batch) { continue }
     lightest = min(lightest, plan.words.at(batch).size)
     heaviest = max(heaviest, plan.words.at(batch).size)
   }
 
   if heaviest == 0 or lightest <= plan.positives { return exposed }
   overlap = lightest.ceil_div(plan.positives)
+  prove overlap >= 2 and plan.positives * (overlap - 1) < lightest
+  prove every batch in 0..plan.words.count() {
+    if can_be_hidden(plan, batch) { has_rival(plan.words, batch, overlap) }
+  } by {
+    hidden_batch_has_a_rival(plan, batch, overlap)
+  }
 
   // For each of a word's bits, the tallies take a step for each stripe, the pairs one for each of
   // its other bits, and the enumeration one for each of that pool's batches.
@@ -38,71 +51,363 @@ pub fn doubtful_batches(plan: Plan) -> BitSet {
   exposed
 }
 
+// How many pools two batches share.
+spec fn shared_count(words: Words, batch: Int, other: Int) -> Int {
+  opaque
+  if 0 <= batch < words.count() { words.at(batch).count(pool => words.has(other, pool)) } else { 0 }
+}
+
+spec fn has_rival(words: Words, batch: Int, overlap: Int) -> Bool {
+  any other in 0..words.count() {
+    other != batch and shared_count(words, batch, other) >= overlap
+  }
+}
+
+// Leaves out the batches that have a pool to themselves, since those are safe.
+fn exposed_batches(plan: Plan) -> BitSet {
+  claim every batch in 0..plan.words.count() {
+    if can_be_hidden(plan, batch) { result.has(batch) }
+  }
+
+  var exposed = BitSet.new().complement(plan.words.count())
+  for pool, members in plan.pools {
+    invariant every b in 0..plan.words.count() {
+      if can_be_hidden(plan, b) { exposed.has(b) }
+    }
+
+    if members is [batch] {
+      proof lone_batch_is_safe(plan, pool)
+      exposed.remove(batch)
+    }
+  }
+
+  exposed
+}
+
 // Returns the batches that share two pools with another.
 fn by_pairs(plan: Plan) -> BitSet {
+  claim every batch in 0..plan.words.count() {
+    if has_rival(plan.words, batch, 2) { result.has(batch) }
+  }
+
   var found = BitSet.new()
 
   // For each pool, the last one that it was seen to share a batch with, and that batch.
   var partners = List.filled(plan.pool_count, (-1, u32(0)))
   for pool, members in plan.pools {
-    for batch in members {
-      for other in plan.words.at(batch) {
-        (partner, earlier) = partners[other]
-        if (partner == pool) & (other != pool) {
-          found.add(batch)
-          found.add(earlier)
-        }
-
-        partners[other] = (pool, batch)
+    invariant every p in 0..pool {
+      every b in 0..plan.words.count() {
+        if meets_again(plan.words, b, p) { found.has(b) }
       }
     }
+
+    pair_up_pool(plan.words, pool, members, edit partners, edit found)
+  }
+
+  prove every batch in 0..plan.words.count() {
+    if has_rival(plan.words, batch, 2) { found.has(batch) }
+  } by {
+    rivals_meet_again(plan, batch)
   }
 
   found
 }
 
+// Says that the batch is in this pool, and shares a second one with another of its members.
+spec fn meets_again(words: Words, batch: Int, pool: Int) -> Bool {
+  opaque
+  words.has(batch, pool) and any other in 0..words.count() {
+    other != batch
+      and words.has(other, pool)
+      and any second in words.at(batch) { second != pool and words.has(other, second) }
+  }
+}
+
+inline fn pair_up_pool(
+  words: Words,
+  pool: Int,
+  members: [u32],
+  edit partners: [(Int, u32)],
+  edit found: BitSet,
+) {
+  proved require every b: Int {
+    if words.has(b, pool) {
+      any member in members { member == b }
+    }
+  }
+
+  claim every b: Int {
+    if (old found).has(b) { found.has(b) }
+  }
+
+  claim every b in 0..words.count() {
+    if meets_again(words, b, pool) { found.has(b) }
+  }
+
+  for at, batch in members {
+    invariant every b: Int {
+      if (old found).has(b) { found.has(b) }
+    }
+
+    invariant every i in 0..at {
+      every second: Int {
+        if words.has(members[i], second) and second != pool {
+          0 <= second < partners.size
+            and partners[second].0 == pool
+            and (partners[second].1 == members[i]
+              or found.has(members[i]) and found.has(partners[second].1))
+        }
+      }
+    }
+
+    pair_up(words.at(batch), pool, batch, edit partners, edit found)
+  }
+}
+
+inline fn pair_up(
+  word: Word,
+  pool: Int,
+  batch: u32,
+  edit partners: [(Int, u32)],
+  edit found: BitSet,
+) {
+  claim is_paired_up(word, pool, batch, old partners, partners, found)
+  claim every b: Int {
+    if (old found).has(b) { found.has(b) }
+  }
+
+  for at, other in word {
+    invariant is_paired_up(word[..at], pool, batch, old partners, partners, found)
+    invariant every b: Int {
+      if (old found).has(b) { found.has(b) }
+    }
+
+    (partner, earlier) = partners[other]
+    if (partner == pool) & (other != pool) {
+      found.add(batch)
+      found.add(earlier)
+    }
+
+    partners[other] = (pool, batch)
+  }
+}
+
+spec fn is_paired_up(
+  word: Word,
+  pool: Int,
+  batch: u32,
+  was: [(Int, u32)],
+  partners: [(Int, u32)],
+  found: BitSet,
+) -> Bool {
+  partners.size == was.size
+    and (every other in word {
+      other < partners.size and partners[other].0 == pool and partners[other].1 == batch
+    })
+    and every other in 0..partners.size {
+      partners[other] == was[other]
+        or (partners[other].0 == pool
+          and partners[other].1 == batch
+          and (was[other].0 != pool
+            or other == pool
+            or found.has(batch) and found.has(was[other].1)))
+    }
+}
+
 // Returns the batches that share `overlap` pools with another, and any that share 16.
 fn by_tallies(plan: Plan, overlap: Int) -> BitSet {
+  claim every batch in 0..plan.words.count() {
+    if has_rival(plan.words, batch, overlap) { result.has(batch) }
+  }
+
   stripes = plan.words.count().ceil_div(mask_bits)
   parts = max(min(stripes * plan.words.bits.size / steps_worth_a_thread, stripes), 1)
 
   // The last stripe takes the longest, so it's started first.
-  parallel.fold(
-    stripes,
-    parts,
-    BitSet.new(),
-    (edit found, at) => tally_stripe(plan, (stripes - 1 - at) * mask_bits, overlap, edit found),
-    (edit found, take more) => found.add_all(more),
-  )
+  found_by_part = parallel.filled_by(parts, part => tally_part(plan, overlap, stripes, parts, part))
+  var found = BitSet.new()
+  for part, more in found_by_part {
+    invariant every p in 0..part {
+      every b: Int {
+        if found_by_part[p].has(b) { found.has(b) }
+      }
+    }
+
+    found.add_all(more)
+  }
+
+  prove every stripe in 0..stripes { is_tallied(plan.words, stripe, overlap, found) } by {
+    prove is_tallied(plan.words, stripe, overlap, found_by_part[(stripes - 1 - stripe) % parts])
+  }
+
+  prove every batch in 0..plan.words.count() {
+    if has_rival(plan.words, batch, overlap) { found.has(batch) }
+  } by {
+    stripes_have_every_pair(plan, stripes, overlap, found, batch)
+  }
+
+  found
 }
 
-// Compares the 512 batches from `first` on with each other, and with all the earlier ones.
-simd fn tally_stripe(plan: Plan, first: Size, overlap: Int, edit found: BitSet) {
+// The parts take the stripes in turn.
+fn tally_part(plan: Plan, overlap: Int, stripes: Int, parts: Int, part: Int) -> BitSet {
+  require parts >= 1
+  claim every stripe in 0..stripes {
+    if (stripes - 1 - stripe) % parts == part { is_tallied(plan.words, stripe, overlap, result) }
+  }
+
+  var found = BitSet.new()
+  for stripe in 0..stripes {
+    invariant every s in 0..stripe {
+      if (stripes - 1 - s) % parts == part { is_tallied(plan.words, s, overlap, found) }
+    }
+
+    if (stripes - 1 - stripe) % parts == part { tally_stripe(plan, stripe, overlap, edit found) }
+  }
+
+  found
+}
+
+// Says that `found` has each two batches with that overlap, if the later one is in this stripe.
+spec fn is_tallied(words: Words, stripe: Int, overlap: Int, found: BitSet) -> Bool {
+  every later in 0..words.count() {
+    every earlier in 0..later {
+      if later / mask_bits == stripe and shared_count(words, earlier, later) >= overlap {
+        found.has(earlier) and found.has(later)
+      }
+    }
+  }
+}
+
+// Compares a stripe's 512 batches with each other, and with all the earlier ones.
+simd fn tally_stripe(plan: Plan, stripe: Size, overlap: Int, edit found: BitSet) {
   require overlap >= 1
+  claim is_tallied(plan.words, stripe, overlap, found)
+  claim every b: Int {
+    if (old found).has(b) { found.has(b) }
+  }
 
   simd512.enable()
+  first = Size(stripe * mask_bits)
   end = min(first + mask_bits, plan.words.count())
   var members = List.filled(plan.pool_count, tally.empty), overlapped = tally.empty
+  proof tally.empty_and_full()
   for batch in reverse 0..end {
+    invariant has_joined(members, plan.words, first, batch)
+    invariant every b: Int {
+      if (old found).has(b) { found.has(b) }
+    }
+
+    invariant every later in first..end {
+      every earlier in batch..later {
+        if shared_count(plan.words, earlier, later) >= overlap {
+          found.has(earlier) and tally.has(overlapped, later - first)
+        }
+      }
+    }
+
     word = plan.words.at(batch)
-    var counts = tally.start(overlap)
-    for pair in 0..word.size / 2 {
-      tally.add_two(edit counts, members[word[2 * pair]], members[word[2 * pair + 1]])
+    rivals = overlapping(word, members, overlap)
+    prove every later in max(first, batch + 1)..end {
+      if shared_count(plan.words, batch, later) >= overlap { tally.has(rivals, later - first) }
+    } by {
+      masks_count_shared_pools(members, plan.words, first, batch, later)
     }
 
-    if word.size % 2 == 1 {
-      tally.add_two(edit counts, members[word[word.size - 1]], [0; 8])
-    }
-
-    rivals = tally.reached(counts, [u64.max_value(); 8])
     if tally.used_limbs(rivals) != 0 { found.add(batch) }
-    for k in 0..8 { overlapped[k] |= rivals[k] }
+    overlapped = tally.either(overlapped, rivals)
 
     // A batch joins the stripe only after its own turn, so it's never compared with itself.
-    if batch >= first {
-      for pool in word { tally.toggle(edit members[pool], batch - first) }
+    if batch >= first { join(word, batch - first, edit members) }
+  }
+
+  add_marked(overlapped, first, edit found)
+}
+
+// Says that the pools' masks have just the stripe's batches from `start` on.
+spec fn has_joined(members: [Mask], words: Words, first: Int, start: Int) -> Bool {
+  every pool in 0..members.size {
+    every bit in 0..mask_bits {
+      tally.has(members[pool], bit) == (first + bit >= start and words.has(first + bit, pool))
+    }
+  }
+}
+
+// How many of the word's pools have this bit in their masks.
+spec fn times_marked(word: Word, members: [Mask], bit: Int) -> Int {
+  word.count(pool => pool < members.size and tally.has(members[pool], bit))
+}
+
+// Returns the bits that the masks of `overlap` of the word's pools have, or of 16.
+inline fn overlapping(word: Word, members: [Mask], overlap: Int) -> Mask {
+  require overlap >= 1
+  claim every pool in word { pool < members.size }
+  claim every bit in 0..mask_bits {
+    tally.has(result, bit) == (times_marked(word, members, bit) >= min(overlap, 16))
+  }
+
+  var counts = tally.start(overlap)
+  for pair in 0..word.size / 2 {
+    invariant every i in 0..2 * pair { word[i] < members.size }
+    invariant every bit in 0..mask_bits {
+      tally.level(counts, bit)
+        == min(16 - min(overlap, 16) + times_marked(word[..2 * pair], members, bit), 16)
+    }
+
+    tally.add_two(edit counts, members[word[2 * pair]], members[word[2 * pair + 1]])
+    proof one_more_pool(word, members, 2 * pair)
+    proof one_more_pool(word, members, 2 * pair + 1)
+  }
+
+  proof tally.empty_and_full()
+  if word.size % 2 == 1 {
+    tally.add_two(edit counts, members[word[word.size - 1]], tally.empty)
+    proof one_more_pool(word, members, word.size - 1)
+  }
+
+  tally.reached(counts, tally.full)
+}
+
+// Toggles a batch's bit in the mask of each of its pools.
+inline fn join(word: Word, bit: Size, edit members: [Mask]) {
+  proved require has_no_repeats(word)
+  claim every pool in 0..members.size {
+    every b in 0..mask_bits {
+      tally.has(members[pool], b)
+        == (tally.has((old members)[pool], b) != (b == bit and has_bit(word, pool)))
     }
   }
 
-  for bit in BitSet.of_words(copy overlapped[..]).iter() { found.add(first + bit) }
+  for at, pool in word {
+    invariant every p in 0..members.size {
+      every b in 0..mask_bits {
+        tally.has(members[p], b)
+          == (tally.has((old members)[p], b) != (b == bit and any i in 0..at { word[i] == p }))
+      }
+    }
+
+    tally.toggle(edit members[pool], bit)
+  }
+}
+
+fn add_marked(mask: Mask, first: Size, edit found: BitSet) {
+  claim every b: Int {
+    if (old found).has(b) { found.has(b) }
+  }
+
+  claim every b in first..first + mask_bits {
+    if tally.has(mask, b - first) { found.has(b) }
+  }
+
+  for bit in 0..mask_bits {
+    invariant every b: Int {
+      if (old found).has(b) { found.has(b) }
+    }
+
+    invariant every b in first..first + bit {
+      if tally.has(mask, b - first) { found.has(b) }
+    }
+
+    if (mask[bit / 64] >> (bit % 64)) & 1 == 1 { found.add(first + bit) }
+  }
 }

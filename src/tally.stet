@@ -128,6 +128,14 @@ pub inline fn both(a: Mask, b: Mask) -> Mask {
   mask
 }
 
+pub inline fn either(a: Mask, b: Mask) -> Mask {
+  claim every bit in 0..mask_bits { has(result, bit) == (has(a, bit) or has(b, bit)) }
+
+  var mask = [u64(0); 8]
+  for k in 0..8 { mask[k] = a[k] | b[k] }
+  mask
+}
+
 // Returns a bit for each of the mask's eight limbs that isn't zero.
 pub inline fn used_limbs(mask: Mask) -> u8 {
   claim every k in 0..64 { has_bit(result, k) == (k < 8 and mask[k] != 0) }
