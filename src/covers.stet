@@ -2,12 +2,17 @@
 //
 // It enumerates the groups with their largest share first. That one has to cover an equal part of
 // what's left, which few shares do, and a tally of the uncovered bits finds those 512 at a time.
+part proofs/covers
+
 import masks
 import cpu/simd512
+import ./covering {
+  can_cover, every_bit_needs_a_holder, gain_of, group_can_cover, small_shares_cover_little,
+}
 import ./tally { Mask, mask_bits }
 
 // For each of the 64 bits, which of 512 shares have it. And which shares are still worth trying.
-type Stripe { holders: [Mask; 64] = [tally.empty; 64], untried: Mask = [u64.max_value(); 8] }
+type Stripe { holders: [Mask; 64] = [tally.empty; 64], untried: Mask = tally.full }
 
 // A share that may be the group's next member, and how many uncovered bits it has.
 data Choice { share: u32, gain: u8 }
@@ -18,80 +23,258 @@ pub type Covers {
   stripes: List<Stripe> = [],
   choices: List<Choice> = [],  // A stack, with a run for each member of the group so far.
 }
+  claim holders_match(@shares, @stripes)
+
+spec fn holders_match(shares: [u64], stripes: [Stripe]) -> Bool {
+  shares.size <= stripes.size * mask_bits and every share in 0..shares.size {
+    every bit in 0..64 {
+      has_bit(shares[share], bit)
+        == tally.has(stripes[share / mask_bits].holders[bit], share % mask_bits)
+    }
+  }
+}
+
+pub spec fn Covers.has(self, share: Int, bit: Int) -> Bool {
+  0 <= share < @shares.size and has_bit(@shares[share], bit)
+}
+
+// Says that the group's shares have the lowest `width` bits between them.
+pub spec fn Covers.is_cover(self, group: [Int], width: Int) -> Bool {
+  every bit in 0..width {
+    any share in group { @has(share, bit) }
+  }
+}
+
+// Says that at most `seats` of the shares do. `a_cover_is_enough` ties it to `is_cover`.
+pub spec fn Covers.has_cover(self, width: Int, seats: Int) -> Bool {
+  opaque
+  1 <= width <= 64 and can_cover(@shares, u64.max_value() >> (64 - width), seats)
+}
+
+pub proof fn a_cover_is_enough(covers: Covers, group: [Int], width: Int, seats: Int) {
+  require 1 <= width <= 64, group.size <= seats, covers.is_cover(group, width)
+  claim covers.has_cover(width, seats)
+
+  everything = u64.max_value() >> (64 - width)
+  prove every bit in 0..64 { has_bit(everything, bit) == (bit < width) }
+  group_can_cover(covers.shares, group, everything, seats)
+}
 
 pub fn Covers.new() -> Covers { Covers {} }
 
 // Begins a new question, with this many empty shares.
 pub fn Covers.reset(edit self, count: Size) {
+  claim @is_fresh()
+
   @shares.clear()
   @shares.grow_to(count, 0)
   @stripes.clear()
   @stripes.grow_to(count.ceil_div(mask_bits), Stripe {})
   @choices.clear()
+  proof tally.empty_and_full()
 }
 
-// Gives a share a bit that it doesn't have yet.
+// Says that no share has been tried.
+pub spec fn Covers.is_fresh(self) -> Bool {
+  every share in 0..@shares.size { is_untried(@stripes, share) }
+}
+
 pub inline fn Covers.add(edit self, share: Size, bit: Size) {
   require bit < 64
+  claim @has(share, bit)
+  claim every s: Int {
+    every b in 0..64 {
+      if (old self).has(s, b) { @has(s, b) }
+    }
+  }
+
+  claim if (old self).is_fresh() { @is_fresh() }
 
   @shares[share] |= u64(1) << bit
-  tally.toggle(edit @stripes[share / mask_bits].holders[bit], share % mask_bits)
+  prove every b in 0..64 {
+    has_bit(@shares[share], b) == (has_bit(old @shares[share], b) or b == bit)
+  }
+
+  tally.set(edit @stripes[share / mask_bits].holders[bit], share % mask_bits)
 }
 
-// Returns true if at most `seats` of the shares have the lowest `width` bits, which are all that
-// were added. It can be asked once after each reset.
+// Returns true if at most `seats` of the shares have the lowest `width` bits. It can be asked once
+// after each reset.
 pub simd fn Covers.exists(edit self, width: Size, seats: Int) -> Bool {
   require 1 <= width <= 64, seats >= 1
+  proved require @is_fresh()
+  claim if (old self).has_cover(width, seats) { result }
 
-  var held: u64 = 0
-  for share in @shares { held |= share }
-  held.count_ones() == width and @can_finish(held, seats)
+  everything = u64.max_value() >> (64 - width)
+  var unheld = everything
+  for at, share in @shares {
+    invariant unheld & ~everything == 0 and every i in 0..at { @shares[i] & unheld == 0 }
+
+    unheld &= ~share
+  }
+
+  if unheld != 0 {
+    proof every_bit_needs_a_holder(@shares, everything, seats, masks.first_set_bit(unheld))
+    return false
+  }
+
+  prove untried_shares(@shares, @stripes) == @shares
+  @can_finish(everything, seats)
 }
 
-// If it returns false, it leaves the stack and the untried shares as they were.
 simd fn Covers.can_finish(edit self, uncovered: u64, seats: Int) -> Bool {
+  proved require seats >= 0
+  claim result or not can_cover(old untried_shares(@shares, @stripes), uncovered, seats)
+  claim result or @is_back_to(old self)
+
   simd512.enable()
   left = uncovered.count_ones()
   if left <= seats { return true }  // Every bit has a holder.
 
   equal_part = left.ceil_div(seats)
+  prove seats >= 1 and equal_part >= 1 and seats * (equal_part - 1) < left
   start = @choices.size
-  for number in 0..@stripes.size {
-    var counts = tally.start(equal_part), bits = uncovered
-    for _ in 0..left / 2 {
-      rest = masks.clear_first_set_bit(bits)
-      holders = @stripes[number].holders
-      tally.add_two(
-        edit counts,
-        holders[masks.first_set_bit(bits)],
-        holders[masks.first_set_bit(rest)],
-      )
-      bits = masks.clear_first_set_bit(rest)
-    }
-
-    if bits != 0 {
-      tally.add_two(edit counts, @stripes[number].holders[masks.first_set_bit(bits)], [0; 8])
-    }
-
-    large = tally.reached(counts, @stripes[number].untried)
-    @push_choices(large, number, uncovered, equal_part)
+  spec live = untried_shares(@shares, @stripes)
+  @push_large_shares(uncovered, equal_part)
+  if @choices.size == start {
+    proof small_shares_cover_little(live, uncovered, uncovered, seats, equal_part - 1)
+    return false
   }
-
-  if @choices.size == start { return false }
 
   // Some member has to cover the first bit too, and that may leave fewer to choose from.
   var others_gain = equal_part - 1
+  prove are_enough(@choices, start, live, uncovered, seats, others_gain)
   first = masks.first_set_bit(uncovered)
   if @choices.size - start > 2 and @count_holders(first) < @choices.size - start {
     others_gain = left
     @choices.truncate(start)
-    for number in 0..@stripes.size {
-      holders = tally.both(@stripes[number].holders[first], @stripes[number].untried)
-      @push_choices(holders, number, uncovered, 1)
+    prove @choices == old @choices
+    @push_holders(uncovered, first)
+    prove are_enough(@choices, start, live, uncovered, seats, others_gain)
+  }
+
+  prove @choices[..start] == old @choices
+  if @choices.size - start > 1 {
+    spec unsorted = @choices
+    sort_by_gain(edit @choices, start)
+    proof order_is_ignored(unsorted, @choices, start, live, uncovered, seats, others_gain)
+  }
+
+  prove is_largest_first(@choices, start)
+  prove @choices[..start] == old @choices
+  if @try_choices(uncovered, seats, start, others_gain) { return true }
+  @choices.truncate(start)
+  false
+}
+
+// Pushes the untried shares that have at least `least_gain` of the uncovered bits.
+inline fn Covers.push_large_shares(edit self, uncovered: u64, least_gain: Int) {
+  require least_gain >= 1
+  spec live = old untried_shares(@shares, @stripes)
+  claim (old @choices).is_prefix_of(@choices)
+    and are_choices(@choices, old @choices.size, live, uncovered)
+  claim every share in 0..live.size {
+    if gain_of(live[share], uncovered) >= least_gain {
+      is_listed(@choices, old @choices.size, share)
     }
   }
 
-  @try_choices(uncovered, seats, start, others_gain)
+  for number in 0..@stripes.size {
+    invariant (old @choices).is_prefix_of(@choices)
+      and are_choices(@choices, old @choices.size, live, uncovered)
+    invariant every share in 0..live.size {
+      if share / mask_bits < number and gain_of(live[share], uncovered) >= least_gain {
+        is_listed(@choices, old @choices.size, share)
+      }
+    }
+
+    large = @large_shares(number, uncovered, least_gain)
+    spec before = @choices
+    @push_choices(large, number, uncovered, least_gain)
+    proof more_choices(before, @choices, old @choices.size, live, uncovered)
+  }
+}
+
+// Pushes the untried shares that have one of the uncovered bits.
+inline fn Covers.push_holders(edit self, uncovered: u64, bit: Int) {
+  proved require has_bit(uncovered, bit)
+  spec live = old untried_shares(@shares, @stripes)
+  claim (old @choices).is_prefix_of(@choices)
+    and are_choices(@choices, old @choices.size, live, uncovered)
+  claim every share in 0..live.size {
+    if has_bit(live[share], bit) { is_listed(@choices, old @choices.size, share) }
+  }
+
+  prove every share in @shares {
+    if has_bit(share, bit) { gain_of(share, uncovered) >= 1 }
+  }
+
+  for number in 0..@stripes.size {
+    invariant (old @choices).is_prefix_of(@choices)
+      and are_choices(@choices, old @choices.size, live, uncovered)
+    invariant every share in 0..live.size {
+      if share / mask_bits < number and has_bit(live[share], bit) {
+        is_listed(@choices, old @choices.size, share)
+      }
+    }
+
+    holders = tally.both(@stripes[number].holders[bit], @stripes[number].untried)
+    spec before = @choices
+    @push_choices(holders, number, uncovered, 1)
+    proof more_choices(before, @choices, old @choices.size, live, uncovered)
+  }
+}
+
+// Returns a stripe's untried shares that have `least_gain` of the uncovered bits, or 16.
+inline fn Covers.large_shares(self, stripe: Size, uncovered: u64, least_gain: Int) -> Mask {
+  require stripe < @stripes.size, least_gain >= 1
+  claim every share in 0..@shares.size {
+    if share / mask_bits == stripe {
+      tally.has(result, share % mask_bits)
+        == (is_untried(@stripes, share)
+          and gain_of(@shares[share], uncovered) >= min(least_gain, 16))
+    }
+  }
+
+  holders = @stripes[stripe].holders
+  var counts = tally.start(least_gain), bits = uncovered
+  for _pair in 0..uncovered.count_ones() / 2 {
+    invariant bits.count_ones() == uncovered.count_ones() - 2 * _pair
+    invariant has_counted(counts, @shares, stripe, least_gain, uncovered, bits)
+
+    rest = masks.clear_first_set_bit(bits)
+    proof first_bit_counts_once(@shares, @stripes, stripe, bits)
+    proof first_bit_counts_once(@shares, @stripes, stripe, rest)
+    tally.add_two(
+      edit counts,
+      holders[masks.first_set_bit(bits)],
+      holders[masks.first_set_bit(rest)],
+    )
+    bits = masks.clear_first_set_bit(rest)
+  }
+
+  if bits != 0 {
+    proof first_bit_counts_once(@shares, @stripes, stripe, bits)
+    proof tally.empty_and_full()
+    prove masks.clear_first_set_bit(bits) == 0
+    tally.add_two(edit counts, holders[masks.first_set_bit(bits)], tally.empty)
+  }
+
+  prove has_counted(counts, @shares, stripe, least_gain, uncovered, 0)
+  tally.reached(counts, @stripes[stripe].untried)
+}
+
+inline fn sort_by_gain(edit choices: [Choice], start: Size) {
+  require start <= choices.size
+  claim choices[..start] == (old choices)[..start] and is_largest_first(choices, start)
+  claim is_permutation(choices[start..], (old choices)[start..])
+
+  choices[start..].sort_with((a, b) => a.gain > b.gain)
+  prove every j in start..choices.size {
+    every i in start..j {
+      choices[start..][i - start].gain >= choices[start..][j - start].gain
+    }
+  }
 }
 
 // Tries the choices from `start` on, largest first. No other share gains over `others_gain`.
@@ -102,28 +285,78 @@ inline fn Covers.try_choices(
   start: Size,
   others_gain: Int,
 ) -> Bool {
+  spec live = old untried_shares(@shares, @stripes)
+  proved require seats >= 1, start <= @choices.size, is_largest_first(@choices, start)
+  proved require are_choices(@choices, start, live, uncovered)
+  proved require are_enough(@choices, start, live, uncovered, seats, others_gain)
+  claim result or not can_cover(live, uncovered, seats)
+  claim result or @is_back_to(old self)
+
   end = @choices.size
-  if end - start > 1 { @choices[start..].sort_with((a, b) => a.gain > b.gain) }
   var at = start
   while at < end {
-    var most = Int(@choices[at].gain) + (seats - 1) * others_gain
-    for later in @choices[at + 1..min(at + seats, end)] { most += max(later.gain - others_gain, 0) }
-    if most < uncovered.count_ones() { break }
+    invariant start <= at <= end and @shares == old @shares and @choices == old @choices
+    invariant untried_shares(@shares, @stripes) == without(live, old @choices, start, at)
+    invariant have_failed(live, old @choices, start, at, uncovered, seats)
+
+    if most_covered(@choices, at, seats, others_gain) < uncovered.count_ones() {
+      proof the_rest_fall_short(live, old @choices, start, at, uncovered, seats, others_gain)
+      break
+    }
 
     // A share is no use if one that has failed would do at least as well in any group.
     member = @choices[at].share
-    @toggle_untried(member)
+    prove member < live.size and live[member] == @shares[member]
+    @set_aside(member)
+    prove untried_shares(@shares, @stripes) == without(live, old @choices, start, at + 1)
     gained = @shares[member] & uncovered
+    prove uncovered ^ gained == uncovered & ~live[member]
     if @choices[start..at].all(failed => gained & ~@shares[failed.share] != 0) {
       if @can_finish(uncovered ^ gained, seats - 1) { return true }
+    } else {
+      prove every i in start..at {
+        @choices[i].share < live.size and live[@choices[i].share] == @shares[@choices[i].share]
+      }
+
+      proof a_lesser_share_fails_too(live, old @choices, start, at, uncovered, seats)
     }
 
+    prove not can_cover(
+      without(live, old @choices, start, at + 1),
+      uncovered & ~live[member],
+      seats - 1,
+    )
     at += 1
   }
 
-  for tried in start..at { @toggle_untried(@choices[tried].share) }
-  @choices.truncate(start)
+  proof if at == end {
+    a_choice_is_needed(live, old @choices, start, uncovered, seats, others_gain)
+  }
+
+  proof failed_choices_are_needless(live, old @choices, start, at, uncovered, seats)
+  prove every i in start..at {
+    @choices[i].share < live.size and live[@choices[i].share] == @shares[@choices[i].share]
+  }
+
+  @put_back(start, at)
+  prove untried_shares(@shares, @stripes) == live
   false
+}
+
+// Returns a limit on the bits that a group can cover, if its largest share is this choice.
+inline fn most_covered(choices: [Choice], at: Size, seats: Int, others_gain: Int) -> Int {
+  require at < choices.size, seats >= 1
+  claim result == limit_from(choices, at, seats, others_gain)
+
+  var most = Int(choices[at].gain) + (seats - 1) * others_gain
+  for later in at + 1..min(at + seats, choices.size) {
+    invariant most + surplus(choices, later, at + seats - later, others_gain)
+      == limit_from(choices, at, seats, others_gain)
+
+    most += max(choices[later].gain - others_gain, 0)
+  }
+
+  most
 }
 
 inline fn Covers.push_choices(
@@ -133,14 +366,60 @@ inline fn Covers.push_choices(
   uncovered: u64,
   least_gain: Int,
 ) {
+  spec live = old untried_shares(@shares, @stripes)
+  proved require least_gain >= 1,
+    every share in 0..@shares.size {
+      if is_found(found, stripe, share) { is_untried(@stripes, share) }
+    }
+
+  claim (old @choices).is_prefix_of(@choices)
+    and are_choices(@choices, old @choices.size, live, uncovered)
+  claim every share in 0..@shares.size {
+    if is_found(found, stripe, share) and gain_of(@shares[share], uncovered) >= least_gain {
+      is_listed(@choices, old @choices.size, share)
+    }
+  }
+
   var limbs = u64(tally.used_limbs(found))
   while limbs != 0 {
+    invariant (old @choices).is_prefix_of(@choices)
+      and are_choices(@choices, old @choices.size, live, uncovered)
+    invariant every s in 0..@shares.size {
+      if is_found(found, stripe, s) and gain_of(@shares[s], uncovered) >= least_gain {
+        is_listed(@choices, old @choices.size, s) or has_bit(limbs, s % mask_bits / 64)
+      }
+    }
+
     limb = masks.first_set_bit(limbs)
     var bits = found[limb]
     while bits != 0 {
+      invariant (old @choices).is_prefix_of(@choices)
+        and are_choices(@choices, old @choices.size, live, uncovered)
+      invariant every k in 0..64 {
+        if has_bit(bits, k) { has_bit(found[limb], k) }
+      }
+
+      invariant every s in 0..@shares.size {
+        if is_found(found, stripe, s) and gain_of(@shares[s], uncovered) >= least_gain {
+          is_listed(@choices, old @choices.size, s)
+            or if s % mask_bits / 64 == limb {
+              has_bit(bits, s % mask_bits % 64)
+            } else {
+              has_bit(limbs, s % mask_bits / 64)
+            }
+        }
+      }
+
       share = u32(stripe * mask_bits + limb * 64 + masks.first_set_bit(bits))
       gain = u8((@shares[share] & uncovered).count_ones())
-      if gain >= least_gain { @choices.push(Choice { share, gain }) }
+      prove is_found(found, stripe, share) and gain == gain_of(@shares[share], uncovered)
+      spec before = @choices
+      if gain >= least_gain {
+        @choices.push(Choice { share, gain })
+        prove is_listed(@choices, before.size, share)
+        proof more_choices(before, @choices, old @choices.size, live, uncovered)
+      }
+
       bits = masks.clear_first_set_bit(bits)
     }
 
@@ -159,6 +438,33 @@ inline fn Covers.count_holders(self, bit: Int) -> Int {
   count
 }
 
-inline fn Covers.toggle_untried(edit self, share: u32) {
-  tally.toggle(edit @stripes[share / mask_bits].untried, share % mask_bits)
+inline fn Covers.set_aside(edit self, share: u32) {
+  proved require share < @shares.size
+  claim untried_shares(@shares, @stripes)
+    == (old untried_shares(@shares, @stripes)).with_item_at(share, 0)
+
+  tally.clear(edit @stripes[share / mask_bits].untried, share % mask_bits)
+  prove every s in 0..@shares.size {
+    is_untried(@stripes, s) == (is_untried(old @stripes, s) and s != share)
+  }
+}
+
+// Makes the choices from `start` to `end` untried again.
+inline fn Covers.put_back(edit self, start: Size, end: Size) {
+  require start <= end <= @choices.size
+  claim every s in 0..@shares.size {
+    is_untried(@stripes, s)
+      == (is_untried(old @stripes, s) or any i in start..end { @choices[i].share == s })
+  }
+
+  for at in start..end {
+    invariant holders_match(@shares, @stripes)
+    invariant every s in 0..@shares.size {
+      is_untried(@stripes, s)
+        == (is_untried(old @stripes, s) or any i in start..at { @choices[i].share == s })
+    }
+
+    share = @choices[at].share
+    tally.set(edit @stripes[share / mask_bits].untried, share % mask_bits)
+  }
 }

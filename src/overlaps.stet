@@ -368,13 +368,12 @@ inline fn overlapping(word: Word, members: [Mask], overlap: Int) -> Mask {
   tally.reached(counts, tally.full)
 }
 
-// Toggles a batch's bit in the mask of each of its pools.
+// Sets a batch's bit in the mask of each of its pools.
 inline fn join(word: Word, bit: Size, edit members: [Mask]) {
-  proved require has_no_repeats(word)
   claim every pool in 0..members.size {
     every b in 0..mask_bits {
       tally.has(members[pool], b)
-        == (tally.has((old members)[pool], b) != (b == bit and has_bit(word, pool)))
+        == (tally.has((old members)[pool], b) or (b == bit and has_bit(word, pool)))
     }
   }
 
@@ -382,11 +381,11 @@ inline fn join(word: Word, bit: Size, edit members: [Mask]) {
     invariant every p in 0..members.size {
       every b in 0..mask_bits {
         tally.has(members[p], b)
-          == (tally.has((old members)[p], b) != (b == bit and any i in 0..at { word[i] == p }))
+          == (tally.has((old members)[p], b) or (b == bit and any i in 0..at { word[i] == p }))
       }
     }
 
-    tally.toggle(edit members[pool], bit)
+    tally.set(edit members[pool], bit)
   }
 }
 

@@ -31,10 +31,16 @@ pub proof fn empty_and_full() {
   claim every bit in 0..mask_bits { not has(empty, bit) and has(full, bit) }
 }
 
-pub inline fn toggle(edit mask: Mask, bit: Size) {
-  claim every b in 0..mask_bits { has(mask, b) == (has(old mask, b) != (b == bit)) }
+pub inline fn set(edit mask: Mask, bit: Size) {
+  claim every b in 0..mask_bits { has(mask, b) == (has(old mask, b) or b == bit) }
 
-  mask[bit / 64] ^= u64(1) << (bit % 64)
+  mask[bit / 64] |= u64(1) << (bit % 64)
+}
+
+pub inline fn clear(edit mask: Mask, bit: Size) {
+  claim every b in 0..mask_bits { has(mask, b) == (has(old mask, b) and b != bit) }
+
+  mask[bit / 64] &= ~(u64(1) << (bit % 64))
 }
 
 // Returns counters that overflow when they reach `goal`, or 16 if that's less.
