@@ -20,7 +20,7 @@ pub spec fn can_be_hidden(plan: Plan, batch: Int) -> Bool {
 // If a group's members have all the items between them, one of them has at least an equal part.
 pub proof fn some_member_has_an_equal_part<T: Exact>(
   items: [T],
-  group: [Size],
+  group: [Int],
   has: fn(Int, T) -> Bool,
   most: Int,
 ) {
@@ -34,7 +34,7 @@ pub proof fn some_member_has_an_equal_part<T: Exact>(
   parts_add_up(items, group, has, most)
 }
 
-proof fn parts_add_up<T: Exact>(items: [T], group: [Size], has: fn(Int, T) -> Bool, most: Int) {
+proof fn parts_add_up<T: Exact>(items: [T], group: [Int], has: fn(Int, T) -> Bool, most: Int) {
   require every member in group { items.count(item => has(member, item)) <= most }
   decreases group.size
   claim items.count(item => any member in group { has(member, item) }) <= group.size * most

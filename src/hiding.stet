@@ -3,10 +3,11 @@
 //
 // The check enumerates subsets for each batch in turn. It grows a group one member at a time, and
 // only passes over the groups that can be seen not to work.
-import bitset { BitSet }
 import ./covers { Covers }
+import ./first_cover
 import ./overlaps
 import ./plan { Plan }
+import ./wide
 
 pub data Hiding { batch: Size, group: List<Size> }
 
@@ -46,11 +47,16 @@ fn Checker.group_that_hides(edit self, plan: Plan, batch: Size) -> List<Size>? {
     if not @covers.exists(own_pools.size, plan.positives) { return none }
   }
 
-  var shares = List.filled(@rival_count, BitSet.new())
-  each_share_bit(plan, batch, own_pools, (rival, bit) => { shares[@numbers[rival] - 1].add(bit) })
-  everything = BitSet.new().complement(own_pools.size)
+  var shares = List.filled(@rival_count, wide.empty(own_pools.size))
+  each_share_bit(
+    plan,
+    batch,
+    own_pools,
+    (rival, bit) => wide.set(edit shares[@numbers[rival] - 1], bit),
+  )
+  everything = wide.full(own_pools.size)
   everyone: List<Size> = List.filled_by(shares.size, rival => rival)
-  group = try cover(everything, plan.positives, everyone, shares, edit @covers)
+  group = try first_cover.find(everything, plan.positives, everyone, shares, edit @covers)
   group.map(rival => Size(@rivals[rival]))
 }
 
@@ -81,58 +87,4 @@ fn Checker.number_rivals(edit self, plan: Plan, batch: Size, own_pools: [u32]) {
   })
 
   @rival_count = count
-}
-
-// Returns at most `seats` of the rivals whose shares have all the uncovered bits between them. Of
-// all such groups, it's the first in the order of the bits, and then of the rivals.
-fn cover(
-  uncovered: BitSet,
-  seats: Int,
-  rivals: [Size],
-  shares: [BitSet],
-  edit covers: Covers,
-) -> List<Size>? {
-  first = uncovered.first_from(0) else return List<Size>()
-  if seats == 0 or not may_cover(uncovered, seats, rivals, shares, edit covers) { return none }
-
-  // Some member has to cover the first bit, so try each rival that does.
-  var untried = copy rivals
-  while untried.first_where(rival => shares[rival].has(first)) is some(found) {
-    member = copy found
-    var rest = copy uncovered
-    rest.remove_all(shares[member])
-
-    // A rival with nothing in `rest` adds nothing to this member. It needn't be tried in the
-    // member's place either, since the member would do at least as well in any group.
-    untried.retain(rival => shares[rival].has_any(rest))
-    if cover(rest, seats - 1, untried, shares, edit covers) is some(others) {
-      return others + [member]
-    }
-  }
-
-  none
-}
-
-// Returns false only if there's no such group. With up to 64 bits to cover, it's exact.
-fn may_cover(
-  uncovered: BitSet,
-  seats: Int,
-  rivals: [Size],
-  shares: [BitSet],
-  edit covers: Covers,
-) -> Bool {
-  // Some member has to cover at least an equal part of what's left.
-  width = uncovered.count()
-  equal_part = width.ceil_div(seats)
-  if not rivals.any(rival => shares[rival].count_shared(uncovered) >= equal_part) { return false }
-  if width > 64 { return true }
-
-  covers.reset(rivals.size)
-  for number, rival in rivals {
-    for bit in shares[rival].iter() {
-      if uncovered.has(bit) { covers.add(number, uncovered.count_in(0, bit)) }
-    }
-  }
-
-  covers.exists(width, seats)
 }
