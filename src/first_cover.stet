@@ -5,7 +5,7 @@ import ./covers { Covers }
 import ./groups
 import ./wide { Wide }
 
-spec fn holds(shares: [Wide], rival: Int, bit: Int) -> Bool {
+pub spec fn holds(shares: [Wide], rival: Int, bit: Int) -> Bool {
   0 <= rival < shares.size and wide.has(shares[rival], bit)
 }
 

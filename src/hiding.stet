@@ -3,20 +3,37 @@
 //
 // The check enumerates subsets for each batch in turn. It grows a group one member at a time, and
 // only passes over the groups that can be seen not to work.
+part proofs/hiding
+
 import ./covers { Covers }
-import ./first_cover
+import ./first_cover { holds }
+import ./groups { can_be_hidden, hides }
 import ./overlaps
 import ./plan { Plan }
-import ./wide
+import ./wide { Wide }
 
 pub data Hiding { batch: Size, group: List<Size> }
 
 // Returns the first batch that a group of at most `plan.positives` others hides, and such a group.
 pub fn find(plan: Plan) -> Hiding? {
+  // It misses no batch that can be hidden.
+  claim every batch in 0..plan.words.count() {
+    if can_be_hidden(plan, batch) { result is some(found) and found.batch <= batch }
+  }
+
+  // It raises no false alarm.
+  claim if result is some(found) {
+    found.group.size <= plan.positives and hides(plan.words, found.group, found.batch)
+  }
+
   if plan.positives == 0 { return none }
-  var checker = Checker.new(plan)
-  for batch in overlaps.doubtful_batches(plan).iter() {
-    if checker.group_that_hides(plan, batch) is some(group) {
+  var rivals = Rivals.new(plan.words.count()), narrow = Covers.new()
+  doubtful = overlaps.doubtful_batches(plan)
+  for batch in 0..plan.words.count() {
+    invariant every earlier in 0..batch { not can_be_hidden(plan, earlier) }
+
+    if not doubtful.has(batch) { continue }
+    if group_that_hides(plan, batch, edit rivals, edit narrow) is some(group) {
       return Hiding { batch, group: group.sorted() }
     }
   }
@@ -26,65 +43,188 @@ pub fn find(plan: Plan) -> Hiding? {
 
 // A batch's rivals are the others in its pools. Bit k of a rival's share is set if it's in the k-th
 // of those. So however wide the plan's words are, a share nearly always fits in one machine word.
-type Checker {
-  rivals: List<u32>,  // The first `rival_count` of these.
-  rival_count: Size = 0,
+type Rivals {
+  batches: List<u32>,  // The first `count` of these.
+  count: Size = 0,
   numbers: List<u32>,  // Each batch's place among the rivals, counting from 1, or else 0.
-  covers: Covers = Covers.new(),
+}
+  claim numbers_match(@numbers, @batches, @count)
+
+spec fn numbers_match(numbers: [u32], batches: [u32], count: Int) -> Bool {
+  count <= batches.size and every batch in 0..numbers.size {
+    numbers[batch] == 0 or (numbers[batch] <= count and batches[numbers[batch] - 1] == batch)
+  }
 }
 
-fn Checker.new(plan: Plan) -> Checker {
-  zeros = List.filled(plan.words.count(), u32(0))
-  Checker { rivals: zeros, numbers: zeros }
+// The number of a batch's share, or -1 if it isn't a rival.
+spec fn Rivals.share_of(self, batch: Int) -> Int { Int(@numbers.get(batch) else 0) - 1 }
+
+fn Rivals.new(batch_count: Size) -> Rivals {
+  zeros = List.filled(batch_count, u32(0))
+  Rivals { batches: zeros, numbers: zeros }
 }
 
-fn Checker.group_that_hides(edit self, plan: Plan, batch: Size) -> List<Size>? {
-  own_pools = smallest_first(plan, plan.words.at(batch))
-  @number_rivals(plan, batch, own_pools)
-  if own_pools.size <= 64 {
-    @covers.reset(@rival_count)
-    each_share_bit(plan, batch, own_pools, (rival, bit) => @covers.add(@numbers[rival] - 1, bit))
-    if not @covers.exists(own_pools.size, plan.positives) { return none }
+// `rivals` and `narrow` are only space that's reused from one batch to the next.
+fn group_that_hides(
+  plan: Plan,
+  batch: Size,
+  edit rivals: Rivals,
+  edit narrow: Covers,
+) -> List<Size>? {
+  require batch < plan.words.count()
+  claim if can_be_hidden(plan, batch) { result is not none }
+  claim if result is some(group) {
+    group.size <= plan.positives and hides(plan.words, group, batch)
   }
 
-  var shares = List.filled(@rival_count, wide.empty(own_pools.size))
-  each_share_bit(
-    plan,
-    batch,
-    own_pools,
-    (rival, bit) => wide.set(edit shares[@numbers[rival] - 1], bit),
-  )
+  own_pools = smallest_first(plan, plan.words.at(batch))
+  rivals.renumber(plan.pools, batch, own_pools)
+  if own_pools.size <= 64 {
+    add_shares(plan.pools, batch, own_pools, rivals, edit narrow)
+    proof hiding_is_a_narrow_cover(plan, batch, own_pools, rivals, narrow)
+    if not narrow.exists(own_pools.size, plan.positives) { return none }
+  }
+
+  shares = wide_shares(plan.pools, batch, own_pools, rivals)
   everything = wide.full(own_pools.size)
   everyone: List<Size> = List.filled_by(shares.size, rival => rival)
-  group = try first_cover.find(everything, plan.positives, everyone, shares, edit @covers)
-  group.map(rival => Size(@rivals[rival]))
+  proof hiding_is_a_wide_cover(plan, batch, own_pools, rivals, everything, everyone, shares)
+  cover = try first_cover.find(everything, plan.positives, everyone, shares, edit narrow)
+  group = cover.map(rival => Size(rivals.batches[rival]))
+  proof a_cover_hides(plan, batch, own_pools, rivals, shares, cover, group)
+  group
 }
 
 // The smallest pools come first, since they leave the fewest members to choose from.
 fn smallest_first(plan: Plan, pools: [u32]) -> List<u32> {
+  claim every pool in result { pools.has(pool) }
+  claim every pool in pools { result.has(pool) }
+
   var keys = pools.map(pool => (u64(plan.pools[pool].size) << 32) | pool)
+  prove every i in 0..pools.size { u32.wrap(keys[i]) == pools[i] }
+  spec unsorted = keys
   keys.sort()
+  prove every key in keys { unsorted.has(key) }
+  prove every key in unsorted { keys.has(key) }
   keys.map(key => u32.wrap(key))
 }
 
-inline fn each_share_bit(plan: Plan, batch: Size, own_pools: [u32], visit: fn(u32, Size)) {
-  for bit, pool in own_pools {
-    for member in plan.pools[pool] {
-      if member != batch { visit(member, bit) }
+fn Rivals.renumber(edit self, pools: [List<u32>], batch: Size, own_pools: [u32]) {
+  claim every i in 0..@count { @batches[i] != batch }
+
+  for at in 0..@count {
+    invariant numbers_match(@numbers, @batches, @count)
+    invariant every number in @numbers { number == 0 or number > at }
+
+    @numbers[@batches[at]] = 0
+  }
+
+  var count: u32 = 0
+  for pool in own_pools {
+    invariant numbers_match(@numbers, @batches, count)
+      and every i in 0..count { @batches[i] != batch }
+
+    for rival in pools[pool] {
+      invariant numbers_match(@numbers, @batches, count)
+        and every i in 0..count { @batches[i] != batch }
+
+      if rival == batch { continue }
+
+      // Whether it's new is hard to predict, so there's no branch on that.
+      is_new = u32(Int(@numbers[rival] == 0))
+      @batches[count] = rival
+      count += is_new
+      @numbers[rival] += is_new * count
+    }
+  }
+
+  @count = count
+}
+
+// Says that the shares have the bits of the first `end` pools.
+spec fn are_added(
+  narrow: Covers,
+  pools: [List<u32>],
+  batch: Size,
+  own_pools: [u32],
+  rivals: Rivals,
+  end: Int,
+) -> Bool {
+  end <= own_pools.size and every bit in 0..end {
+    own_pools[bit] < pools.size and every rival in pools[own_pools[bit]] {
+      rival == batch or narrow.has(rivals.share_of(rival), bit)
     }
   }
 }
 
-fn Checker.number_rivals(edit self, plan: Plan, batch: Size, own_pools: [u32]) {
-  for rival in @rivals[..@rival_count] { @numbers[rival] = 0 }
-  var count: u32 = 0
-  each_share_bit(plan, batch, own_pools, (rival, _) => {
-    // Whether it's new is hard to predict, so there's no branch on that.
-    is_new = u32(Int(@numbers[rival] == 0))
-    @rivals[count] = rival
-    count += is_new
-    @numbers[rival] += is_new * count
-  })
+inline fn add_shares(
+  pools: [List<u32>],
+  batch: Size,
+  own_pools: [u32],
+  rivals: Rivals,
+  edit narrow: Covers,
+) {
+  require own_pools.size <= 64
+  claim narrow.is_fresh() and are_added(narrow, pools, batch, own_pools, rivals, own_pools.size)
 
-  @rival_count = count
+  narrow.reset(rivals.count)
+  for bit, pool in own_pools {
+    invariant narrow.is_fresh() and are_added(narrow, pools, batch, own_pools, rivals, bit)
+
+    members = pools[pool]
+    for at, rival in members {
+      invariant narrow.is_fresh() and are_added(narrow, pools, batch, own_pools, rivals, bit)
+      invariant every i in 0..at {
+        members[i] == batch or narrow.has(rivals.share_of(members[i]), bit)
+      }
+
+      if rival != batch { narrow.add(rivals.numbers[rival] - 1, bit) }
+    }
+  }
+}
+
+// Says that the shares have the bits of the first `end` pools, and no bit that they shouldn't.
+spec fn are_shares(
+  shares: [Wide],
+  pools: [List<u32>],
+  batch: Size,
+  own_pools: [u32],
+  rivals: Rivals,
+  end: Int,
+) -> Bool {
+  end <= own_pools.size
+    and shares.size == rivals.count
+    and (every pool in own_pools { pool < pools.size })
+    and (every bit in 0..end {
+      every rival in pools[own_pools[bit]] {
+        rival == batch or holds(shares, rivals.share_of(rival), bit)
+      }
+    })
+    and every share in 0..shares.size {
+      every bit in 0..own_pools.size {
+        if wide.has(shares[share], bit) { pools[own_pools[bit]].has(rivals.batches[share]) }
+      }
+    }
+}
+
+fn wide_shares(pools: [List<u32>], batch: Size, own_pools: [u32], rivals: Rivals) -> List<Wide> {
+  proved require every pool in own_pools { pool < pools.size }
+  claim are_shares(result, pools, batch, own_pools, rivals, own_pools.size)
+
+  var shares = List.filled(rivals.count, wide.empty(own_pools.size))
+  for bit, pool in own_pools {
+    invariant are_shares(shares, pools, batch, own_pools, rivals, bit)
+
+    members = pools[pool]
+    for at, rival in members {
+      invariant are_shares(shares, pools, batch, own_pools, rivals, bit)
+      invariant every i in 0..at {
+        members[i] == batch or holds(shares, rivals.share_of(members[i]), bit)
+      }
+
+      if rival != batch { wide.set(edit shares[rivals.numbers[rival] - 1], bit) }
+    }
+  }
+
+  shares
 }

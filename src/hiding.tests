@@ -79,6 +79,13 @@ test "it does so with words of about 64 pools, and with over 512 rivals" {
   expect_as_before(plan_of(pools_of, pool_count, positives))
 }
 
+test "it does so with words of several limbs" (seed: u64) {
+  var rng = random.new(seed)
+  all_pools: List<Size> = List.filled_by(rng.between(140, 220), pool => pool)
+  pools_of = List.filled_by(rng.between(2, 9), _ => rng.sample(all_pools, rng.between(60, 135)))
+  expect_as_before(plan_of(pools_of, all_pools.size, rng.between(1, 7)))
+}
+
 test "it finds the one batch that's hidden among thousands" {
   (batches, weight, prime) = each((4200, 4, 67), (2100, 9, 47))
   hidden = each(0, 511, 512, batches - 1)

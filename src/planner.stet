@@ -3,6 +3,7 @@ import ./designs/packing { Attempts }
 import ./designs/polynomials
 import ./designs/runs
 import ./designs/subsets
+import ./groups { can_be_hidden }
 import ./hiding
 import ./plan { Dilution, Plan, Positives }
 import ./words { Words }
@@ -31,7 +32,10 @@ pub fn make_plan(request: Request) -> Plan {
       and result.positives == request.positives
   }
 
-  claim if succeeds { hiding.find(result) is none }
+  // No group of as many positives as expected, or fewer, can hide another batch.
+  claim if succeeds {
+    every batch in 0..request.batches { not can_be_hidden(result, batch) }
+  }
 
   fewest = request.batches.ceil_div(request.dilution)
   if fewest > request.tests { fail Refusal.no_room(fewest) }
