@@ -1,6 +1,7 @@
 // Works out what the pools' results say about each batch. Nothing here relies on the number of
 // positives that was expected, so the verdicts are still sound when there are more.
 import bitset { BitSet }
+import ./groups { can_be_hidden, hides }
 import ./plan { Plan }
 import ./words { Word, Words, has_bit }
 
@@ -211,4 +212,47 @@ pub proof fn true_results_never_mislead(plan: Plan, readings: [Reading], is_cont
   }
 
   claim every pool: Int { not interpret(plan, readings).contradictions.has(pool) }
+}
+
+// This is what the check against hiding is for.
+pub proof fn expected_positives_need_no_retests(
+  plan: Plan,
+  readings: [Reading],
+  contaminated: List<Size>,
+) {
+  require every batch in 0..plan.words.count() { not can_be_hidden(plan, batch) }
+  require contaminated.size <= plan.positives
+  require readings.size == plan.pool_count,
+    every pool, reading in readings {
+      reading
+        == if any batch in contaminated { plan.words.has(batch, pool) } {
+          :positive
+        } else {
+          :negative
+        }
+    }
+
+  // Each contaminated batch is implicated, and each of the others is cleared.
+  claim every batch, verdict in interpret(plan, readings).verdicts {
+    if contaminated.has(batch) { verdict is :implicated(_) } else { verdict is :cleared }
+  }
+
+  words = plan.words
+  prove every batch in contaminated { not is_in_negative_pool(words, readings, batch) }
+  prove every pool: Int { not is_contradiction(words, readings, pool) }
+  prove every batch in 0..words.count() {
+    if not contaminated.has(batch) { is_cleared(words, readings, batch) }
+  } by {
+    prove not hides(words, contaminated, batch)
+  }
+
+  prove every batch in 0..words.count() {
+    if contaminated.has(batch) {
+      any pool in words.at(batch) { singles_out(words, readings, pool, batch) }
+    }
+  } by {
+    others = contaminated.filter(other => other != batch)
+    prove not hides(words, others, batch)
+    prove every other in contaminated { other == batch or others.has(other) }
+  }
 }
