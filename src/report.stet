@@ -1,12 +1,116 @@
 // Words the findings for the technician.
+part proofs/report
+
+import bitset { BitSet }
 import ./plan { Plan }
-import ./screening { Findings }
+import ./ranges { numbers_in }
+import ./screening { Findings, Verdict }
+
+type Heading = cleared | implicated | uncertain
+
+spec fn heading_of(verdict: Verdict) -> Heading {
+  match verdict {
+    :cleared => :cleared
+    :implicated(_) => :implicated
+    :unresolved | :withdrawn => :uncertain
+  }
+}
+
+// Those of the batches before `end` that go under this heading.
+spec fn under(heading: Heading, verdicts: [Verdict], end: Int) -> [Int] {
+  range_list(0, end)
+    .filter(batch => verdicts.get(batch) is some(verdict) and heading_of(verdict) == heading)
+}
+
+pub proof fn each_batch_is_listed_once(verdicts: [Verdict], batch: Int) {
+  require 0 <= batch < verdicts.size
+  claim under(:cleared, verdicts, verdicts.size).count(listed => listed == batch)
+      + under(:implicated, verdicts, verdicts.size).count(listed => listed == batch)
+      + under(:uncertain, verdicts, verdicts.size).count(listed => listed == batch)
+    == 1
+
+  prove every heading: Heading {
+    under(heading, verdicts, verdicts.size).count(listed => listed == batch)
+      == Int(heading_of(verdicts[batch]) == heading)
+  } by {
+    times_listed(heading, verdicts, batch, verdicts.size)
+  }
+}
+
+// The whole report. The retests are the uncertain batches.
+pub spec fn text_of(plan: Plan, findings: Findings) -> [u8] {
+  opaque
+  verdicts = findings.verdicts
+  cleared = under(:cleared, verdicts, verdicts.size)
+  implicated = under(:implicated, verdicts, verdicts.size)
+  uncertain = under(:uncertain, verdicts, verdicts.size)
+  alarms = contradiction_lines(plan.pools, findings.contradictions, plan.pools.size)
+
+  (if alarms.size == 0 { [] } else { section("Contradictions", alarms) })
+    + short_section("Cleared", "", cleared)
+    + section("Implicated", reasons(implicated, verdicts))
+    + section("Uncertain", reasons(uncertain, verdicts))
+    + short_section("Retests", "test each alone: ", uncertain)
+}
+
+spec fn section(title: [u8], entries: [[u8]]) -> [u8] {
+  opaque
+  title + ": {entries.size}\n" + entries.flat_map(entry => "  ".bytes + entry + "\n")
+}
+
+spec fn short_section(title: [u8], advice: [u8], batches: [Int]) -> [u8] {
+  opaque
+  title
+    + ": {batches.size}\n"
+    + if batches.size == 0 { [] } else { "  ".bytes + advice + listing(batches) + "\n" }
+}
+
+spec fn reasons(batches: [Int], verdicts: [Verdict]) -> [[u8]] {
+  batches.map(batch => reason(batch, verdicts.get(batch)))
+}
+
+spec fn reason(batch: Int, verdict: Verdict?) -> [u8] {
+  opaque
+  match verdict {
+    some(:implicated(pool)) => "batch {batch + 1}: nothing else explains positive pool {pool + 1}"
+    some(:unresolved) => "batch {batch + 1}: no pool clears it or singles it out"
+    some(:withdrawn) => "batch {batch + 1}: its clearance is withdrawn"
+    some(:cleared) | none => ""
+  }
+}
+
+spec fn contradiction_lines(pools: [List<u32>], contradictions: BitSet, end: Int) -> [[u8]] {
+  require 0 <= end <= pools.size <= Size.max_items()
+  decreases end
+
+  if end == 0 { return [] }
+  contradiction_lines(pools, contradictions, end - 1)
+    + if contradictions.has(end - 1) { [contradiction_line(end - 1, pools[end - 1])] } else { [] }
+}
+
+spec fn contradiction_line(pool: Int, members: [Int]) -> [u8] {
+  opaque
+  if members.size == 0 {
+    return "pool {pool + 1} is positive, but it holds no batches"
+  }
+
+  "pool {pool + 1} is positive, but negative pools cleared all that it holds: ".bytes
+    + listing(members)
+}
 
 pub fn write(plan: Plan, findings: Findings) -> Text {
+  claim result.bytes == text_of(plan, findings)
+
   var cleared = List<Size>(), retests = List<Size>()
   var implicated = List<Text>(), uncertain = List<Text>()
-  cleared.reserve(findings.verdicts.size)
-  for batch, verdict in findings.verdicts {
+  verdicts = findings.verdicts
+  cleared.reserve(verdicts.size)
+  for batch, verdict in verdicts {
+    invariant under(:cleared, verdicts, batch) == cleared
+    invariant under(:uncertain, verdicts, batch) == retests
+    invariant reasons(under(:implicated, verdicts, batch), verdicts) == implicated
+    invariant reasons(under(:uncertain, verdicts, batch), verdicts) == uncertain
+
     match verdict {
       :cleared => cleared.push(batch)
       :implicated(pool) =>
@@ -23,19 +127,31 @@ pub fn write(plan: Plan, findings: Findings) -> Text {
   }
 
   var text = ""
-  contradictions = findings.contradictions.list().map(pool => contradiction(pool, plan.pools[pool]))
+  contradictions = list_contradictions(plan.pools, findings.contradictions)
   if not contradictions.is_empty() { add_section(edit text, "Contradictions", contradictions) }
-
-  text.add("Cleared: {cleared.size}\n")
-  if not cleared.is_empty() { text.add("  {batch_list(cleared)}\n") }
+  add_short_section(edit text, "Cleared", "", cleared)
   add_section(edit text, "Implicated", implicated)
   add_section(edit text, "Uncertain", uncertain)
-  text.add("Retests: {retests.size}\n")
-  if not retests.is_empty() { text.add("  test each alone: {batch_list(retests)}\n") }
+  add_short_section(edit text, "Retests", "test each alone: ", retests)
   text
 }
 
+fn list_contradictions(pools: [List<u32>], contradictions: BitSet) -> List<Text> {
+  claim contradiction_lines(pools, contradictions, pools.size) == result
+
+  var entries = List<Text>()
+  for pool, members in pools {
+    invariant contradiction_lines(pools, contradictions, pool) == entries
+
+    if contradictions.has(pool) { entries.push(contradiction(pool, members)) }
+  }
+
+  entries
+}
+
 fn contradiction(pool: Size, members: [u32]) -> Text {
+  claim result.bytes == contradiction_line(pool, members)
+
   if members.is_empty() {
     return "pool {pool + 1} is positive, but it holds no batches"
   }
@@ -45,18 +161,57 @@ fn contradiction(pool: Size, members: [u32]) -> Text {
 }
 
 fn add_section(edit text: Text, title: Str, entries: [Text]) {
+  claim text.bytes == (old text).bytes + section(title, entries)
+
   text.add("{title}: {entries.size}\n")
   for entry in entries { text.add("  {entry}\n") }
 }
 
-// Names batches that are in ascending order, as in "batches 1-3 5".
+fn add_short_section(edit text: Text, title: Str, advice: Str, batches: [Size]) {
+  claim text.bytes == (old text).bytes + short_section(title, advice, batches)
+
+  text.add("{title}: {batches.size}\n")
+  if not batches.is_empty() { text.add("  {advice}{batch_list(batches)}\n") }
+}
+
+// Names the batches, with a range for each run of them, as in "batches 1-3 5".
 pub fn batch_list(batches: [Size]) -> Text {
+  claim result.bytes == listing(batches)
+
+  // Whoever reads it gets the numbers of just these batches, each once.
+  claim numbers_listed(result) == batches.map(batch => batch + 1)
+
   var text = if batches.size == 1 { "batch" } else { "batches" }
   for at, batch in batches {
+    invariant text.bytes == listing_up_to(batches, at)
+
     starts_run = at == 0 or batches[at - 1] != batch - 1
     ends_run = at == batches.size - 1 or batches[at + 1] != batch + 1
     if starts_run { text.add(" {batch + 1}") } else if ends_run { text.add("-{batch + 1}") }
   }
 
+  proof listing_reads_back(batches, batches.size)
   text
+}
+
+spec fn numbers_listed(text: [u8]) -> [Int] { text.parts(' ').flat_map(field => numbers_in(field)) }
+
+pub spec fn listing(batches: [Int]) -> [u8] { listing_up_to(batches, batches.size) }
+
+spec fn listing_up_to(batches: [Int], end: Int) -> [u8] {
+  require 0 <= end <= batches.size
+  decreases end
+
+  if end == 0 {
+    return if batches.size == 1 { "batch" } else { "batches" }
+  }
+
+  (before, number) = (listing_up_to(batches, end - 1), batches[end - 1] + 1)
+  if is_break(batches, end - 1) { return before + " {number}" }
+  if is_break(batches, end) { before + "-{number}" } else { before }
+}
+
+// Says that no run goes on from the batch before this position to the one at it.
+spec fn is_break(batches: [Int], at: Int) -> Bool {
+  not (0 < at < batches.size and batches[at] == batches[at - 1] + 1)
 }

@@ -1,0 +1,83 @@
+part of report
+
+proof fn times_listed(heading: Heading, verdicts: [Verdict], batch: Int, end: Int) {
+  require 0 <= batch < verdicts.size, end >= 0
+  decreases end
+  claim under(heading, verdicts, end).count(listed => listed == batch)
+    == Int(batch < end and heading_of(verdicts[batch]) == heading)
+
+  if end > 0 { times_listed(heading, verdicts, batch, end - 1) }
+}
+
+// A list of batches reads back, a run at a time.
+proof fn listing_reads_back(batches: [Size], end: Int) {
+  require 0 <= end <= batches.size, is_break(batches, end)
+  decreases end
+  claim numbers_listed(listing_up_to(batches, end)) == batches[..end].map(batch => batch + 1)
+
+  if end == 0 {
+    prove numbers_in("batch").size == 0 and numbers_in("batches").size == 0
+    prove "batch".bytes.parts(' ') == ["batch".bytes]
+      and "batches".bytes.parts(' ') == ["batches".bytes]
+    return
+  }
+
+  start = run_start(batches, end - 1)
+  (first, last) = (batches[start] + 1, batches[end - 1] + 1)
+  listing_reads_back(batches, start)
+  run_is_one_field(batches, end)
+  field_reads_back(first, last)
+  one_more_field(listing_up_to(batches, start), field_for(first, last))
+  prove batches[..end].map(batch => batch + 1)
+    == batches[..start].map(batch => batch + 1) + range_list(first, last + 1)
+}
+
+spec fn run_start(batches: [Int], at: Int) -> Int {
+  require 0 <= at < batches.size
+  decreases at
+  claim 0 <= result <= at and is_break(batches, result)
+  claim every i in result..at + 1 { batches[i] == batches[result] + i - result }
+
+  if is_break(batches, at) { at } else { run_start(batches, at - 1) }
+}
+
+spec fn field_for(first: Int, last: Int) -> [u8] {
+  if first == last {
+    signed_decimal(first)
+  } else {
+    signed_decimal(first) + ['-'] + signed_decimal(last)
+  }
+}
+
+proof fn run_is_one_field(batches: [Int], end: Int) {
+  require 0 < end <= batches.size
+  decreases end
+
+  spec start = run_start(batches, end - 1)
+  spec last = if is_break(batches, end) { batches[end - 1] } else { batches[start] }
+  claim listing_up_to(batches, end)
+    == listing_up_to(batches, start) + [' '] + field_for(batches[start] + 1, last + 1)
+
+  if not is_break(batches, end - 1) { run_is_one_field(batches, end - 1) }
+}
+
+proof fn field_reads_back(first: Int, last: Int) {
+  require 0 <= first <= last <= Int.max_value()
+  claim numbers_in(field_for(first, last)) == range_list(first, last + 1)
+  claim not field_for(first, last).has(' ')
+
+  decimal_back(first)
+  decimal_back(last)
+  (from, to) = (signed_decimal(first), signed_decimal(last))
+  prove from.parse_digits(10) == some(first) and to.parse_digits(10) == some(last)
+  prove from.find('-') is none
+  prove (from + ['-'] + to).find('-') == some(from.size)
+  prove (from + ['-'] + to).cut('-') == (from, some(to))
+}
+
+proof fn one_more_field(text: [u8], field: [u8]) {
+  require not field.has(' ')
+  claim numbers_listed(text + [' '] + field) == numbers_listed(text) + numbers_in(field)
+
+  parts_join(text, ' ', field)
+}
