@@ -8,3 +8,9 @@ pub spec fn numbers_in(field: [u8]) -> [Int] {
   last = (to else from).parse_digits(10) else return []
   range_list(first, last + 1)
 }
+
+pub proof fn range_has(first: Int, last: Int, number: Int) {
+  claim range_list(first, last + 1).has(number) == (first <= number <= last)
+
+  if first <= number <= last { prove range_list(first, last + 1)[number - first] == number }
+}

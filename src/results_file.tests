@@ -1,3 +1,5 @@
+import random
+
 fn mistake_in(text: Str) -> Text {
   _ = read(text, 3) catch mistake { return "{mistake.line_number else 0}: {mistake.message}" }
   "none"
@@ -8,10 +10,33 @@ test "pools come singly or in ranges, in any order" {
     == [:negative, :negative, :invalid, :positive, :negative]
 }
 
+test "comments, blank lines, CR LF and a byte-order mark are passed over" {
+  start = "\u{feff}negative 1\t2 # 3\r\n\r\n  # negative 3\r\n"
+  expect read(start + "positive 3", 3) == [:negative, :negative, :positive]
+  expect mistake_in(start + "positive 2") == "4: pool 2 already has a result"
+}
+
 test "results read back as they were written" (readings: List<Reading>) {
   var text = ""
   for pool, reading in reverse readings { text.add("{reading.name} {pool + 1}\n") }
   expect read(text, readings.size) == readings
+}
+
+test "results are accepted in ranges, in any order and any layout" (
+  runs: List<(Reading, u8)>,
+  seed: u64,
+) {
+  var rng = random.new(seed), readings = List<Reading>(), written = List<Text>()
+  for (reading, extra) in runs {
+    first = readings.size + 1
+    readings.grow_by(1 + extra % 5, reading)
+    keyword = if rng.below(2) == 0 { reading.name.upper_ascii() } else { copy reading.name }
+    (gap, ending) = ([" ", "\t", "  "][rng.below(3)], ["", " ", "\r", "#1", "\n"][rng.below(5)])
+    written.push("{keyword}{gap}{first}-{readings.size}{ending}")
+  }
+
+  rng.shuffle(edit written)
+  expect read(written.join("\n"), readings.size) == readings
 }
 
 test "a pool with no result, or with two, is refused" {
