@@ -1,9 +1,9 @@
 // The text of a plan, which is both the technician's worksheet and what the results are read
 // against.
-import masks
+import ./hex_words
 import ./lines { Mistake, file_mistake }
 import ./plan { Flaw, Plan }
-import ./words { Word, Words }
+import ./words { Words }
 
 // A plan's text may be a hundred times the size of the plan, so it's passed on in pieces.
 const piece_size = 64 * 1024
@@ -33,7 +33,7 @@ pub fn write<E>(plan: Plan, heading: Str, emit: fn([u8]) fails E) {
     piece.extend("batch ")
     piece.extend_number(batch + 1, 10)
     piece.extend(": ")
-    write_word(edit piece, plan.words.at(batch), digit_count)
+    hex_words.write(edit piece, plan.words.at(batch), digit_count)
     end_line(edit piece, emit)
   }
 
@@ -45,15 +45,6 @@ inline fn end_line<E>(edit piece: List<u8>, emit: fn([u8]) fails E) {
   if piece.size >= piece_size {
     emit(piece)
     piece.clear()
-  }
-}
-
-inline fn write_word(edit piece: List<u8>, word: Word, digit_count: Size) {
-  piece.grow_by(digit_count, '0')
-  for pool in word {
-    edit digit = piece[piece.size - 1 - pool / 4]
-    value = (digit & 15) + 9 * (digit >> 6)
-    digit = "0123456789abcdef".bytes[value | (u8(1) << (pool % 4))]
   }
 }
 
@@ -156,7 +147,7 @@ fn Parser.add_word(edit self, text: [u8]) {
   digit_count = @settings[Int(Setting.pools)].ceil_div(4)
   trimmed = text.trim()
   digits = if trimmed.size > digit_count { trimmed.cut('#').0.trim() } else { trimmed }
-  if digits.size == digit_count and read_bits(digits, edit @bits) is some(count) {
+  if digits.size == digit_count and hex_words.read(digits, edit @bits) is some(count) {
     if @words.count() == 0 {
       @words.reserve(min(@settings[Int(Setting.batches)], @listed), @listed)
     }
@@ -165,66 +156,6 @@ fn Parser.add_word(edit self, text: [u8]) {
   } else {
     fail @mistake("expected a word of {digit_count.with_noun("hexadecimal digit")}")
   }
-}
-
-// What each byte means as a hexadecimal digit.
-data Digit { bits: [u32; 4] = [0; 4], count: u8 = 0, is_valid: Bool = false }
-
-const digit_table = make_digit_table()
-
-fn make_digit_table() -> [Digit; 256] {
-  var digits = [Digit {}; 256]
-  for byte, edit digit in digits {
-    value = u8(byte).to_digit(16) else continue
-    digit.is_valid = true
-    for bit in 0..4 {
-      if (value >> bit) & 1 == 0 { continue }
-      digit.bits[digit.count] = u32(bit)
-      digit.count += 1
-    }
-  }
-
-  digits
-}
-
-// Puts the positions of a hexadecimal number's set bits at the start of `bits`, and returns how
-// many there are. Most digits are 0, and it passes over those 64 at a time.
-simd fn read_bits(digits: [u8], edit bits: List<u32>) -> Size? {
-  var count: Size = 0
-  for start in 0..digits.size by 64 {
-    var used = nonzero_digits(digits[start..])
-    if used == 0 { continue }
-    if bits.size < count + 4 * 64 { bits.grow_by(2 * 4 * 64, 0) }
-    while used != 0 {
-      at = start + masks.first_set_bit(used)
-      digit = digit_table[digits[at]]
-      if not digit.is_valid { return none }
-      lowest = u32(4 * (digits.size - 1 - at))
-      edit next = bits[count..count + 4]
-      for k in 0..4 { next[k] = lowest | digit.bits[k] }
-      count += digit.count
-      used = masks.clear_first_set_bit(used)
-    }
-  }
-
-  count
-}
-
-// Returns a bit for each of the first 64 bytes that isn't the digit 0.
-inline fn nonzero_digits(digits: [u8]) -> u64 {
-  if digits.size >= 64 { return masks.bitmask_x64(k => digits[k] != '0') }
-  var used: u64 = 0
-  if digits.size < 16 {
-    for at, digit in digits { used |= u64(Int(digit != '0')) << at }
-    return used
-  }
-
-  for start in 0..digits.size by 16 {
-    at = min(start, digits.size - 16)
-    used |= u64(masks.bitmask_x16(k => digits[at + k] != '0')) << at
-  }
-
-  used
 }
 
 // Appends the line's numbers. Returns false if it has anything else.

@@ -1,0 +1,204 @@
+// A word as it's written in a plan: a hexadecimal number, whose lowest bit is the first pool.
+import masks
+import ./words { Word }
+
+// Says that the number has this pool's bit.
+pub spec fn has_pool(digits: [u8], pool: Int) -> Bool {
+  0 <= pool < 4 * digits.size and digit_has(digits[digits.size - 1 - pool / 4], pool % 4)
+}
+
+spec fn digit_has(digit: u8, bit: Int) -> Bool {
+  opaque
+  0 <= bit < 4 and (digit_of(digit) >> bit) & 1 == 1
+}
+
+pub spec fn is_hexadecimal(digits: [u8]) -> Bool {
+  every digit in digits { digit_of(digit) < 16 }
+}
+
+// Says that the number has the bits of just the word's pools.
+pub spec fn spells(digits: [u8], word: Word) -> Bool {
+  opaque
+  is_hexadecimal(digits) and every pool: Int { has_pool(digits, pool) == words.has_bit(word, pool) }
+}
+
+pub inline fn write(edit text: List<u8>, word: Word, digit_count: Size) {
+  proved require every pool in word { pool < 4 * digit_count }
+  claim text.size == old text.size + digit_count and text[..old text.size] == old text
+  claim spells(text[old text.size..], word)
+
+  start = text.size
+  text.grow_by(digit_count, '0')
+  set_bits(edit text[start..], word)
+}
+
+inline fn set_bits(edit digits: [u8], word: Word) {
+  proved require every digit in digits { digit == '0' }
+  claim spells(digits, word)
+
+  prove every bit in 0..4 { not digit_has('0', bit) }
+  for at, pool in word {
+    invariant is_hexadecimal(digits)
+    invariant every p: Int {
+      has_pool(digits, p) == any i in 0..at { word[i] == p }
+    }
+
+    place = digits.size - 1 - pool / 4
+    digits[place] = with_bit(digits[place], pool % 4)
+  }
+}
+
+inline fn with_bit(digit: u8, bit: u32) -> u8 {
+  proved require digit_of(digit) < 16, bit < 4
+  claim digit_of(result) < 16
+  claim every b in 0..4 { digit_has(result, b) == (digit_has(digit, b) or b == bit) }
+
+  value = (digit & 15) + 9 * (digit >> 6)
+  "0123456789abcdef".bytes[value | (u8(1) << bit)]
+}
+
+// What each byte means as a hexadecimal digit.
+data Digit { bits: [u32; 4] = [0; 4], count: u8 = 0, is_valid: Bool = false }
+
+const digit_table = make_digit_table()
+
+fn make_digit_table() -> [Digit; 256] {
+  var digits = [Digit {}; 256]
+  for byte, edit digit in digits {
+    value = u8(byte).to_digit(16) else continue
+    digit.is_valid = true
+    for bit in 0..4 {
+      if (value >> bit) & 1 == 0 { continue }
+      digit.bits[digit.count] = u32(bit)
+      digit.count += 1
+    }
+  }
+
+  digits
+}
+
+proof fn the_table_is_right(byte: u8) {
+  spec digit = digit_table[byte]
+  claim digit.is_valid == (digit_of(byte) < 16) and digit.count <= 4
+  claim every k in 0..4 { digit.bits[k] < 4 }
+  claim if digit.is_valid {
+    every bit in 0..4 {
+      digit_has(byte, bit) == any k in 0..4 { k < digit.count and digit.bits[k] == bit }
+    }
+  }
+}
+
+// Says that the bits are those of the digits before `end`.
+spec fn has_read(bits: [u32], count: Int, digits: [u8], end: Int) -> Bool {
+  opaque
+  0 <= count <= bits.size
+    and 0 <= end <= digits.size
+    and (every at in 0..end { digit_of(digits[at]) < 16 })
+    and every pool: Int {
+      (any i in 0..count { bits[i] == pool })
+        == (has_pool(digits, pool) and pool >= 4 * (digits.size - end))
+    }
+}
+
+proof fn zeros_add_nothing(bits: [u32], count: Int, digits: [u8], start: Int, end: Int) {
+  require 0 <= start <= end <= digits.size, has_read(bits, count, digits, start)
+  require every at in start..end { digits[at] == '0' }
+  claim has_read(bits, count, digits, end)
+
+  prove every bit in 0..4 { not digit_has('0', bit) }
+}
+
+// Puts the positions of a hexadecimal number's set bits at the start of `bits`, and returns how
+// many there are. Most digits are 0, and it passes over those 64 at a time.
+pub simd fn read(digits: [u8], edit bits: List<u32>) -> Size? {
+  claim (result is not none) == is_hexadecimal(digits)
+  claim if result is some(count) { count <= bits.size and spells(digits, bits[..count]) }
+
+  var count: Size = 0
+  spec var done = 0
+  for start in 0..digits.size by 64 {
+    invariant done == min(start, digits.size) and has_read(bits, count, digits, done)
+
+    var used = nonzero_digits(digits[start..])
+    spec end = min(start + 64, digits.size)
+    if used != 0 and bits.size < count + 4 * 64 { bits.grow_by(2 * 4 * 64, 0) }
+    while used != 0 {
+      invariant start <= done <= end and has_read(bits, count, digits, done)
+      invariant every i in start..start + 64 {
+        has_bit(used, i - start) == (done <= i < end and digits[i] != '0')
+      }
+
+      at = start + masks.first_set_bit(used)
+      prove has_bit(used, at - start)
+      proof zeros_add_nothing(bits, count, digits, done, at)
+      count = try read_digit(digits, at, edit bits, count)
+      used = masks.clear_first_set_bit(used)
+      spec done = at + 1
+    }
+
+    proof zeros_add_nothing(bits, count, digits, done, end)
+    spec done = end
+  }
+
+  prove has_read(bits, count, digits, digits.size)
+  count
+}
+
+// Returns the new count. It always writes four bits, to save a branch.
+inline fn read_digit(digits: [u8], at: Size, edit bits: [u32], count: Size) -> Size? {
+  proved require at < digits.size, has_read(bits, count, digits, at)
+  claim if result is some(total) {
+    has_read(bits, total, digits, at + 1)
+  } else {
+    digit_of(digits[at]) >= 16
+  }
+
+  digit = digit_table[digits[at]]
+  proof the_table_is_right(digits[at])
+  if not digit.is_valid { return none }
+  lowest = u32(4 * (digits.size - 1 - at))
+  edit next = bits[count..count + 4]
+  for k in 0..4 { next[k] = lowest | digit.bits[k] }
+  prove every k in 0..4 { bits[count + k] == lowest + digit.bits[k] }
+  prove every i in count..count + 4 { bits[i] == lowest + digit.bits[i - count] }
+  prove every i in 0..count { bits[i] == (old bits)[i] }
+  prove every pool: Int {
+    (any i in count..count + digit.count { bits[i] == pool })
+      == (lowest <= pool < lowest + 4 and has_pool(digits, pool))
+  }
+
+  count + digit.count
+}
+
+// Returns a bit for each of the first 64 bytes that isn't the digit 0.
+inline fn nonzero_digits(digits: [u8]) -> u64 {
+  claim every k in 0..64 { has_bit(result, k) == (k < digits.size and digits[k] != '0') }
+
+  if digits.size >= 64 { return masks.bitmask_x64(k => digits[k] != '0') }
+  var used: u64 = 0
+  if digits.size < 16 {
+    for at, digit in digits {
+      invariant every k in 0..64 { has_bit(used, k) == (k < at and digits[k] != '0') }
+
+      used |= u64(Int(digit != '0')) << at
+    }
+
+    return used
+  }
+
+  for start in 0..digits.size by 16 {
+    invariant every k in 0..64 {
+      has_bit(used, k) == (k < min(start, digits.size) and digits[k] != '0')
+    }
+
+    at = min(start, digits.size - 16)
+    block = u64(masks.bitmask_x16(k => digits[at + k] != '0'))
+    prove every k in 0..64 {
+      has_bit(used | (block << at), k) == (has_bit(used, k) or has_bit(block, k - at))
+    }
+
+    used |= block << at
+  }
+
+  used
+}
