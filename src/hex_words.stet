@@ -22,23 +22,69 @@ pub spec fn spells(digits: [u8], word: Word) -> Bool {
   is_hexadecimal(digits) and every pool: Int { has_pool(digits, pool) == words.has_bit(word, pool) }
 }
 
+// Those digits, in lower case.
+pub spec fn digits_for(word: Word, digit_count: Int) -> [u8] {
+  opaque
+  range_list(0, digit_count).map(at => digit_for(word, 4 * (digit_count - 1 - at)))
+}
+
+spec fn digit_for(word: Word, lowest: Int) -> u8 {
+  "0123456789abcdef".bytes[
+    Int(words.has_bit(word, lowest))
+      + 2 * Int(words.has_bit(word, lowest + 1))
+      + 4 * Int(words.has_bit(word, lowest + 2))
+      + 8 * Int(words.has_bit(word, lowest + 3))
+  ]
+}
+
+spec fn is_lower_case(digit: u8) -> Bool { digit is '0'..='9' | 'a'..='f' }
+
+proof fn there_is_one_spelling(digits: [u8], word: Word) {
+  require spells(digits, word), every digit in digits { is_lower_case(digit) }
+  claim digits == digits_for(word, digits.size)
+
+  prove every at in 0..digits.size {
+    digits[at] == digit_for(word, 4 * (digits.size - 1 - at))
+  } by {
+    lowest = 4 * (digits.size - 1 - at)
+    prove every bit in 0..4 {
+      digit_has(digits[at], bit) == words.has_bit(word, lowest + bit)
+    } by {
+      prove has_pool(digits, lowest + bit) == digit_has(digits[at], bit)
+    }
+
+    four_bits_make_a_digit(digits[at])
+  }
+}
+
+proof fn four_bits_make_a_digit(digit: u8) {
+  require is_lower_case(digit)
+  claim digit
+    == "0123456789abcdef".bytes[
+      Int(digit_has(digit, 0))
+        + 2 * Int(digit_has(digit, 1))
+        + 4 * Int(digit_has(digit, 2))
+        + 8 * Int(digit_has(digit, 3))
+    ]
+}
+
 pub inline fn write(edit text: List<u8>, word: Word, digit_count: Size) {
-  proved require every pool in word { pool < 4 * digit_count }
-  claim text.size == old text.size + digit_count and text[..old text.size] == old text
-  claim spells(text[old text.size..], word)
+  claim text == old text + digits_for(word, digit_count)
+  claim spells(digits_for(word, digit_count), word)
 
   start = text.size
   text.grow_by(digit_count, '0')
   set_bits(edit text[start..], word)
+  proof there_is_one_spelling(text[start..], word)
 }
 
 inline fn set_bits(edit digits: [u8], word: Word) {
   proved require every digit in digits { digit == '0' }
-  claim spells(digits, word)
+  claim spells(digits, word) and every digit in digits { is_lower_case(digit) }
 
   prove every bit in 0..4 { not digit_has('0', bit) }
   for at, pool in word {
-    invariant is_hexadecimal(digits)
+    invariant every digit in digits { is_lower_case(digit) }
     invariant every p: Int {
       has_pool(digits, p) == any i in 0..at { word[i] == p }
     }
@@ -49,8 +95,8 @@ inline fn set_bits(edit digits: [u8], word: Word) {
 }
 
 inline fn with_bit(digit: u8, bit: u32) -> u8 {
-  proved require digit_of(digit) < 16, bit < 4
-  claim digit_of(result) < 16
+  proved require is_lower_case(digit), bit < 4
+  claim is_lower_case(result)
   claim every b in 0..4 { digit_has(result, b) == (digit_has(digit, b) or b == bit) }
 
   value = (digit & 15) + 9 * (digit >> 6)

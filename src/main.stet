@@ -41,8 +41,26 @@ fn run_plan(options: PlanOptions) -> u8 {
   }
 
   heading = "# This plan takes {plan.pool_count} of {tests.with_noun("available test")}.\n"
-  plan_file.write(plan, "{heading}# {no_hiding(positives)}\n", piece => print(piece))
+  print_plan("{heading}# {no_hiding(positives)}\n", plan)
   0
+}
+
+fn print_plan(heading: Str, plan: Plan) {
+  claim if succeeds { io.printed() == heading.bytes + plan_file.whole_text(plan) }
+
+  var piece = copy heading.bytes, written: Size = 0
+  loop {
+    invariant written < plan_file.part_count(plan)
+    invariant io.printed() is some(out)
+      and out + piece == heading.bytes + plan_file.text_of_parts(plan, 0, written)
+
+    end = plan_file.write_piece(edit piece, plan, written)
+    proof plan_file.pieces_join(plan, written, end)
+    print(piece)
+    if end == plan_file.part_count(plan) { return }
+    piece.clear()
+    written = end
+  }
 }
 
 fn explain(refusal: Refusal, request: Request) -> Text {

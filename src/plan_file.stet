@@ -5,46 +5,99 @@ import ./lines { Mistake, file_mistake }
 import ./plan { Flaw, Plan }
 import ./words { Words }
 
+// A plan's text is the settings, a line for each pool, a comment and a line for each batch.
+pub fn part_count(plan: Plan) -> Int { 2 + plan.pools.size + plan.words.count() }
+
+pub spec fn text_of_parts(plan: Plan, start: Int, end: Int) -> [u8] {
+  opaque
+  range_list(start, end).flat_map(at => part_of(plan, at) + "\n")
+}
+
+pub spec fn whole_text(plan: Plan) -> [u8] {
+  text_of_parts(plan, 0, 2 + plan.pools.size + plan.words.count())
+}
+
+pub proof fn pieces_join(plan: Plan, middle: Int, end: Int) {
+  require 0 <= middle <= end
+  claim text_of_parts(plan, 0, end)
+    == text_of_parts(plan, 0, middle) + text_of_parts(plan, middle, end)
+
+  range_list_join(0, middle, end)
+}
+
+spec fn part_of(plan: Plan, at: Int) -> [u8] {
+  opaque
+  (pool, batch) = (at - 1, at - 2 - plan.pools.size)
+  if pool < 0 {
+    "batches {plan.words.count()}\npools {plan.pool_count}\n".bytes
+      + "dilution {plan.dilution}\npositives {plan.positives}\n"
+      + pools_comment
+  } else if pool < plan.pools.size {
+    "pool {pool + 1}:".bytes + plan.pools[pool].flat_map(member => " {member + 1}".bytes)
+  } else if 0 <= batch < plan.words.count() {
+    "batch {batch + 1}: ".bytes
+      + hex_words.digits_for(plan.words.at(batch), (plan.pool_count + 3) / 4)
+  } else {
+    words_comment
+  }
+}
+
+const pools_comment = "\n# The batches that go into each pool."
+const words_comment = "\n# Each batch's word, in hexadecimal. The lowest bit is pool 1."
+
 // A plan's text may be a hundred times the size of the plan, so it's passed on in pieces.
 const piece_size = 64 * 1024
 
-pub fn write<E>(plan: Plan, heading: Str, emit: fn([u8]) fails E) {
-  var piece = List<u8>()
+// Appends parts from `start` on, until the piece is large enough. Returns where it stopped.
+pub fn write_piece(edit piece: List<u8>, plan: Plan, start: Size) -> Size {
+  require start < part_count(plan)
+  claim start < result <= part_count(plan)
+  claim piece == old piece + text_of_parts(plan, start, result)
+
   piece.reserve(2 * piece_size)
-  piece.extend("{heading}batches {plan.words.count()}\npools {plan.pool_count}\n")
-  piece.extend("dilution {plan.dilution}\npositives {plan.positives}\n")
+  var at = start
+  loop {
+    invariant start <= at < part_count(plan)
+    invariant piece == old piece + text_of_parts(plan, start, at)
 
-  piece.extend("\n# The batches that go into each pool.\n")
-  for pool, members in plan.pools {
-    piece.extend("pool ")
-    piece.extend_number(pool + 1, 10)
-    piece.push(':')
-    for batch in members {
-      piece.push(' ')
-      piece.extend_number(Int(batch) + 1, 10)
-    }
-
-    end_line(edit piece, emit)
+    write_part(edit piece, plan, at)
+    piece.push('\n')
+    at += 1
+    if at == part_count(plan) or piece.size >= piece_size { return at }
   }
+}
 
-  piece.extend("\n# Each batch's word, in hexadecimal. The lowest bit is pool 1.\n")
-  digit_count = plan.pool_count.ceil_div(4)
-  for batch in 0..plan.words.count() {
+inline fn write_part(edit piece: List<u8>, plan: Plan, at: Size) {
+  claim piece == old piece + part_of(plan, at)
+
+  (pool, batch) = (at - 1, at - 2 - plan.pools.size)
+  if batch >= 0 {
     piece.extend("batch ")
     piece.extend_number(batch + 1, 10)
     piece.extend(": ")
-    hex_words.write(edit piece, plan.words.at(batch), digit_count)
-    end_line(edit piece, emit)
+    hex_words.write(edit piece, plan.words.at(batch), plan.pool_count.ceil_div(4))
+  } else if pool == plan.pools.size {
+    piece.extend(words_comment)
+  } else if pool >= 0 {
+    piece.extend("pool ")
+    piece.extend_number(pool + 1, 10)
+    piece.push(':')
+    write_members(edit piece, plan.pools[pool])
+  } else {
+    piece.extend("batches {plan.words.count()}\npools {plan.pool_count}\n")
+    piece.extend("dilution {plan.dilution}\npositives {plan.positives}\n")
+    piece.extend(pools_comment)
   }
-
-  emit(piece)
 }
 
-inline fn end_line<E>(edit piece: List<u8>, emit: fn([u8]) fails E) {
-  piece.push('\n')
-  if piece.size >= piece_size {
-    emit(piece)
-    piece.clear()
+inline fn write_members(edit piece: List<u8>, members: [u32]) {
+  claim piece == old piece + members.flat_map(member => " {member + 1}".bytes)
+
+  for at, batch in members {
+    invariant piece == old piece + members[..at].flat_map(member => " {member + 1}".bytes)
+
+    piece.push(' ')
+    piece.extend_number(Int(batch) + 1, 10)
   }
 }
 

@@ -3,8 +3,13 @@ import ./plain
 import ./plain_plan_file
 
 fn text_of(plan: Plan) -> Text {
-  var bytes = List<u8>()
-  write(plan, "", piece => bytes.extend(piece))
+  var bytes = List<u8>(), piece = List<u8>(), written: Size = 0
+  while written < part_count(plan) {
+    written = write_piece(edit piece, plan, written)
+    bytes.extend(piece)
+    piece.clear()
+  }
+
   text = bytes.utf8_lossy()
   expect text == plain_plan_file.write(plan)
   text
