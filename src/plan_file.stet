@@ -1,5 +1,6 @@
 // The text of a plan, which is both the technician's worksheet and what the results are read
 // against.
+import ./fields { first_field, only_field, read_numbers }
 import ./hex_words
 import ./lines { Mistake, file_mistake }
 import ./plan { Flaw, Plan }
@@ -139,7 +140,6 @@ pub fn Parser.add_line(edit self, line: [u8]) {
     @add_word(after_label(rest, "batch", @words.count() + 1, @line_number))
   } else if keyword == "pool".bytes {
     text = after_label(rest, "pool", @pool_lines.size + 1, @line_number)
-    @numbers.clear()
     numbers = if read_numbers(text, edit @numbers) { some(copy @numbers) } else { none }
     @pool_lines.push(PoolLine { line_number: @line_number, numbers })
     @listed += @numbers.size
@@ -168,15 +168,6 @@ pub fn Parser.finish(take self) -> Plan {
 
 fn Parser.mistake(self, message: Str) -> Mistake { Mistake { line_number: @line_number, message } }
 
-// Returns the first field and what follows it. The field is empty if there's only a comment left.
-inline fn first_field(text: [u8]) -> ([u8], [u8]) {
-  var start = 0
-  while start < text.size and text[start].is_space() { start += 1 }
-  var end = start
-  while end < text.size and not text[end].is_space() and text[end] != '#' { end += 1 }
-  (text[start..end], text[end..])
-}
-
 fn Parser.add_setting(edit self, setting: Setting, keyword: [u8], rest: [u8]) {
   value = rest.cut('#').0.trim().parse_digits(10)
   if keyword == setting.name.bytes and value is some(number) and number >= setting.least {
@@ -198,9 +189,8 @@ inline fn after_label(text: [u8], keyword: Str, number: Int, line_number: Int) -
 // A word has to be its full width, or one that was cut short would read as a different word.
 fn Parser.add_word(edit self, text: [u8]) {
   digit_count = @settings[Int(Setting.pools)].ceil_div(4)
-  trimmed = text.trim()
-  digits = if trimmed.size > digit_count { trimmed.cut('#').0.trim() } else { trimmed }
-  if digits.size == digit_count and hex_words.read(digits, edit @bits) is some(count) {
+  if only_field(text, digit_count) is some(digits)
+      and hex_words.read(digits, edit @bits) is some(count) {
     if @words.count() == 0 {
       @words.reserve(min(@settings[Int(Setting.batches)], @listed), @listed)
     }
@@ -209,38 +199,6 @@ fn Parser.add_word(edit self, text: [u8]) {
   } else {
     fail @mistake("expected a word of {digit_count.with_noun("hexadecimal digit")}")
   }
-}
-
-// Appends the line's numbers. Returns false if it has anything else.
-fn read_numbers(text: [u8], edit numbers: List<u32>) -> Bool {
-  var at: Size = 0
-  loop {
-    while text.le64(at) is some(bytes) and short_number(bytes) is some((number, size)) {
-      numbers.push(number)
-      at += size
-    }
-
-    (field, rest) = first_field(text[at..])
-    if field.is_empty() { return true }
-    number = field.parse_digits(10) else return false
-    numbers.push(u32.of(number) else 0)
-    at = text.size - rest.size
-  }
-}
-
-// If eight bytes begin with digits between two spaces, returns their value and where they end.
-inline fn short_number(bytes: u64) -> (u32, Size)? {
-  values = (bytes >> 8) ^ 0x3030_3030_3030_3030
-  others = (values | (values +% 0x7676_7676_7676_7676)) & 0x8080_8080_8080_8080
-  count = others.trailing_zeros() / 8
-  if u8.wrap(bytes) != ' ' or not (1 <= count <= 6) or u8.wrap(bytes >> (8 * count + 8)) != ' ' {
-    return none
-  }
-
-  // Each product joins neighbors: digits into pairs, pairs into fours, and those into the number.
-  pairs = (((values <<% (64 - 8 * count)) *% ((10 << 8) + 1)) >> 8) & 0x00ff_00ff_00ff_00ff
-  fours = ((pairs *% ((100 << 16) + 1)) >> 16) & 0x0000_ffff_0000_ffff
-  (u32((fours *% ((10_000 << 32) + 1)) >> 32), count + 1)
 }
 
 fn check_pool_lines(pool_lines: [PoolLine], plan: Plan) {
