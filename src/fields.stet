@@ -60,6 +60,7 @@ pub inline fn first_field(text: [u8]) -> ([u8], [u8]) {
 
 // Returns the only field, given its size. It doesn't look inside it, since a word is long.
 pub inline fn only_field(text: [u8], size: Int) -> [u8]? {
+  require size >= 1
   claim if result is some(field) {
     field.size == size and (not is_field(field) or fields_of(text) == [field])
   }
@@ -69,9 +70,7 @@ pub inline fn only_field(text: [u8], size: Int) -> [u8]? {
   rest = text[start + size..]
   if not first_field(rest).0.is_empty() { return none }
   prove rest.size == 0 or ends_field(rest[0])
-  proof if size > 0 and is_field(text[start..start + size]) {
-    starts_with_field(text, start, start + size)
-  }
+  proof if is_field(text[start..start + size]) { starts_with_field(text, start, start + size) }
 
   text[start..start + size]
 }

@@ -1,9 +1,14 @@
 // The text of a plan, which is both the technician's worksheet and what the results are read
 // against.
-import ./fields { first_field, only_field, read_numbers }
+part proofs/plan_file
+
+import ./fields { fields_of, first_field, only_field, read_numbers }
 import ./hex_words
 import ./lines { Mistake, file_mistake }
 import ./plan { Flaw, Plan }
+import ./plan_lines {
+  Entry, describes, entry_of, has_setting, has_word, is_word_of, label_of, names_just,
+}
 import ./words { Words }
 
 // A plan's text is the settings, a line for each pool, a comment and a line for each batch.
@@ -105,7 +110,13 @@ inline fn write_members(edit piece: List<u8>, members: [u32]) {
 // A plan that's written by hand may leave out its pool lines. If it has them, they have to agree
 // with the words, since the technician follows the one and the results are read against the other.
 pub type Parser {
-  line_number: Int = 0,
+  draft: Draft = Draft {},
+  pub readonly entries: ProofOnly<List<Entry>> = proof_only([]),  // What each line so far has said.
+}
+  claim @entries.size == @draft.line_count and @draft.is_read_from(@entries)
+
+type Draft {
+  line_count: Int = 0,
   settings: List<Int> = [],  // The values so far, in the order of `Setting`.
   words: Words = Words.new(),
   pool_lines: List<PoolLine> = [],
@@ -126,30 +137,30 @@ table Setting | least: Int {
 // It has no numbers if anything else is among them, and 0 for one that's too large.
 data PoolLine { line_number: Int, numbers: List<u32>? }
 
-pub fn Parser.new() -> Parser { Parser {} }
+pub fn Parser.new() -> Parser {
+  claim result.entries.size == 0
+
+  Parser {}
+}
 
 pub fn Parser.add_line(edit self, line: [u8]) {
-  @line_number += 1
-  content = if @line_number == 1 { line.strip_prefix("\u{feff}") else line } else { line }
-  (keyword, rest) = first_field(content)
-  if keyword.is_empty() { return }
-
-  if Setting.all.get(@settings.size) is some(setting) {
-    @add_setting(setting, keyword, rest)
-  } else if keyword == "batch".bytes {
-    @add_word(after_label(rest, "batch", @words.count() + 1, @line_number))
-  } else if keyword == "pool".bytes {
-    text = after_label(rest, "pool", @pool_lines.size + 1, @line_number)
-    numbers = if read_numbers(text, edit @numbers) { some(copy @numbers) } else { none }
-    @pool_lines.push(PoolLine { line_number: @line_number, numbers })
-    @listed += @numbers.size
-  } else {
-    fail @mistake("expected a line that begins with batch or pool")
+  spec is_marked = old @entries.size == 0 and line.starts_with("\u{feff}")
+  claim if succeeds {
+    @entries == old @entries + [entry_of(if is_marked { line[3..] } else { line })]
   }
+
+  content = if @draft.line_count == 0 { line.strip_prefix("\u{feff}") else line } else { line }
+  @draft.add_line(content)
+  proof one_more_entry(old @draft, @draft, @entries, entry_of(content))
+  @entries = proof_only(@entries + [entry_of(content)])
 }
 
 pub fn Parser.finish(take self) -> Plan {
-  Parser { settings, words, pool_lines, .. } = take self
+  // The plan is the one that the lines describe.
+  claim if succeeds { describes(@entries, result) }
+
+  spec (draft, entries) = (@draft, @entries)
+  Draft { settings, words, pool_lines, .. } = take @draft
   [batch_count, pool_count, dilution, positives] = settings
     else fail file_mistake("the plan ends before its {Setting.all[settings.size].name} line")
 
@@ -163,21 +174,69 @@ pub fn Parser.finish(take self) -> Plan {
   }
 
   if not pool_lines.is_empty() { check_pool_lines(pool_lines, plan) }
+  proof a_finished_draft_is_described(draft, entries, plan)
   plan
 }
 
-fn Parser.mistake(self, message: Str) -> Mistake { Mistake { line_number: @line_number, message } }
-
-fn Parser.add_setting(edit self, setting: Setting, keyword: [u8], rest: [u8]) {
-  value = rest.cut('#').0.trim().parse_digits(10)
-  if keyword == setting.name.bytes and value is some(number) and number >= setting.least {
-    @settings.push(number)
-  } else {
-    fail @mistake("expected \"{setting.name} N\", where N is at least {setting.least}")
+fn Draft.add_line(edit self, line: [u8]) {
+  claim if succeeds {
+    @line_count == old @line_count + 1 and @follows(old self, entry_of(line))
   }
+
+  claim if fails { @line_count == old @line_count and @has_same_plan(old self) }
+
+  (keyword, rest) = first_field(line)
+  if keyword.is_empty() {
+    // It's blank, or only has a comment.
+  } else if Setting.all.get(@settings.size) is some(setting) {
+    value = @read_setting(setting, keyword, rest)
+    prove keyword == setting_name(@settings.size)
+    prove entry_of(line) == :setting(keyword, value)
+    @settings.push(value)
+  } else if keyword == "batch".bytes {
+    text = after_label(rest, "batch", @words.count() + 1, @line_count + 1)
+    @add_word(text)
+    prove fields_of(text).size == 1
+      and entry_of(line) == :word(@words.count() - 1, fields_of(text)[0])
+  } else if keyword == "pool".bytes {
+    text = after_label(rest, "pool", @pool_lines.size + 1, @line_count + 1)
+    prove entry_of(line) == :pool(@pool_lines.size, fields.values_of(fields_of(text)))
+    numbers = if read_numbers(text, edit @numbers) { some(copy @numbers) } else { none }
+    @pool_lines.push(PoolLine { line_number: @line_count + 1, numbers })
+    @listed += @numbers.size
+  } else {
+    fail @mistake("expected a line that begins with batch or pool")
+  }
+
+  @line_count += 1
+}
+
+fn Draft.mistake(self, message: Str) -> Mistake {
+  Mistake { line_number: @line_count + 1, message }
+}
+
+fn Draft.read_setting(self, setting: Setting, keyword: [u8], text: [u8]) -> Int {
+  claim if succeeds {
+    keyword == setting.name.bytes
+      and fields_of(text) is [digits]
+      and digits.parse_digits(10) == result
+  }
+
+  (digits, rest) = first_field(text)
+  if keyword == setting.name.bytes and first_field(rest).0.is_empty() {
+    if digits.parse_digits(10) is some(number) and number >= setting.least { return number }
+  }
+
+  fail @mistake("expected \"{setting.name} N\", where N is at least {setting.least}")
 }
 
 inline fn after_label(text: [u8], keyword: Str, number: Int, line_number: Int) -> [u8] {
+  claim if succeeds {
+    fields_of(text) is [label, ..]
+      and label_of(label) == number
+      and fields_of(text)[1..] == fields_of(result)
+  }
+
   (label, rest) = first_field(text)
   if label.strip_suffix(":") is some(digits) and digits.parse_digits(10) == number {
     if digits[0] != '0' { return rest }
@@ -187,10 +246,16 @@ inline fn after_label(text: [u8], keyword: Str, number: Int, line_number: Int) -
 }
 
 // A word has to be its full width, or one that was cut short would read as a different word.
-fn Parser.add_word(edit self, text: [u8]) {
+fn Draft.add_word(edit self, text: [u8]) {
+  claim if fails { identical(@words, old @words) }
+  claim if succeeds {
+    fields_of(text) is [digits] and has_one_more(@words, old @words, digits)
+  }
+
   digit_count = @settings[Int(Setting.pools)].ceil_div(4)
   if only_field(text, digit_count) is some(digits)
       and hex_words.read(digits, edit @bits) is some(count) {
+    prove fields.is_field(digits)
     if @words.count() == 0 {
       @words.reserve(min(@settings[Int(Setting.batches)], @listed), @listed)
     }
@@ -202,23 +267,37 @@ fn Parser.add_word(edit self, text: [u8]) {
 }
 
 fn check_pool_lines(pool_lines: [PoolLine], plan: Plan) {
+  claim if succeeds { pool_lines_match(pool_lines, plan, pool_lines.size) }
+
   if pool_lines.size != plan.pool_count {
     expected = plan.pool_count.with_noun("pool line")
     fail file_mistake("expected {expected} or none, but found {pool_lines.size}")
   }
 
   for pool, members in plan.pools {
+    invariant pool_lines_match(pool_lines, plan, pool)
+
     line_number = pool_lines[pool].line_number
     numbers = pool_lines[pool].numbers
       else fail Mistake { line_number, message: "expected only batch numbers" }
-    if not names(numbers, members) and not names(numbers.sorted(), members) {
+    if not names_in_any_order(numbers, members) {
       fail Mistake { line_number, message: "pool {pool + 1} doesn't match the batches' words" }
     }
   }
 }
 
+fn names_in_any_order(numbers: [u32], batches: [u32]) -> Bool {
+  claim if result { names_just(numbers, batches) }
+
+  names(numbers, batches) or names(numbers.sorted(), batches)
+}
+
 // Returns true if the numbers name just these batches, in order.
 fn names(numbers: [u32], batches: [u32]) -> Bool {
+  claim if result {
+    numbers.size == batches.size and every at in 0..batches.size { numbers[at] == batches[at] + 1 }
+  }
+
   if numbers.size != batches.size { return false }
   for at, batch in batches {
     if numbers[at] != Int(batch) + 1 { return false }

@@ -15,6 +15,7 @@ pub spec fn has_no_repeats(word: Word) -> Bool {
 // Every batch's word, end to end.
 pub type Words { pub readonly bits: List<u32> = [], ends: List<Size> = [] }
   claim every at, end in @ends { end <= @bits.size and (at == 0 or @ends[at - 1] <= end) }
+  claim @bits.size == (@ends.last() else 0)
 
 pub fn Words.new() -> Words { Words {} }
 
@@ -40,11 +41,16 @@ pub spec fn Words.has(self, batch: Int, pool: Int) -> Bool {
 }
 
 pub fn Words.reserve(edit self, words: Size, bits: Size) {
+  claim identical(self, old self)
+
   @ends.reserve(words)
   @bits.reserve(bits)
 }
 
 pub fn Words.add(edit self, word: Word) {
+  claim @count() == (old self).count() + 1 and @at((old self).count()) == word
+  claim every batch in 0..(old self).count() { @at(batch) == (old self).at(batch) }
+
   @bits.extend(word)
   @ends.push(@bits.size)
 }
