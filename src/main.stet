@@ -2,6 +2,7 @@
 import cli
 import io
 import system
+import ./groups { can_be_hidden }
 import ./hiding
 import ./lines { Mistake }
 import ./plan { Dilution, Plan, Positives }
@@ -34,6 +35,17 @@ const output_lost: u8 = 3
 data Stop { message: Text, exit_code: u8 }
 
 fn run_plan(options: PlanOptions) -> u8 {
+  // The plan that's printed is for the options given, and no batch in it can be hidden.
+  claim before print_plan(_, printed) {
+    printed.words.count() == options.batches
+      and printed.pools.size <= options.tests
+      and (every members in printed.pools { members.size <= options.dilution })
+      and printed.positives == options.positives
+      and every batch in 0..options.batches { not can_be_hidden(printed, batch) }
+  }
+
+  claim if succeeds { print_plan returned _ }
+
   PlanOptions { batches, tests, dilution, positives } = options
   request = Request { batches, tests, dilution, positives }
   plan = planner.make_plan(request) catch refusal {
@@ -75,6 +87,11 @@ fn explain(refusal: Refusal, request: Request) -> Text {
 }
 
 fn run_check(plan: Plan) -> u8 {
+  // A plan passes just when no batch can be hidden.
+  claim if succeeds {
+    (result == 0) == every batch in 0..plan.words.count() { not can_be_hidden(plan, batch) }
+  }
+
   found = hiding.find(plan) else {
     print("{no_hiding(plan.positives)}\n")
     return 0
@@ -85,14 +102,25 @@ fn run_check(plan: Plan) -> u8 {
 }
 
 fn run_decode(plan: Plan, results: cli.FileOrDash) -> u8 {
+  // It prints the report on the results that it read, and exits with 0 just when all is clear.
+  claim if succeeds {
+    any read_text returned text {
+      any results_file.read(parsed, _) returned given {
+        parsed == text
+          and io.printed() == report.text_of(plan, screening.interpret(plan, given))
+          and (result == 0) == screening.all_test_negative(plan, given)
+      }
+    }
+  }
+
   readings = results_file.read(read_text(results.path()), plan.pool_count) catch Mistake(mistake) {
     fail stop_at(results.text(), mistake)
   }
 
   findings = screening.interpret(plan, readings)
-  is_all_clear = findings.contradictions.is_empty() and findings.verdicts.all(v => v is :cleared)
+  proof screening.all_clear_means_no_positive(plan, readings)
   print(report.write(plan, findings))
-  if is_all_clear { 0 } else { answer_is_no }
+  if findings.is_all_clear() { 0 } else { answer_is_no }
 }
 
 fn no_hiding(positives: Positives) -> Text {

@@ -144,6 +144,16 @@ test "decode reports a contradiction, and withdraws its clearances" with scenari
   with_tool(() => expect_report("positive 1\nnegative 2-4", 1, report))
 }
 
+test "decode isn't all clear if a batch's pools all failed, or an empty pool is positive"
+    with scenarios {
+  with_tool(() => {
+    expect run_command("decode plan -", input: "invalid 1\nnegative 2-4").exit_code == 0
+    expect run_command("decode plan -", input: "invalid 1 3\nnegative 2 4").exit_code == 1
+    write_file("plan", "batches 1\npools 2\ndilution 1\npositives 1\nbatch 1: 1\n")
+    expect run_command("decode plan -", input: "negative 1\npositive 2").exit_code == 1
+  })
+}
+
 test "decode says nothing about any batch if the results are wrong" with scenarios {
   with_tool(() => {
     write_file("results", "negative 1-3\npositive 3 4\n")

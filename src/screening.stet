@@ -16,6 +16,10 @@ pub type Verdict =
 
 pub data Findings { verdicts: List<Verdict>, contradictions: BitSet }
 
+pub fn Findings.is_all_clear(self) -> Bool {
+  @contradictions.first_from(0) is none and @verdicts.all(verdict => verdict is :cleared)
+}
+
 pub fn interpret(plan: Plan, readings: [Reading]) -> Findings {
   require readings.size == plan.pool_count
 
@@ -254,5 +258,31 @@ pub proof fn expected_positives_need_no_retests(
     others = contaminated.filter(other => other != batch)
     prove not hides(words, others, batch)
     prove every other in contaminated { other == batch or others.has(other) }
+  }
+}
+
+// Says that no pool is positive, and that every batch is in a negative one.
+pub spec fn all_test_negative(plan: Plan, readings: [Reading]) -> Bool {
+  opaque
+  (every reading in readings { reading != :positive })
+    and every batch in 0..plan.words.count() { is_in_negative_pool(plan.words, readings, batch) }
+}
+
+pub proof fn all_clear_means_no_positive(plan: Plan, readings: [Reading]) {
+  require readings.size == plan.pool_count
+  claim interpret(plan, readings).is_all_clear() == all_test_negative(plan, readings)
+
+  (findings, words) = (interpret(plan, readings), plan.words)
+  if findings.is_all_clear() {
+    prove every batch in 0..words.count() { is_in_negative_pool(words, readings, batch) } by {
+      prove findings.verdicts[batch] is :cleared
+    }
+
+    prove every pool in 0..readings.size { readings[pool] != :positive } by {
+      prove not findings.contradictions.has(pool)
+    }
+  } else if all_test_negative(plan, readings) {
+    prove every pool: Int { not is_contradiction(words, readings, pool) }
+    prove every verdict in findings.verdicts { verdict is :cleared }
   }
 }
