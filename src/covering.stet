@@ -1,6 +1,5 @@
 // The facts about covering bits with shares that the shortcuts in covers.stet rest on. A share that
 // has been set aside is written as 0.
-import masks
 
 // Says that at most `seats` of the shares have all the uncovered bits between them.
 pub spec fn can_cover(shares: [u64], uncovered: u64, seats: Int) -> Bool {
@@ -34,14 +33,9 @@ pub proof fn group_can_cover(shares: [u64], group: [Int], uncovered: u64, seats:
   claim can_cover(shares, uncovered, seats)
 
   if uncovered == 0 { return }
-  prove has_bit(uncovered, masks.first_set_bit(uncovered))
   last = group[group.size - 1]
   if 0 <= last < shares.size {
     rest = uncovered & ~shares[last]
-    prove every bit in 0..64 {
-      has_bit(rest, bit) == (has_bit(uncovered, bit) and not has_bit(shares[last], bit))
-    }
-
     group_can_cover(shares, group[..group.size - 1], rest, seats - 1)
   } else {
     group_can_cover(shares, group[..group.size - 1], uncovered, seats)
@@ -64,10 +58,6 @@ pub proof fn a_share_covers_its_gain(share: u64, uncovered: u64, wanted: u64) {
   require wanted & ~uncovered == 0
   claim wanted.count_ones() <= gain_of(share, uncovered) + (wanted & ~share).count_ones()
   claim (wanted & ~share) & ~uncovered == 0
-
-  prove wanted.count_ones() == (wanted & share).count_ones() + (wanted & ~share).count_ones()
-  prove wanted & share == (share & uncovered) & wanted
-  prove ((share & uncovered) & wanted).count_ones() <= (share & uncovered).count_ones()
 }
 
 pub proof fn small_shares_cover_little(
@@ -147,10 +137,7 @@ pub proof fn with_or_without(shares: [u64], member: Int, uncovered: u64, seats: 
     if i == member {
       easier_to_cover(others, left & ~shares[member], seats - 2, others, left, seats - 1)
     } else {
-      prove others[i] == shares[i]
       prove (uncovered & ~shares[i]) & ~shares[member] == left & ~others[i]
-      unfold can_cover(others, uncovered, seats)
-      unfold can_cover(others, left, seats - 1)
     }
   }
 }

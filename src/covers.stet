@@ -56,7 +56,6 @@ pub proof fn a_cover_is_enough(covers: Covers, group: [Int], width: Int, seats: 
   claim covers.has_cover(width, seats)
 
   everything = u64.max_value() >> (64 - width)
-  prove every bit in 0..64 { has_bit(everything, bit) == (bit < width) }
   group_can_cover(covers.shares, group, everything, seats)
 }
 
@@ -71,7 +70,6 @@ pub fn Covers.reset(edit self, count: Size) {
   @stripes.clear()
   @stripes.grow_to(count.ceil_div(mask_bits), Stripe {})
   @choices.clear()
-  proof tally.empty_and_full()
 }
 
 // Says that no share has been tried.
@@ -91,10 +89,6 @@ pub inline fn Covers.add(edit self, share: Size, bit: Size) {
   claim if (old self).is_fresh() { @is_fresh() }
 
   @shares[share] |= u64(1) << bit
-  prove every b in 0..64 {
-    has_bit(@shares[share], b) == (has_bit(old @shares[share], b) or b == bit)
-  }
-
   tally.set(edit @stripes[share / mask_bits].holders[bit], share % mask_bits)
 }
 
@@ -118,7 +112,6 @@ pub simd fn Covers.exists(edit self, width: Size, seats: Int) -> Bool {
     return false
   }
 
-  prove untried_shares(@shares, @stripes) == @shares
   @can_finish(everything, seats)
 }
 
@@ -132,7 +125,6 @@ simd fn Covers.can_finish(edit self, uncovered: u64, seats: Int) -> Bool {
   if left <= seats { return true }  // Every bit has a holder.
 
   equal_part = left.ceil_div(seats)
-  prove seats >= 1 and equal_part >= 1 and seats * (equal_part - 1) < left
   start = @choices.size
   spec live = untried_shares(@shares, @stripes)
   @push_large_shares(uncovered, equal_part)
@@ -148,20 +140,15 @@ simd fn Covers.can_finish(edit self, uncovered: u64, seats: Int) -> Bool {
   if @choices.size - start > 2 and @count_holders(first) < @choices.size - start {
     others_gain = left
     @choices.truncate(start)
-    prove @choices == old @choices
     @push_holders(uncovered, first)
-    prove are_enough(@choices, start, live, uncovered, seats, others_gain)
   }
 
-  prove @choices[..start] == old @choices
   if @choices.size - start > 1 {
     spec unsorted = @choices
     sort_by_gain(edit @choices, start)
     proof order_is_ignored(unsorted, @choices, start, live, uncovered, seats, others_gain)
   }
 
-  prove is_largest_first(@choices, start)
-  prove @choices[..start] == old @choices
   if @try_choices(uncovered, seats, start, others_gain) { return true }
   @choices.truncate(start)
   false
@@ -180,8 +167,6 @@ inline fn Covers.push_large_shares(edit self, uncovered: u64, least_gain: Int) {
   }
 
   for number in 0..@stripes.size {
-    invariant (old @choices).is_prefix_of(@choices)
-      and are_choices(@choices, old @choices.size, live, uncovered)
     invariant every share in 0..live.size {
       if share / mask_bits < number and gain_of(live[share], uncovered) >= least_gain {
         is_listed(@choices, old @choices.size, share)
@@ -189,9 +174,7 @@ inline fn Covers.push_large_shares(edit self, uncovered: u64, least_gain: Int) {
     }
 
     large = @large_shares(number, uncovered, least_gain)
-    spec before = @choices
     @push_choices(large, number, uncovered, least_gain)
-    proof more_choices(before, @choices, old @choices.size, live, uncovered)
   }
 }
 
@@ -210,8 +193,6 @@ inline fn Covers.push_holders(edit self, uncovered: u64, bit: Int) {
   }
 
   for number in 0..@stripes.size {
-    invariant (old @choices).is_prefix_of(@choices)
-      and are_choices(@choices, old @choices.size, live, uncovered)
     invariant every share in 0..live.size {
       if share / mask_bits < number and has_bit(live[share], bit) {
         is_listed(@choices, old @choices.size, share)
@@ -219,9 +200,7 @@ inline fn Covers.push_holders(edit self, uncovered: u64, bit: Int) {
     }
 
     holders = tally.both(@stripes[number].holders[bit], @stripes[number].untried)
-    spec before = @choices
     @push_choices(holders, number, uncovered, 1)
-    proof more_choices(before, @choices, old @choices.size, live, uncovered)
   }
 }
 
@@ -270,11 +249,6 @@ inline fn sort_by_gain(edit choices: [Choice], start: Size) {
   claim is_permutation(choices[start..], (old choices)[start..])
 
   choices[start..].sort_with((a, b) => a.gain > b.gain)
-  prove every j in start..choices.size {
-    every i in start..j {
-      choices[start..][i - start].gain >= choices[start..][j - start].gain
-    }
-  }
 }
 
 // Tries the choices from `start` on, largest first. No other share gains over `others_gain`.
@@ -297,6 +271,8 @@ inline fn Covers.try_choices(
   while at < end {
     invariant start <= at <= end and @shares == old @shares and @choices == old @choices
     invariant untried_shares(@shares, @stripes) == without(live, old @choices, start, at)
+
+    // No group needs a choice that's been tried, which is why it can stay set aside.
     invariant have_failed(live, old @choices, start, at, uncovered, seats)
 
     if most_covered(@choices, at, seats, others_gain) < uncovered.count_ones() {
@@ -308,24 +284,14 @@ inline fn Covers.try_choices(
     member = @choices[at].share
     prove member < live.size and live[member] == @shares[member]
     @set_aside(member)
-    prove untried_shares(@shares, @stripes) == without(live, old @choices, start, at + 1)
     gained = @shares[member] & uncovered
     prove uncovered ^ gained == uncovered & ~live[member]
     if @choices[start..at].all(failed => gained & ~@shares[failed.share] != 0) {
       if @can_finish(uncovered ^ gained, seats - 1) { return true }
     } else {
-      prove every i in start..at {
-        @choices[i].share < live.size and live[@choices[i].share] == @shares[@choices[i].share]
-      }
-
       proof a_lesser_share_fails_too(live, old @choices, start, at, uncovered, seats)
     }
 
-    prove not can_cover(
-      without(live, old @choices, start, at + 1),
-      uncovered & ~live[member],
-      seats - 1,
-    )
     at += 1
   }
 
@@ -334,12 +300,7 @@ inline fn Covers.try_choices(
   }
 
   proof failed_choices_are_needless(live, old @choices, start, at, uncovered, seats)
-  prove every i in start..at {
-    @choices[i].share < live.size and live[@choices[i].share] == @shares[@choices[i].share]
-  }
-
   @put_back(start, at)
-  prove untried_shares(@shares, @stripes) == live
   false
 }
 
@@ -350,9 +311,6 @@ inline fn most_covered(choices: [Choice], at: Size, seats: Int, others_gain: Int
 
   var most = Int(choices[at].gain) + (seats - 1) * others_gain
   for later in at + 1..min(at + seats, choices.size) {
-    invariant most + surplus(choices, later, at + seats - later, others_gain)
-      == limit_from(choices, at, seats, others_gain)
-
     most += max(choices[later].gain - others_gain, 0)
   }
 
@@ -393,8 +351,6 @@ inline fn Covers.push_choices(
     limb = masks.first_set_bit(limbs)
     var bits = found[limb]
     while bits != 0 {
-      invariant (old @choices).is_prefix_of(@choices)
-        and are_choices(@choices, old @choices.size, live, uncovered)
       invariant every k in 0..64 {
         if has_bit(bits, k) { has_bit(found[limb], k) }
       }
@@ -416,7 +372,6 @@ inline fn Covers.push_choices(
       spec before = @choices
       if gain >= least_gain {
         @choices.push(Choice { share, gain })
-        prove is_listed(@choices, before.size, share)
         proof more_choices(before, @choices, old @choices.size, live, uncovered)
       }
 
@@ -444,9 +399,6 @@ inline fn Covers.set_aside(edit self, share: u32) {
     == (old untried_shares(@shares, @stripes)).with_item_at(share, 0)
 
   tally.clear(edit @stripes[share / mask_bits].untried, share % mask_bits)
-  prove every s in 0..@shares.size {
-    is_untried(@stripes, s) == (is_untried(old @stripes, s) and s != share)
-  }
 }
 
 // Makes the choices from `start` to `end` untried again.
@@ -458,12 +410,6 @@ inline fn Covers.put_back(edit self, start: Size, end: Size) {
   }
 
   for at in start..end {
-    invariant holders_match(@shares, @stripes)
-    invariant every s in 0..@shares.size {
-      is_untried(@stripes, s)
-        == (is_untried(old @stripes, s) or any i in start..at { @choices[i].share == s })
-    }
-
     share = @choices[at].share
     tally.set(edit @stripes[share / mask_bits].untried, share % mask_bits)
   }

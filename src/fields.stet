@@ -25,18 +25,6 @@ pub spec fn is_field(bytes: [u8]) -> Bool {
   bytes.size > 0 and every byte in bytes { not ends_field(byte) }
 }
 
-proof fn starts_with_field(text: [u8], start: Int, end: Int) {
-  require 0 <= start < end <= text.size, every at in 0..start { text[at].is_space() }
-  require is_field(text[start..end]), end == text.size or ends_field(text[end])
-  claim fields_of(text) == [text[start..end]] + fields_of(text[end..])
-
-  prove every at in start..end { not ends_field(text[at]) } by {
-    prove text[start..end][at - start] == text[at]
-  }
-
-  prove text.word_start(0) == start and field_end(text, start) == end
-}
-
 inline fn skip_spaces(text: [u8]) -> Size {
   claim result <= text.size
   claim result == text.word_start(0)
@@ -69,8 +57,6 @@ pub inline fn only_field(text: [u8], size: Int) -> [u8]? {
   if size > text.size - start { return none }
   rest = text[start + size..]
   if not first_field(rest).0.is_empty() { return none }
-  prove rest.size == 0 or ends_field(rest[0])
-  proof if is_field(text[start..start + size]) { starts_with_field(text, start, start + size) }
 
   text[start..start + size]
 }
@@ -96,7 +82,6 @@ pub fn read_numbers(text: [u8], edit numbers: List<u32>) -> Bool {
     while text.le64(at) is some(bytes) and short_number(bytes) is some((number, size)) {
       invariant at <= text.size and is_read_up_to(numbers, text, at)
 
-      proof loaded_word_has_bytes(text, at)
       proof short_number_is_a_field(text[at..], bytes, size)
       proof one_more_number(numbers, text, at, text[at..][1..size], at + size, number)
       numbers.push(number)
@@ -107,7 +92,6 @@ pub fn read_numbers(text: [u8], edit numbers: List<u32>) -> Bool {
     if field.is_empty() { return true }
     value = field.parse_digits(10) else return false
     number = u32.of(value) else 0
-    proof one_more_number(numbers, text, at, field, text.size - rest.size, number)
     numbers.push(number)
     at = text.size - rest.size
   }
@@ -150,11 +134,6 @@ proof fn short_number_is_a_field(text: [u8], bytes: u64, end: Int) {
   claim fields_of(text) == [text[1..end]] + fields_of(text[end..])
   claim every digit in text[1..end] { digit_of(digit) < 10 }
   claim value_of_digits(text[1..end], 10) == value_up_to(bytes, end)
-
-  prove every k in 1..end { '0' <= text[k] <= '9' }
-
-  starts_with_field(text, 1, end)
-  prove every k in 1..end + 1 { value_of_digits(text[1..k], 10) == value_up_to(bytes, k) }
 }
 
 // If eight bytes begin with digits between two spaces, returns their value and where they end.
@@ -169,19 +148,13 @@ inline fn short_number(bytes: u64) -> (u32, Size)? {
     return none
   }
 
-  prove has_digits_up_to(bytes, count + 1)
   digits = values <<% (64 - 8 * count)
   prove every k in 0..8 {
     byte_of(digits, k) == if k < 8 - count { 0 } else { byte_of(bytes, k + count - 7) - '0' }
-  } by {
-    cases count
   }
 
   number = join_digits(digits)
-  prove number == value_up_to(bytes, count + 1) by {
-    cases count
-    unfold value_up_to(bytes, count + 1) 7
-  }
+  prove number == value_up_to(bytes, count + 1) by { unfold value_up_to(bytes, count + 1) 7 }
 
   (number, count + 1)
 }
@@ -193,9 +166,7 @@ inline fn join_digits(digits: u64) -> u32 {
 
   // Each product joins neighbors: digits into pairs, pairs into fours, and those into the number.
   pairs = ((digits *% ((10 << 8) + 1)) >> 8) & 0x00ff_00ff_00ff_00ff
-  prove every k in 0..4 { byte_of(pairs, 2 * k) == two_digits(digits, 2 * k) }
   fours = ((pairs *% ((100 << 16) + 1)) >> 16) & 0x0000_ffff_0000_ffff
-  prove fours & 0xffff == four_digits(digits, 0) and fours >> 32 == four_digits(digits, 4)
   u32((fours *% ((10_000 << 32) + 1)) >> 32)
 }
 

@@ -50,12 +50,8 @@ pub fn find(
 
   bits = wide.list(uncovered)
   first = bits.first() else return List<Size>()
-  prove wide.has(uncovered, first)
   if seats == 0 or not has_large_share(uncovered, seats, rivals, shares) { return none }
-  if bits.size <= 64 and not covers_all(bits, seats, rivals, shares, edit narrow) {
-    proof some_bits_are_covered(uncovered, bits, seats, rivals, shares)
-    return none
-  }
+  if bits.size <= 64 and not covers_all(bits, seats, rivals, shares, edit narrow) { return none }
 
   // Some member has to cover the first bit, so try each rival that does.
   var untried = copy rivals
@@ -78,7 +74,6 @@ pub fn find(
     proof dropped_rivals_are_needless(uncovered, rest, seats, before, untried, shares)
   }
 
-  prove every rival in untried { not holds(shares, rival, first) }
   none
 }
 
@@ -102,13 +97,7 @@ fn has_large_share(uncovered: [u64], seats: Int, rivals: [Size], shares: [Wide])
 
   width = wide.count_shared(uncovered, uncovered)
   equal_part = width.ceil_div(seats)
-  prove width >= 1
-  prove equal_part >= 1 and seats * (equal_part - 1) < width
-  for at, rival in rivals {
-    invariant every i in 0..at {
-      rivals[i] < shares.size and wide.shared_count(shares[rivals[i]], uncovered) < equal_part
-    }
-
+  for rival in rivals {
     if wide.count_shared(shares[rival], uncovered) >= equal_part { return true }
   }
 
@@ -138,8 +127,6 @@ fn covers_all(
 
   narrow.reset(rivals.size)
   for number, rival in rivals {
-    invariant narrow.is_fresh() and is_packed(narrow, bits, rivals, shares, number)
-
     share = shares[rival]
     for place, bit in bits {
       invariant narrow.is_fresh() and is_packed(narrow, bits, rivals, shares, number)

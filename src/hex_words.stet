@@ -49,23 +49,8 @@ proof fn there_is_one_spelling(digits: [u8], word: Word) {
     lowest = 4 * (digits.size - 1 - at)
     prove every bit in 0..4 {
       digit_has(digits[at], bit) == words.has_bit(word, lowest + bit)
-    } by {
-      prove has_pool(digits, lowest + bit) == digit_has(digits[at], bit)
     }
-
-    four_bits_make_a_digit(digits[at])
   }
-}
-
-proof fn four_bits_make_a_digit(digit: u8) {
-  require is_lower_case(digit)
-  claim digit
-    == "0123456789abcdef".bytes[
-      Int(digit_has(digit, 0))
-        + 2 * Int(digit_has(digit, 1))
-        + 4 * Int(digit_has(digit, 2))
-        + 8 * Int(digit_has(digit, 3))
-    ]
 }
 
 pub inline fn write(edit text: List<u8>, word: Word, digit_count: Size) {
@@ -82,12 +67,8 @@ inline fn set_bits(edit digits: [u8], word: Word) {
   proved require every digit in digits { digit == '0' }
   claim spells(digits, word) and every digit in digits { is_lower_case(digit) }
 
-  prove every bit in 0..4 { not digit_has('0', bit) }
-  for at, pool in word {
+  for pool in word {
     invariant every digit in digits { is_lower_case(digit) }
-    invariant every p: Int {
-      has_pool(digits, p) == any i in 0..at { word[i] == p }
-    }
 
     place = digits.size - 1 - pool / 4
     digits[place] = with_bit(digits[place], pool % 4)
@@ -150,8 +131,6 @@ proof fn zeros_add_nothing(bits: [u32], count: Int, digits: [u8], start: Int, en
   require 0 <= start <= end <= digits.size, has_read(bits, count, digits, start)
   require every at in start..end { digits[at] == '0' }
   claim has_read(bits, count, digits, end)
-
-  prove every bit in 0..4 { not digit_has('0', bit) }
 }
 
 // Puts the positions of a hexadecimal number's set bits at the start of `bits`, and returns how
@@ -163,6 +142,7 @@ pub simd fn read(digits: [u8], edit bits: List<u32>) -> Size? {
   var count: Size = 0
   spec var done = 0
   for start in 0..digits.size by 64 {
+    // The digits before `done` have been read, or passed over as zeros.
     invariant done == min(start, digits.size) and has_read(bits, count, digits, done)
 
     var used = nonzero_digits(digits[start..])
@@ -175,8 +155,6 @@ pub simd fn read(digits: [u8], edit bits: List<u32>) -> Size? {
       }
 
       at = start + masks.first_set_bit(used)
-      prove has_bit(used, at - start)
-      proof zeros_add_nothing(bits, count, digits, done, at)
       count = try read_digit(digits, at, edit bits, count)
       used = masks.clear_first_set_bit(used)
       spec done = at + 1
@@ -186,7 +164,6 @@ pub simd fn read(digits: [u8], edit bits: List<u32>) -> Size? {
     spec done = end
   }
 
-  prove has_read(bits, count, digits, digits.size)
   count
 }
 
@@ -205,13 +182,6 @@ inline fn read_digit(digits: [u8], at: Size, edit bits: [u32], count: Size) -> S
   lowest = u32(4 * (digits.size - 1 - at))
   edit next = bits[count..count + 4]
   for k in 0..4 { next[k] = lowest | digit.bits[k] }
-  prove every k in 0..4 { bits[count + k] == lowest + digit.bits[k] }
-  prove every i in count..count + 4 { bits[i] == lowest + digit.bits[i - count] }
-  prove every i in 0..count { bits[i] == (old bits)[i] }
-  prove every pool: Int {
-    (any i in count..count + digit.count { bits[i] == pool })
-      == (lowest <= pool < lowest + 4 and has_pool(digits, pool))
-  }
 
   count + digit.count
 }
@@ -223,26 +193,14 @@ inline fn nonzero_digits(digits: [u8]) -> u64 {
   if digits.size >= 64 { return masks.bitmask_x64(k => digits[k] != '0') }
   var used: u64 = 0
   if digits.size < 16 {
-    for at, digit in digits {
-      invariant every k in 0..64 { has_bit(used, k) == (k < at and digits[k] != '0') }
-
-      used |= u64(Int(digit != '0')) << at
-    }
+    for at, digit in digits { used |= u64(Int(digit != '0')) << at }
 
     return used
   }
 
   for start in 0..digits.size by 16 {
-    invariant every k in 0..64 {
-      has_bit(used, k) == (k < min(start, digits.size) and digits[k] != '0')
-    }
-
     at = min(start, digits.size - 16)
     block = u64(masks.bitmask_x16(k => digits[at + k] != '0'))
-    prove every k in 0..64 {
-      has_bit(used | (block << at), k) == (has_bit(used, k) or has_bit(block, k - at))
-    }
-
     used |= block << at
   }
 

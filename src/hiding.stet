@@ -30,8 +30,6 @@ pub fn find(plan: Plan) -> Hiding? {
   var rivals = Rivals.new(plan.words.count()), narrow = Covers.new()
   doubtful = overlaps.doubtful_batches(plan)
   for batch in 0..plan.words.count() {
-    invariant every earlier in 0..batch { not can_be_hidden(plan, earlier) }
-
     if not doubtful.has(batch) { continue }
     if group_that_hides(plan, batch, edit rivals, edit narrow) is some(group) {
       return Hiding { batch, group: group.sorted() }
@@ -101,33 +99,18 @@ fn smallest_first(plan: Plan, pools: [u32]) -> List<u32> {
   claim every pool in pools { result.has(pool) }
 
   var keys = pools.map(pool => (u64(plan.pools[pool].size) << 32) | pool)
-  prove every i in 0..pools.size { u32.wrap(keys[i]) == pools[i] }
-  spec unsorted = keys
   keys.sort()
-  prove every key in keys { unsorted.has(key) }
-  prove every key in unsorted { keys.has(key) }
   keys.map(key => u32.wrap(key))
 }
 
 fn Rivals.renumber(edit self, pools: [List<u32>], batch: Size, own_pools: [u32]) {
   claim every i in 0..@count { @batches[i] != batch }
 
-  for at in 0..@count {
-    invariant numbers_match(@numbers, @batches, @count)
-    invariant every number in @numbers { number == 0 or number > at }
-
-    @numbers[@batches[at]] = 0
-  }
+  for rival in @batches[..@count] { @numbers[rival] = 0 }
 
   var count: u32 = 0
   for pool in own_pools {
-    invariant numbers_match(@numbers, @batches, count)
-      and every i in 0..count { @batches[i] != batch }
-
     for rival in pools[pool] {
-      invariant numbers_match(@numbers, @batches, count)
-        and every i in 0..count { @batches[i] != batch }
-
       if rival == batch { continue }
 
       // Whether it's new is hard to predict, so there's no branch on that.
@@ -169,8 +152,6 @@ inline fn add_shares(
 
   narrow.reset(rivals.count)
   for bit, pool in own_pools {
-    invariant narrow.is_fresh() and are_added(narrow, pools, batch, own_pools, rivals, bit)
-
     members = pools[pool]
     for at, rival in members {
       invariant narrow.is_fresh() and are_added(narrow, pools, batch, own_pools, rivals, bit)
@@ -213,8 +194,6 @@ fn wide_shares(pools: [List<u32>], batch: Size, own_pools: [u32], rivals: Rivals
 
   var shares = List.filled(rivals.count, wide.empty(own_pools.size))
   for bit, pool in own_pools {
-    invariant are_shares(shares, pools, batch, own_pools, rivals, bit)
-
     members = pools[pool]
     for at, rival in members {
       invariant are_shares(shares, pools, batch, own_pools, rivals, bit)

@@ -62,7 +62,6 @@ fn print_plan(heading: Str, plan: Plan) {
 
   var piece = copy heading.bytes, written: Size = 0
   loop {
-    invariant written < plan_file.part_count(plan)
     invariant io.printed() is some(out)
       and out + piece == heading.bytes + plan_file.text_of_parts(plan, 0, written)
 

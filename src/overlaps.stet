@@ -34,7 +34,6 @@ pub fn doubtful_batches(plan: Plan) -> BitSet {
 
   if heaviest == 0 or lightest <= plan.positives { return exposed }
   overlap = lightest.ceil_div(plan.positives)
-  prove overlap >= 2 and plan.positives * (overlap - 1) < lightest
   prove every batch in 0..plan.words.count() {
     if can_be_hidden(plan, batch) { has_rival(plan.words, batch, overlap) }
   } by {
@@ -71,10 +70,6 @@ fn exposed_batches(plan: Plan) -> BitSet {
 
   var exposed = BitSet.new().complement(plan.words.count())
   for pool, members in plan.pools {
-    invariant every b in 0..plan.words.count() {
-      if can_be_hidden(plan, b) { exposed.has(b) }
-    }
-
     if members is [batch] {
       proof lone_batch_is_safe(plan, pool)
       exposed.remove(batch)
@@ -145,10 +140,6 @@ inline fn pair_up_pool(
   }
 
   for at, batch in members {
-    invariant every b: Int {
-      if (old found).has(b) { found.has(b) }
-    }
-
     invariant every i in 0..at {
       every second: Int {
         if words.has(members[i], second) and second != pool {
@@ -176,12 +167,7 @@ inline fn pair_up(
     if (old found).has(b) { found.has(b) }
   }
 
-  for at, other in word {
-    invariant is_paired_up(word[..at], pool, batch, old partners, partners, found)
-    invariant every b: Int {
-      if (old found).has(b) { found.has(b) }
-    }
-
+  for other in word {
     (partner, earlier) = partners[other]
     if (partner == pool) & (other != pool) {
       found.add(batch)
@@ -257,11 +243,7 @@ fn tally_part(plan: Plan, overlap: Int, stripes: Int, parts: Int, part: Int) -> 
   }
 
   var found = BitSet.new()
-  for stripe in 0..stripes {
-    invariant every s in 0..stripe {
-      if (stripes - 1 - s) % parts == part { is_tallied(plan.words, s, overlap, found) }
-    }
-
+  for stripe in reverse 0..stripes {
     if (stripes - 1 - stripe) % parts == part { tally_stripe(plan, stripe, overlap, edit found) }
   }
 
@@ -291,8 +273,8 @@ simd fn tally_stripe(plan: Plan, stripe: Size, overlap: Int, edit found: BitSet)
   first = Size(stripe * mask_bits)
   end = min(first + mask_bits, plan.words.count())
   var members = List.filled(plan.pool_count, tally.empty), overlapped = tally.empty
-  proof tally.empty_and_full()
   for batch in reverse 0..end {
+    // Each pool's mask has those of the stripe's batches that are in it and have had their turn.
     invariant has_joined(members, plan.words, first, batch)
     invariant every b: Int {
       if (old found).has(b) { found.has(b) }
@@ -355,14 +337,10 @@ inline fn overlapping(word: Word, members: [Mask], overlap: Int) -> Mask {
     }
 
     tally.add_two(edit counts, members[word[2 * pair]], members[word[2 * pair + 1]])
-    proof one_more_pool(word, members, 2 * pair)
-    proof one_more_pool(word, members, 2 * pair + 1)
   }
 
-  proof tally.empty_and_full()
   if word.size % 2 == 1 {
     tally.add_two(edit counts, members[word[word.size - 1]], tally.empty)
-    proof one_more_pool(word, members, word.size - 1)
   }
 
   tally.reached(counts, tally.full)
@@ -377,16 +355,7 @@ inline fn join(word: Word, bit: Size, edit members: [Mask]) {
     }
   }
 
-  for at, pool in word {
-    invariant every p in 0..members.size {
-      every b in 0..mask_bits {
-        tally.has(members[p], b)
-          == (tally.has((old members)[p], b) or (b == bit and any i in 0..at { word[i] == p }))
-      }
-    }
-
-    tally.set(edit members[pool], bit)
-  }
+  for pool in word { tally.set(edit members[pool], bit) }
 }
 
 fn add_marked(mask: Mask, first: Size, edit found: BitSet) {
@@ -399,10 +368,6 @@ fn add_marked(mask: Mask, first: Size, edit found: BitSet) {
   }
 
   for bit in 0..mask_bits {
-    invariant every b: Int {
-      if (old found).has(b) { found.has(b) }
-    }
-
     invariant every b in first..first + bit {
       if tally.has(mask, b - first) { found.has(b) }
     }

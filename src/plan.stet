@@ -101,13 +101,10 @@ fn transpose(words: Words, loads: [Int]) -> List<List<u32>> {
   for pool, load in loads { pools[pool].reserve(load) }
 
   for batch in 0..words.count() {
-    invariant lists_match(pools, words, batch)
     invariant every members in pools { is_ascending(members) }
-    invariant every b in 0..batch { has_no_repeats(words.at(b)) }
 
     word = words.at(batch)
     for at, pool in word {
-      invariant every members in pools { is_ascending(members) }
       invariant has_no_repeats(word[..at])
       invariant every p, members in pools {
         every b: Int {
@@ -118,10 +115,7 @@ fn transpose(words: Words, loads: [Int]) -> List<List<u32>> {
 
       if pools[pool].last() == u32(batch) { fail Flaw.repeated(batch, pool) }
       prove every member in pools[pool] { member <= batch }
-      prove every member in pools[pool] { member < batch }
-      prove every i in 0..at { word[i] != pool }
       pools[pool].push(u32(batch))
-      prove is_ascending(pools[pool])
     }
   }
 

@@ -64,7 +64,6 @@ pub fn write_piece(edit piece: List<u8>, plan: Plan, start: Size) -> Size {
   var at = start
   loop {
     invariant start <= at < part_count(plan)
-    invariant piece == old piece + text_of_parts(plan, start, at)
 
     write_part(edit piece, plan, at)
     piece.push('\n')
@@ -99,9 +98,7 @@ inline fn write_part(edit piece: List<u8>, plan: Plan, at: Size) {
 inline fn write_members(edit piece: List<u8>, members: [u32]) {
   claim piece == old piece + members.flat_map(member => " {member + 1}".bytes)
 
-  for at, batch in members {
-    invariant piece == old piece + members[..at].flat_map(member => " {member + 1}".bytes)
-
+  for batch in members {
     piece.push(' ')
     piece.extend_number(Int(batch) + 1, 10)
   }
@@ -151,7 +148,6 @@ pub fn Parser.add_line(edit self, line: [u8]) {
 
   content = if @draft.line_count == 0 { line.strip_prefix("\u{feff}") else line } else { line }
   @draft.add_line(content)
-  proof one_more_entry(old @draft, @draft, @entries, entry_of(content))
   @entries = proof_only(@entries + [entry_of(content)])
 }
 
@@ -190,17 +186,12 @@ fn Draft.add_line(edit self, line: [u8]) {
     // It's blank, or only has a comment.
   } else if Setting.all.get(@settings.size) is some(setting) {
     value = @read_setting(setting, keyword, rest)
-    prove keyword == setting_name(@settings.size)
-    prove entry_of(line) == :setting(keyword, value)
     @settings.push(value)
   } else if keyword == "batch".bytes {
     text = after_label(rest, "batch", @words.count() + 1, @line_count + 1)
     @add_word(text)
-    prove fields_of(text).size == 1
-      and entry_of(line) == :word(@words.count() - 1, fields_of(text)[0])
   } else if keyword == "pool".bytes {
     text = after_label(rest, "pool", @pool_lines.size + 1, @line_count + 1)
-    prove entry_of(line) == :pool(@pool_lines.size, fields.values_of(fields_of(text)))
     numbers = if read_numbers(text, edit @numbers) { some(copy @numbers) } else { none }
     @pool_lines.push(PoolLine { line_number: @line_count + 1, numbers })
     @listed += @numbers.size
@@ -255,7 +246,6 @@ fn Draft.add_word(edit self, text: [u8]) {
   digit_count = @settings[Int(Setting.pools)].ceil_div(4)
   if only_field(text, digit_count) is some(digits)
       and hex_words.read(digits, edit @bits) is some(count) {
-    prove fields.is_field(digits)
     if @words.count() == 0 {
       @words.reserve(min(@settings[Int(Setting.batches)], @listed), @listed)
     }
@@ -275,8 +265,6 @@ fn check_pool_lines(pool_lines: [PoolLine], plan: Plan) {
   }
 
   for pool, members in plan.pools {
-    invariant pool_lines_match(pool_lines, plan, pool)
-
     line_number = pool_lines[pool].line_number
     numbers = pool_lines[pool].numbers
       else fail Mistake { line_number, message: "expected only batch numbers" }

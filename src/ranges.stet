@@ -11,6 +11,4 @@ pub spec fn numbers_in(field: [u8]) -> [Int] {
 
 pub proof fn range_has(first: Int, last: Int, number: Int) {
   claim range_list(first, last + 1).has(number) == (first <= number <= last)
-
-  if first <= number <= last { prove range_list(first, last + 1)[number - first] == number }
 }

@@ -141,8 +141,6 @@ fn list_contradictions(pools: [List<u32>], contradictions: BitSet) -> List<Text>
 
   var entries = List<Text>()
   for pool, members in pools {
-    invariant contradiction_lines(pools, contradictions, pool) == entries
-
     if contradictions.has(pool) { entries.push(contradiction(pool, members)) }
   }
 
@@ -183,8 +181,6 @@ pub fn batch_list(batches: [Size]) -> Text {
 
   var text = if batches.size == 1 { "batch" } else { "batches" }
   for at, batch in batches {
-    invariant text.bytes == listing_up_to(batches, at)
-
     starts_run = at == 0 or batches[at - 1] != batch - 1
     ends_run = at == batches.size - 1 or batches[at + 1] != batch + 1
     if starts_run { text.add(" {batch + 1}") } else if ends_run { text.add("-{batch + 1}") }

@@ -123,14 +123,6 @@ fn read_field(field: Str, reading: Reading, line_number: Int, edit given: [Readi
   }
 
   for pool in first - 1..last {
-    invariant every p in 0..given.size {
-      if first - 1 <= p < pool {
-        (old given)[p] is none and given[p] == reading
-      } else {
-        given[p] == (old given)[p]
-      }
-    }
-
     if given[pool] is not none {
       fail Mistake { line_number, message: "pool {pool + 1} already has a result" }
     }

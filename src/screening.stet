@@ -38,6 +38,17 @@ pub fn interpret(plan: Plan, readings: [Reading]) -> Findings {
   is_suspect = List.filled_by(words.count(), batch => not touches(words.at(batch), negative))
   contradictions = unexplained(words, is_suspect, positive)
 
+  // Without these two steps, the next one takes the prover's longest search.
+  proof {
+    prove every batch in 0..words.count() {
+      is_suspect[batch] == not is_in_negative_pool(words, readings, batch)
+    }
+
+    prove every pool: Int {
+      contradictions.has(pool) == is_contradiction(words, readings, pool)
+    }
+  }
+
   // A batch whose clearance is withdrawn may be why a pool is positive, so it counts here too.
   has_contradiction = contradictions.first_from(0) is not none
   is_open = List.filled_by(words.count(), batch => {
@@ -257,7 +268,6 @@ pub proof fn expected_positives_need_no_retests(
   } by {
     others = contaminated.filter(other => other != batch)
     prove not hides(words, others, batch)
-    prove every other in contaminated { other == batch or others.has(other) }
   }
 }
 
@@ -274,15 +284,6 @@ pub proof fn all_clear_means_no_positive(plan: Plan, readings: [Reading]) {
 
   (findings, words) = (interpret(plan, readings), plan.words)
   if findings.is_all_clear() {
-    prove every batch in 0..words.count() { is_in_negative_pool(words, readings, batch) } by {
-      prove findings.verdicts[batch] is :cleared
-    }
-
-    prove every pool in 0..readings.size { readings[pool] != :positive } by {
-      prove not findings.contradictions.has(pool)
-    }
-  } else if all_test_negative(plan, readings) {
-    prove every pool: Int { not is_contradiction(words, readings, pool) }
-    prove every verdict in findings.verdicts { verdict is :cleared }
+    prove every batch in 0..words.count() { is_in_negative_pool(words, readings, batch) }
   }
 }

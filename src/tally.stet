@@ -77,7 +77,6 @@ pub inline fn add_two(edit tally: Tally, a: Mask, b: Mask) {
   }
 
   for k in 0..8 { tally[4][k] |= carry[k] }
-  prove every k in 0..8 { is_limb_sum(tally, old tally, a, b, k) } by { cases k }
   proof limbs_add_up(tally, old tally, a, b)
 }
 
@@ -110,11 +109,15 @@ proof fn bit_adds_up(sum: Tally, tally: Tally, a: Mask, b: Mask, bit: Int) {
   twos = (has(a, bit) and has(b, bit)) or (is_odd and has(tally[0], bit))
   fours = twos and has(tally[1], bit)
   eights = fours and has(tally[2], bit)
-  prove has(sum[0], bit) == (has(tally[0], bit) != is_odd)
-  prove has(sum[1], bit) == (has(tally[1], bit) != twos)
-  prove has(sum[2], bit) == (has(tally[2], bit) != fours)
-  prove has(sum[3], bit) == (has(tally[3], bit) != eights)
-  prove has(sum[4], bit) == (has(tally[4], bit) or (eights and has(tally[3], bit)))
+
+  // Each of the counter's bits flips when the carry reaches it, and an overflow stays set.
+  proof {
+    prove has(sum[0], bit) == (has(tally[0], bit) != is_odd)
+    prove has(sum[1], bit) == (has(tally[1], bit) != twos)
+    prove has(sum[2], bit) == (has(tally[2], bit) != fours)
+    prove has(sum[3], bit) == (has(tally[3], bit) != eights)
+    prove has(sum[4], bit) == (has(tally[4], bit) or (eights and has(tally[3], bit)))
+  }
 }
 
 // Returns those of the bits `among` whose counters have reached their goal.

@@ -28,11 +28,7 @@ pub fn full(width: Size) -> Wide {
   claim every bit: Int { has(result, bit) == (0 <= bit < width) }
 
   var mask = empty(width)
-  for bit in 0..width {
-    invariant every b: Int { has(mask, b) == (0 <= b < bit) }
-
-    set(edit mask, bit)
-  }
+  for bit in 0..width { set(edit mask, bit) }
 
   mask
 }
@@ -58,19 +54,14 @@ pub fn list(mask: [u64]) -> List<Size> {
 
   var positions = List<Size>()
   for at, limb in mask {
-    invariant every bit in positions { has(mask, bit) }
     invariant positions.size > 0 or every i in 0..at { mask[i] == 0 }
 
     var bits = limb
     while bits != 0 {
-      invariant every bit in positions { has(mask, bit) }
       invariant every k in 0..64 {
         if has_bit(bits, k) { has_bit(limb, k) }
       }
 
-      invariant positions.size > 0 or (bits == limb and every i in 0..at { mask[i] == 0 })
-
-      prove has(mask, 64 * at + masks.first_set_bit(bits))
       positions.push(64 * at + masks.first_set_bit(bits))
       bits = masks.clear_first_set_bit(bits)
     }
@@ -90,12 +81,9 @@ pub inline fn overlaps(share: [u64], mask: [u64]) -> Bool {
   claim result == any bit in 0..64 * mask.size { has(share, bit) and has(mask, bit) }
 
   for at, limb in mask {
-    invariant at <= share.size and every i in 0..at { share[i] & mask[i] == 0 }
-
     if share[at] & limb != 0 {
       spec first = masks.first_set_bit(share[at] & limb)
       prove has_bit(share[at], first) and has_bit(limb, first)
-      prove has(share, 64 * at + first) and has(mask, 64 * at + first)
       return true
     }
   }
@@ -108,8 +96,6 @@ pub inline fn count_shared(share: [u64], mask: [u64]) -> Int {
 
   var count = 0
   for at, limb in mask {
-    invariant count == range_list(0, 64 * at).count(bit => has(share, bit) and has(mask, bit))
-
     count += (share[at] & limb).count_ones()
     proof one_more_limb(share, mask, at)
   }
@@ -126,12 +112,6 @@ proof fn one_more_limb(share: [u64], mask: [u64], at: Int) {
   both = share[at] & mask[at]
   prove every k in 0..64 {
     has_bit(both, k) == (has(share, 64 * at + k) and has(mask, 64 * at + k))
-  }
-
-  prove every k in 0..65 {
-    range_list(0, 64 * at + k).count(bit => has(share, bit) and has(mask, bit))
-      == range_list(0, 64 * at).count(bit => has(share, bit) and has(mask, bit))
-        + range_list(0, k).count(bit => has_bit(both, bit))
   }
 
   prove both.count_ones() == range_list(0, 64).count(bit => has_bit(both, bit))

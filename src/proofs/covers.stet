@@ -129,8 +129,6 @@ proof fn more_choices(
       is_listed(choices, start, share)
     }
   }
-
-  prove every i in 0..before.size { choices[i] == before[i] }
 }
 
 proof fn order_is_ignored(
@@ -149,18 +147,6 @@ proof fn order_is_ignored(
     are_enough(before, start, live, uncovered, seats, others_gain)
   claim are_choices(choices, start, live, uncovered),
     are_enough(choices, start, live, uncovered, seats, others_gain)
-
-  prove every i in start..choices.size { before[start..].has(choices[i]) } by {
-    prove choices[start..][i - start] == choices[i]
-  }
-
-  prove every i in start..before.size { choices[start..].has(before[i]) } by {
-    prove before[start..][i - start] == before[i]
-  }
-
-  prove every share in 0..live.size {
-    if is_listed(before, start, share) { is_listed(choices, start, share) }
-  }
 }
 
 // The live shares, once the choices from `start` to `at` have been set aside.
@@ -239,17 +225,7 @@ proof fn with_or_without_choice(
   }
 
   (before, member) = (without(live, choices, start, at), choices[at].share)
-  prove others == before.with_item_at(member, 0)
   covering.with_or_without(before, member, wanted, seats)
-  prove before[member] == 0 or before[member] == live[member]
-  covering.easier_to_cover(
-    others,
-    wanted & ~before[member],
-    seats - 1,
-    others,
-    wanted & ~live[member],
-    seats - 1,
-  )
 }
 
 proof fn a_lesser_share_fails_too(
@@ -306,9 +282,6 @@ proof fn a_choice_is_needed(
   claim others_gain >= 0 and every share in others { gain_of(share, uncovered) <= others_gain }
 
   unfold are_enough(choices, start, live, uncovered, seats, others_gain)
-  prove every i in 0..live.size {
-    others[i] == if is_listed(choices, start, i) { 0 } else { live[i] }
-  }
 
   if seats * others_gain < uncovered.count_ones() {
     small_shares_cover_little(others, uncovered, uncovered, seats, others_gain)

@@ -1,18 +1,5 @@
 part of first_cover
 
-proof fn some_bits_are_covered(
-  uncovered: [u64],
-  bits: [Size],
-  seats: Int,
-  rivals: [Size],
-  shares: [Wide],
-) {
-  require every bit in bits { wide.has(uncovered, bit) }
-  claim if has_cover(uncovered, seats, rivals, shares) {
-    can_cover_all(bits, seats, rivals, shares)
-  }
-}
-
 proof fn dropped_rivals_are_needless(
   uncovered: [u64],
   rest: [u64],
@@ -37,7 +24,6 @@ proof fn dropped_rivals_are_needless(
       is_cover(group, uncovered, kept, shares)
     }
   } by {
-    prove is_cover(group, rest, kept, shares)
     prove every at in 0..group.size { is_useful(shares, group[at], rest) } by {
       useless_member_can_go(group, at, rest, seats - 1, kept, shares)
     }
@@ -55,12 +41,6 @@ proof fn useless_member_can_go(
   require 0 <= at < group.size <= seats + 1, not is_useful(shares, group[at], rest)
   require is_cover(group, rest, rivals, shares)
   claim is_cover(group.without(at), rest, rivals, shares)
-
-  prove every i in 0..group.size {
-    if i != at {
-      group.without(at)[if i < at { i } else { i - 1 }] == group[i]
-    }
-  }
 }
 
 proof fn small_shares_fall_short(
@@ -80,7 +60,6 @@ proof fn small_shares_fall_short(
   claim not has_cover(uncovered, seats, rivals, shares)
 
   bits = range_list(0, 64 * uncovered.size).filter(bit => wide.has(uncovered, bit))
-  prove bits.size == wide.shared_count(uncovered, uncovered)
   prove every group: List<Int> {
     if is_cover(group, uncovered, rivals, shares) { group.size > seats }
   } by {
@@ -120,12 +99,6 @@ proof fn packing_keeps_a_cover(
     }
   } by {
     numbers = group.map(member => rivals.find_where(rival => rival == member) else -1)
-    prove every i in 0..group.size {
-      if is_among(rivals, group[i]) {
-        0 <= numbers[i] < rivals.size and rivals[numbers[i]] == group[i]
-      }
-    }
-
     covers.a_cover_is_enough(narrow, numbers, bits.size, seats)
   }
 }

@@ -19,12 +19,6 @@ proof fn hiding_is_a_narrow_cover(
     }
   } by {
     cover = group.map(member => rivals.share_of(member))
-    prove every bit in 0..own_pools.size {
-      every i in 0..group.size {
-        if plan.words.has(group[i], own_pools[bit]) { narrow.has(cover[i], bit) }
-      }
-    }
-
     covers.a_cover_is_enough(narrow, cover, own_pools.size, plan.positives)
   }
 }
@@ -86,10 +80,4 @@ proof fn a_cover_hides(
   }
 
   claim hides(plan.words, group, batch)
-
-  prove every bit in 0..own_pools.size {
-    every i in 0..cover.size {
-      if holds(shares, cover[i], bit) { plan.words.has(group[i], own_pools[bit]) }
-    }
-  }
 }

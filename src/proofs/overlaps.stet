@@ -3,10 +3,6 @@ part of overlaps
 proof fn lone_batch_is_safe(plan: Plan, pool: Int) {
   require 0 <= pool < plan.pools.size, plan.pools[pool].size == 1
   claim not can_be_hidden(plan, plan.pools[pool][0])
-
-  prove every batch: Int {
-    plan.words.has(batch, pool) == (batch == plan.pools[pool][0])
-  }
 }
 
 proof fn hidden_batch_has_a_rival(plan: Plan, batch: Int, overlap: Int) {
@@ -46,10 +42,6 @@ proof fn rivals_meet_again(plan: Plan, batch: Int) {
     }
   } by {
     common = words.at(batch).filter(pool => words.has(other, pool))
-    prove common.size >= 2
-    prove has_no_repeats(common)
-    prove common[0] != common[1]
-    prove words.has(batch, common[0]) and words.has(batch, common[1])
     prove meets_again(words, batch, common[0])
   }
 }
@@ -71,8 +63,6 @@ proof fn stripes_have_every_pair(
     if other != batch and shared_count(words, batch, other) >= overlap { found.has(batch) }
   } by {
     sharing_is_mutual(words.at(batch), words.at(other))
-    prove shared_count(words, batch, other)
-      == words.at(batch).count(pool => has_bit(words.at(other), pool))
     prove shared_count(words, other, batch)
       == words.at(other).count(pool => has_bit(words.at(batch), pool))
     prove is_tallied(words, max(batch, other) / mask_bits, overlap, found)
@@ -87,13 +77,6 @@ proof fn sharing_is_mutual(one: Word, other: Word) {
   if one.last() is some(last) {
     rest = one[..one.size - 1]
     sharing_is_mutual(rest, other)
-    prove not has_bit(rest, last)
-    prove every pool in other { has_bit(one, pool) == (has_bit(rest, pool) or pool == last) }
-    if other.find(last) is some(at) {
-      count_differs_at(other, at, pool => has_bit(one, pool), pool => has_bit(rest, pool))
-    } else {
-      count_same(other, pool => has_bit(one, pool), pool => has_bit(rest, pool))
-    }
   }
 }
 
@@ -108,18 +91,4 @@ proof fn masks_count_shared_pools(
   require has_joined(members, words, first, batch + 1),
     every pool in words.at(batch) { pool < members.size }
   claim times_marked(words.at(batch), members, later - first) == shared_count(words, batch, later)
-
-  count_same(
-    words.at(batch),
-    pool => pool < members.size and tally.has(members[pool], later - first),
-    pool => words.has(later, pool),
-  )
-}
-
-proof fn one_more_pool(word: Word, members: [Mask], at: Int) {
-  require 0 <= at < word.size, word[at] < members.size
-  claim every bit in 0..mask_bits {
-    times_marked(word[..at + 1], members, bit)
-      == times_marked(word[..at], members, bit) + Int(tally.has(members[word[at]], bit))
-  }
 }

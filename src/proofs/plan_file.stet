@@ -81,20 +81,6 @@ spec fn Draft.follows(self, before: Draft, entry: Entry) -> Bool {
   }
 }
 
-proof fn one_more_entry(before: Draft, draft: Draft, entries: [Entry], entry: Entry) {
-  require before.is_read_from(entries), draft.follows(before, entry)
-  claim draft.is_read_from(entries + [entry])
-
-  prove is_noted(entry, draft.settings, draft.words, draft.pool_lines)
-  prove every earlier in entries {
-    is_noted(earlier, draft.settings, draft.words, draft.pool_lines)
-  } by {
-    prove is_noted(earlier, before.settings, before.words, before.pool_lines)
-  }
-
-  prove (entries + [entry])[entries.size] == entry
-}
-
 spec fn pool_lines_match(pool_lines: [PoolLine], plan: Plan, end: Int) -> Bool {
   end <= min(pool_lines.size, plan.pools.size) and every pool in 0..end {
     pool_lines[pool].numbers is some(numbers) and names_just(numbers, plan.pools[pool])
@@ -107,10 +93,11 @@ proof fn a_finished_draft_is_described(draft: Draft, entries: [Entry], plan: Pla
   require pool_lines_match(draft.pool_lines, plan, draft.pool_lines.size)
   claim describes(entries, plan)
 
-  prove every entry in entries { plan_lines.is_true_of(entry, plan) } by {
-    prove is_noted(entry, draft.settings, draft.words, draft.pool_lines)
-  }
+  prove every entry in entries { plan_lines.is_true_of(entry, plan) }
 
-  prove has_setting(entries, setting_name(0)) and has_setting(entries, setting_name(1))
-  prove has_setting(entries, setting_name(2)) and has_setting(entries, setting_name(3))
+  // Each of the four settings came from a line.
+  prove has_setting(entries, setting_name(0))
+    and has_setting(entries, setting_name(1))
+    and has_setting(entries, setting_name(2))
+    and has_setting(entries, setting_name(3))
 }

@@ -17,8 +17,6 @@ proof fn listing_reads_back(batches: [Size], end: Int) {
 
   if end == 0 {
     prove numbers_in("batch").size == 0 and numbers_in("batches").size == 0
-    prove "batch".bytes.parts(' ') == ["batch".bytes]
-      and "batches".bytes.parts(' ') == ["batches".bytes]
     return
   }
 
@@ -27,9 +25,6 @@ proof fn listing_reads_back(batches: [Size], end: Int) {
   listing_reads_back(batches, start)
   run_is_one_field(batches, end)
   field_reads_back(first, last)
-  one_more_field(listing_up_to(batches, start), field_for(first, last))
-  prove batches[..end].map(batch => batch + 1)
-    == batches[..start].map(batch => batch + 1) + range_list(first, last + 1)
 }
 
 spec fn run_start(batches: [Int], at: Int) -> Int {
@@ -65,19 +60,4 @@ proof fn field_reads_back(first: Int, last: Int) {
   require 0 <= first <= last <= Int.max_value()
   claim numbers_in(field_for(first, last)) == range_list(first, last + 1)
   claim not field_for(first, last).has(' ')
-
-  decimal_back(first)
-  decimal_back(last)
-  (from, to) = (signed_decimal(first), signed_decimal(last))
-  prove from.parse_digits(10) == some(first) and to.parse_digits(10) == some(last)
-  prove from.find('-') is none
-  prove (from + ['-'] + to).find('-') == some(from.size)
-  prove (from + ['-'] + to).cut('-') == (from, some(to))
-}
-
-proof fn one_more_field(text: [u8], field: [u8]) {
-  require not field.has(' ')
-  claim numbers_listed(text + [' '] + field) == numbers_listed(text) + numbers_in(field)
-
-  parts_join(text, ' ', field)
 }
