@@ -19,6 +19,7 @@
    however many positives there really are.
 7. Every batch is listed exactly once, as cleared, implicated or uncertain, and every uncertain
    batch gets a retest.
+8. A pool's list has just the batches whose words have its bit, each once and in ascending order.
 
 ## Other rules
 - The same four numbers always give the same plan. Tests that it doesn't need are left unused.

@@ -101,7 +101,16 @@ batches take 0.3 s and 18 MB for 40. At worst, the time to check a plan of your 
 exponentially with the positives.
 
 ## How sure it is
-**Proved,** for every plan and every set of results:
+The proofs are about the runs that give an answer. They don't rule out a crash, or a run that never
+ends.
+
+**Proved about the check,** with all its shortcuts, for a plan of any size:
+- `check` exits with 0 just when no group of `--positives` batches or fewer can hide another.
+  Otherwise it finds the first batch that can be hidden, and such a group that does hide it.
+- If a plan passes, and there are no more positives than that, a full set of right results implicates
+  each contaminated batch and clears all the others.
+
+**Proved about the verdicts,** for every plan and every set of results:
 - A batch is cleared just when it's in a negative pool and in no contradiction.
 - A pool is a contradiction just when it's positive and all of its members are in negative pools.
   Those members' clearances are withdrawn.
@@ -109,25 +118,47 @@ exponentially with the positives.
   pool that isn't cleared. Every batch gets one verdict.
 - If the results are right, no contaminated batch is cleared, no clean batch is implicated and there's
   no contradiction, however many positives there are.
-- The lists of each pool's batches match the words.
+
+**Proved about what's read and printed:**
+- A pool's list has just the batches whose words have its bit, each once and in ascending order. No
+  word has a pool twice.
+- A plan is printed whole: its settings, each pool's list, and each word with just its pools' bits.
+- If a plan's lines are accepted, each is true of the plan that's used, and between them they give all
+  its settings and words. So each pool line names just the batches whose words have that bit.
+- If the results are accepted, each pool has the reading that they give it, and they give it no other.
+- `decode` prints the report on those readings. It lists every contradiction, and each batch once,
+  under its verdict. The retests are just the uncertain batches. A list such as `1-3 5` reads back as
+  just the batches that it was made from.
+- Once it has printed a report, `decode` exits with 0 just when no pool is positive and every batch is
+  in a negative one.
 
 **Checked on every run,** with a proof that the check can't be skipped:
 - No pool exceeds the dilution limit, and every batch is tested, in a plan that's made or read.
-- A plan that's made has the batches that you asked for, takes no more tests than you have, and has
-  passed the subset enumeration.
+- A plan that's printed has the batches that you asked for, takes no more tests than you have, and has
+  no batch that can be hidden. The designs aren't proved, so a slip in one would stop the program.
 
 **Only tested:**
-- That the enumeration misses no group. It's compared with trying every subset.
 - That a plan is found, how small it is, and that it's the same on any number of cores.
-- That the tuned search, enumeration and plan files give just what their plain versions do.
-- Reading and printing the files and the report, including the retests.
+- That a good file is accepted, including a plan that `plan` printed.
+- That a file is refused if it has only some of its pool lines, has a word of the wrong width, or gives
+  a pool the same reading twice.
+- Reading the options, opening the files, cutting a plan's file into lines and passing the plan that
+  they give on to `check` or `decode`.
+- The wording of `check`'s answer, of a plan's first two lines and of the error messages.
+- Which group `check` names when there are several, and which pool implicates a batch.
+- That the tuned search makes just the trades that its plain version does.
 
 ## The code
 src/words.stet and src/plan.stet have the words, and src/screening.stet the verdicts.
 
-src/hiding.stet runs the enumeration. src/overlaps.stet first rules out the batches that no other
-overlaps enough, and src/covers.stet tries the groups for the rest. Both count with the bit masks of
-src/tally.stet.
+src/groups.stet defines hiding, and src/hiding.stet runs the enumeration. src/overlaps.stet first rules
+out the batches that no other overlaps enough, and src/covers.stet tries the groups for the rest. Both
+count with the bit masks of src/tally.stet. src/first_cover.stet names the group, and takes the batches
+that are in over 64 pools.
+
+src/plan_file.stet, src/results_file.stet and src/report.stet read and write the text. For the proofs,
+src/plan_lines.stet says what a plan's lines mean, and src/ranges.stet what a range does. Most lemmas
+are in src/proofs/ and src/covering.stet.
 
 src/planner.stet takes the smallest layout from src/designs/: balanced subsets for one positive, and
 polynomial codes or a search for more. The plain versions of the tuned code are in the plain_*.tests
