@@ -17,6 +17,15 @@ pub spec fn can_be_hidden(plan: Plan, batch: Int) -> Bool {
   }
 }
 
+pub proof fn a_pool_is_left_free(plan: Plan, group: List<Size>, batch: Int) {
+  require 0 <= batch < plan.words.count(), not can_be_hidden(plan, batch)
+  require group.size <= min(plan.positives, Size.max_items()),
+    every member in group { member != batch }
+  claim any pool in plan.words.at(batch) {
+    every member in group { not plan.words.has(member, pool) }
+  }
+}
+
 // If a group's members have all the items between them, one of them has at least an equal part.
 pub proof fn some_member_has_an_equal_part<T: Exact>(
   items: [T],

@@ -49,6 +49,9 @@ proof fn there_is_one_spelling(digits: [u8], word: Word) {
     lowest = 4 * (digits.size - 1 - at)
     prove every bit in 0..4 {
       digit_has(digits[at], bit) == words.has_bit(word, lowest + bit)
+    } by {
+      // The digit at this position has the four pools from `lowest` on.
+      prove has_pool(digits, lowest + bit) == digit_has(digits[at], bit)
     }
   }
 }

@@ -6,7 +6,7 @@ import ./plan { Plan }
 import ./ranges { numbers_in }
 import ./screening { Findings, Verdict }
 
-type Heading = cleared | implicated | uncertain
+spec type Heading = cleared | implicated | uncertain
 
 spec fn heading_of(verdict: Verdict) -> Heading {
   match verdict {

@@ -1,7 +1,7 @@
 // Works out what the pools' results say about each batch. Nothing here relies on the number of
 // positives that was expected, so the verdicts are still sound when there are more.
 import bitset { BitSet }
-import ./groups { can_be_hidden, hides }
+import ./groups { can_be_hidden }
 import ./plan { Plan }
 import ./words { Word, Words, has_bit }
 
@@ -255,19 +255,22 @@ pub proof fn expected_positives_need_no_retests(
   words = plan.words
   prove every batch in contaminated { not is_in_negative_pool(words, readings, batch) }
   prove every pool: Int { not is_contradiction(words, readings, pool) }
+
+  // A clean batch isn't hidden, so one of its pools is negative.
   prove every batch in 0..words.count() {
-    if not contaminated.has(batch) { is_cleared(words, readings, batch) }
+    if not contaminated.has(batch) { is_in_negative_pool(words, readings, batch) }
   } by {
-    prove not hides(words, contaminated, batch)
+    groups.a_pool_is_left_free(plan, contaminated, batch)
   }
 
+  // Nor do the other contaminated batches hide one, so one of its pools has none of them.
   prove every batch in 0..words.count() {
     if contaminated.has(batch) {
       any pool in words.at(batch) { singles_out(words, readings, pool, batch) }
     }
   } by {
     others = contaminated.filter(other => other != batch)
-    prove not hides(words, others, batch)
+    groups.a_pool_is_left_free(plan, others, batch)
   }
 }
 
