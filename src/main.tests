@@ -163,6 +163,13 @@ test "decode says nothing about any batch if the results are wrong" with scenari
   })
 }
 
+test "a comment doesn't swallow the positive result on the line after a lone CR" with scenarios {
+  with_tool(() => {
+    expect run_command("decode plan -", input: "negative 1-4  # first reading\rpositive 2\r")
+      == stopped(2, "-:1: a comment runs on past a line break. End each line with LF or CR LF.")
+  })
+}
+
 test "lost output is reported" with scenarios {
   with_tool(() => {
     process = start_command(plan_command)
