@@ -3,6 +3,18 @@
 import ./plan { Plan }
 import ./words { Words }
 
+// Each way to end a line in Unicode, and so in some editor.
+pub const line_breaks: List<Text> = [
+  "\n",
+  "\r\n",
+  "\r",
+  "\u{b}",
+  "\u{c}",
+  "\u{85}",
+  "\u{2028}",
+  "\u{2029}",
+]
+
 // Returns the words of batches that go into these pools.
 pub fn words_of(pools_of: [List<Size>]) -> Words {
   var words = Words.new()

@@ -163,6 +163,13 @@ test "pool lines that disagree with the words are refused" {
     == "9: pool 3 doesn't match the batches' words"
 }
 
+test "a line that's false of the plan is never passed over, however the one before it ends" {
+  comment = each("", "#", " # checked", "\n# Changes:")
+  false_line = each("batch 2: 2", "batch 3: 4", "pool 1: 2", "dilution 5")
+  text = "{settings}{two_words.trim()}{comment}{each(plain.line_breaks)}{false_line}"
+  expect read(text) fails Mistake { .. }
+}
+
 test "a huge count is refused before any memory is set aside for it" {
   start = "batches 1\npools {Int.max_value()}\ndilution 1\npositives 1\n"
   expect mistake_in(start) == "0: expected 1 batch line, but found 0"

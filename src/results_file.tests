@@ -1,4 +1,5 @@
 import random
+import ./plain
 
 fn mistake_in(text: Str) -> Text {
   _ = read(text, 3) catch mistake { return "{mistake.line_number else 0}: {mistake.message}" }
@@ -37,6 +38,18 @@ test "results are accepted in ranges, in any order and any layout" (
 
   rng.shuffle(edit written)
   expect read(written.join("\n"), readings.size) == readings
+}
+
+test "however the lines end, each of them is true of the readings that are accepted" (seed: u64) {
+  var rng = random.new(seed), text = ""
+  said = List.filled_by(rng.between(2, 5), _ => (Reading.all[rng.below(3)], rng.below(2)))
+  for (reading, pool) in said {
+    ending = plain.line_breaks[rng.below(2) * rng.below(plain.line_breaks.size)]
+    text.add("{reading.name} {pool + 1}{["", "#", " # faint"][rng.below(3)]}{ending}")
+  }
+
+  readings = read(text, 2) catch _ { return }
+  expect said.size == 2 and said.all(((reading, pool)) => readings[pool] == reading)
 }
 
 test "a pool with no result, or with two, is refused" {
