@@ -30,6 +30,8 @@
   it shares with one.
 - An invalid pool neither clears nor implicates a batch.
 - Results that leave a pool out, or list one twice, are refused, and no batch gets a verdict.
+- Lines end in LF or CR LF. A file is refused if a comment runs on past any other line break, such as
+  a lone CR, since it would swallow what looks like the next line.
 - A plan's four settings come first, in order. Its batch lines and its pool lines are each in order,
   and a word has one digit for every four pools, rounded up.
 - A plan is refused if its pool lines disagree with its words.

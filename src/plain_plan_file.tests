@@ -1,12 +1,19 @@
 // Plans as they were written and read before that was tuned, with the whole text in memory.
 import bitset { BitSet }
 import ./lines { Mistake, file_mistake }
+import ./plain
 import ./plan { Flaw, Plan }
 import ./words { Word, Words }
 
-data Line { number: Int, keyword: Str, fields: List<Str> }
+data Line { number: Int, keyword: Str, fields: List<Str>, runs_on: Bool }
 
 fn Line.mistake(self, message: Str) -> Mistake { Mistake { line_number: @number, message } }
+
+fn Line.check_comment(self) {
+  if @runs_on {
+    fail @mistake("a comment runs on past a line break. End each line with LF or CR LF.")
+  }
+}
 
 const digits_per_limb = 16
 
@@ -51,6 +58,7 @@ pub fn read(text: Str) -> Plan {
 
   var words = Words.new(), pool_lines = List<Line>()
   for line in all[4..] {
+    line.check_comment()
     match line.keyword {
       "batch" => {
         check_label(line, words.count() + 1)
@@ -80,10 +88,12 @@ pub fn read(text: Str) -> Plan {
 fn split(text: Str) -> List<Line> {
   var all = List<Line>()
   for index, line in text.trim_prefix("\u{feff}").lines() {
-    var fields = line.cut('#').0.words().list()
-    if fields.is_empty() { continue }
-    keyword = fields.remove(0)
-    all.push(Line { number: index + 1, keyword, fields })
+    (content, comment) = line.trim_end().cut('#')
+    runs_on = plain.line_breaks.any(line_break => (comment else "").contains(line_break))
+    var fields = content.words().list()
+    if fields.is_empty() and not runs_on { continue }
+    keyword = if fields.is_empty() { "" } else { fields.remove(0) }
+    all.push(Line { number: index + 1, keyword, fields, runs_on })
   }
 
   all
@@ -91,6 +101,7 @@ fn split(text: Str) -> List<Line> {
 
 fn read_setting(all: [Line], at: Size, name: Str, least: Int) -> Int {
   line = all.get(at) else fail file_mistake("the plan ends before its {name} line")
+  line.check_comment()
   if line.keyword == name and line.fields is [digits] {
     if digits.parse_digits(10) is some(number) and number >= least { return number }
   }

@@ -4,7 +4,7 @@ part proofs/plan_file
 
 import ./fields { fields_of, first_field, only_field, read_numbers }
 import ./hex_words
-import ./lines { Mistake, file_mistake }
+import ./lines { Mistake, check_comment, file_mistake }
 import ./plan { Flaw, Plan }
 import ./plan_lines {
   Entry, describes, entry_of, has_setting, has_word, is_word_of, label_of, names_just,
@@ -181,6 +181,7 @@ fn Draft.add_line(edit self, line: [u8]) {
 
   claim if fails { @line_count == old @line_count and @has_same_plan(old self) }
 
+  check_comment(line, @line_count + 1)
   (keyword, rest) = first_field(line)
   if keyword.is_empty() {
     // It's blank, or only has a comment.

@@ -129,6 +129,11 @@ test "pool lines may be left out, or list their batches in any order" {
   expect read(text).pools == [[0, 1]]
 }
 
+test "a comment may hold any other text, in any encoding, and end in white space" {
+  comment = concat(["# Åsa’s plan ", [each(0x85, 0xe9)], each("", "\r", " \r\r", "\u{c}")])
+  expect read(concat([comment, "\n", settings, two_words])).pools == [[0], [1], [1]]
+}
+
 fn mistake_in(text: Str) -> Text {
   _ = read(text) catch mistake { return "{mistake.line_number else 0}: {mistake.message}" }
   "none"

@@ -1,5 +1,5 @@
 // The text of the results. Each line is a reading and then its pools, as in "negative 1-4 7".
-import ./lines { Mistake, file_mistake }
+import ./lines { Mistake, check_comment, file_mistake }
 import ./ranges { numbers_in }
 import ./screening { Reading }
 
@@ -45,6 +45,7 @@ pub fn read(text: Str, pool_count: Size) -> List<Reading> {
       }
     }
 
+    check_comment(line, index + 1)
     read_line(line, index + 1, edit given)
   }
 
