@@ -34,3 +34,9 @@ expect_exit 0 "$PROGRAM" decode plan results
 expect_line 'Cleared: 6'
 
 expect_exit 2 "$PROGRAM" decode plan missing
+
+# This word has a bit for pool 2^32 + 1. The plan is refused before its gigabyte is read.
+{
+  printf 'batches 1\npools 4294967297\ndilution 1\npositives 1\nbatch 1: 1'
+  head -c 1073741824 /dev/zero | tr '\0' 0
+} | expect_exit 2 "$PROGRAM" check /dev/stdin
