@@ -1,4 +1,5 @@
 // The fields on a line of a plan. They're separated by spaces, and # starts a comment.
+must only panic explicitly
 
 spec fn ends_field(byte: u8) -> Bool { byte.is_space() or byte == '#' }
 

@@ -1,4 +1,6 @@
 // A word as it's written in a plan: a hexadecimal number, whose lowest bit is the first pool.
+must only panic explicitly
+
 import masks
 import ./words { Word }
 
@@ -57,6 +59,7 @@ proof fn there_is_one_spelling(digits: [u8], word: Word) {
 }
 
 pub inline fn write(edit text: List<u8>, word: Word, digit_count: Size) {
+  proved require every pool in word { pool < 4 * digit_count }
   claim text == old text + digits_for(word, digit_count)
   claim spells(digits_for(word, digit_count), word)
 
@@ -68,6 +71,7 @@ pub inline fn write(edit text: List<u8>, word: Word, digit_count: Size) {
 
 inline fn set_bits(edit digits: [u8], word: Word) {
   proved require every digit in digits { digit == '0' }
+  proved require every pool in word { pool < 4 * digits.size }
   claim spells(digits, word) and every digit in digits { is_lower_case(digit) }
 
   for pool in word {
@@ -153,6 +157,7 @@ pub simd fn read(digits: [u8], edit bits: List<u32>) -> Size? {
     if used != 0 and bits.size < count + 4 * 64 { bits.grow_by(2 * 4 * 64, 0) }
     while used != 0 {
       invariant start <= done <= end and has_read(bits, count, digits, done)
+      invariant used == 0 or count + 4 * (end - done) <= bits.size
       invariant every i in start..start + 64 {
         has_bit(used, i - start) == (done <= i < end and digits[i] != '0')
       }
@@ -172,9 +177,9 @@ pub simd fn read(digits: [u8], edit bits: List<u32>) -> Size? {
 
 // Returns the new count. It always writes four bits, to save a branch.
 inline fn read_digit(digits: [u8], at: Size, edit bits: [u32], count: Size) -> Size? {
-  proved require at < digits.size, has_read(bits, count, digits, at)
+  proved require at < digits.size, count + 4 <= bits.size, has_read(bits, count, digits, at)
   claim if result is some(total) {
-    has_read(bits, total, digits, at + 1)
+    total <= count + 4 and has_read(bits, total, digits, at + 1)
   } else {
     digit_of(digits[at]) >= 16
   }

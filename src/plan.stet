@@ -27,10 +27,10 @@ pub type Plan {
   claim every batch in 0..@words.count() { has_no_repeats(@words.at(batch)) }
 
 pub type Flaw =
-  | untested(batch: Int)
-  | no_such_pool(batch: Int, pool: Int)
-  | repeated(batch: Int, pool: Int)
-  | overfull(pool: Int, load: Int)
+  | untested(batch: Size)
+  | no_such_pool(batch: Size, pool: Size)
+  | repeated(batch: Size, pool: Size)
+  | overfull(pool: Size, load: Int)
 
 spec fn is_tested(word: Word, pool_count: Int) -> Bool {
   word.size > 0 and every pool in word { pool < pool_count }

@@ -1,5 +1,7 @@
 // The text of a plan, which is both the technician's worksheet and what the results are read
 // against.
+must only panic explicitly
+
 part proofs/plan_file
 
 import ./fields { fields_of, first_field, only_field, read_numbers }
@@ -113,7 +115,7 @@ pub type Parser {
   claim @entries.size == @draft.line_count and @draft.is_read_from(@entries)
 
 type Draft {
-  line_count: Int = 0,
+  line_count: Size = 0,
   settings: List<Int> = [],  // The values so far, in the order of `Setting`.
   words: Words = Words.new(),
   pool_lines: List<PoolLine> = [],
@@ -123,6 +125,7 @@ type Draft {
   numbers: List<u32> = [],
   bits: List<u32> = [],
 }
+  claim @settings.size <= 4 and every at, value in @settings { Setting.all[at].allows(value) }
 
 table Setting | least: Int {
   batches     | 1
@@ -130,6 +133,8 @@ table Setting | least: Int {
   dilution    | 1
   positives   | 0
 }
+
+fn Setting.allows(self, value: Int) -> Bool { value >= @least }
 
 // It has no numbers if anything else is among them, and 0 for one that's too large.
 data PoolLine { line_number: Int, numbers: List<u32>? }
@@ -195,7 +200,7 @@ fn Draft.add_line(edit self, line: [u8]) {
     text = after_label(rest, "pool", @pool_lines.size + 1, @line_count + 1)
     numbers = if read_numbers(text, edit @numbers) { some(copy @numbers) } else { none }
     @pool_lines.push(PoolLine { line_number: @line_count + 1, numbers })
-    @listed += @numbers.size
+    @listed = Size.of(@listed + @numbers.size) else panic("no file has 2^56 numbers")
   } else {
     fail @mistake("expected a line that begins with batch or pool")
   }
@@ -212,11 +217,12 @@ fn Draft.read_setting(self, setting: Setting, keyword: [u8], text: [u8]) -> Int 
     keyword == setting.name.bytes
       and fields_of(text) is [digits]
       and digits.parse_digits(10) == result
+      and setting.allows(result)
   }
 
   (digits, rest) = first_field(text)
   if keyword == setting.name.bytes and first_field(rest).0.is_empty() {
-    if digits.parse_digits(10) is some(number) and number >= setting.least { return number }
+    if digits.parse_digits(10) is some(number) and setting.allows(number) { return number }
   }
 
   fail @mistake("expected \"{setting.name} N\", where N is at least {setting.least}")
@@ -239,6 +245,7 @@ inline fn after_label(text: [u8], keyword: Str, number: Int, line_number: Int) -
 
 // A word has to be its full width, or one that was cut short would read as a different word.
 fn Draft.add_word(edit self, text: [u8]) {
+  proved require @settings.size == 4
   claim if fails { identical(@words, old @words) }
   claim if succeeds {
     fields_of(text) is [digits] and has_one_more(@words, old @words, digits)

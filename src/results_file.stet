@@ -1,4 +1,6 @@
 // The text of the results. Each line is a reading and then its pools, as in "negative 1-4 7".
+must only panic explicitly
+
 import ./lines { Mistake, check_comment, file_mistake }
 import ./ranges { numbers_in }
 import ./screening { Reading }
