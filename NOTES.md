@@ -23,8 +23,7 @@
 
 ## Other rules
 - The same four numbers always give the same plan. Tests that it doesn't need are left unused.
-- The batch count is below 2^32. Batches and pools are numbered in 32 bits, and a plan with that many
-  of either would need over 60 GB of memory.
+- A count of batches or pools that's 2^32 or more is refused, as an option or in a plan.
 - The retests are listed even if they're more than the tests that are left.
 - A withdrawn batch is uncertain, and never implicated. No other batch is implicated by a pool that
   it shares with one.

@@ -143,6 +143,7 @@ proof fn zeros_add_nothing(bits: [u32], count: Int, digits: [u8], start: Int, en
 // Puts the positions of a hexadecimal number's set bits at the start of `bits`, and returns how
 // many there are. Most digits are 0, and it passes over those 64 at a time.
 pub simd fn read(digits: [u8], edit bits: List<u32>) -> Size? {
+  proved require 4 * digits.size <= 1 << 32
   claim (result is not none) == is_hexadecimal(digits)
   claim if result is some(count) { count <= bits.size and spells(digits, bits[..count]) }
 
@@ -177,7 +178,8 @@ pub simd fn read(digits: [u8], edit bits: List<u32>) -> Size? {
 
 // Returns the new count. It always writes four bits, to save a branch.
 inline fn read_digit(digits: [u8], at: Size, edit bits: [u32], count: Size) -> Size? {
-  proved require at < digits.size, count + 4 <= bits.size, has_read(bits, count, digits, at)
+  proved require 4 * digits.size <= 1 << 32, count + 4 <= bits.size
+  proved require at < digits.size, has_read(bits, count, digits, at)
   claim if result is some(total) {
     total <= count + 4 and has_read(bits, total, digits, at + 1)
   } else {

@@ -103,7 +103,10 @@ fn read_setting(all: [Line], at: Size, name: Str, least: Int) -> Int {
   line = all.get(at) else fail file_mistake("the plan ends before its {name} line")
   line.check_comment()
   if line.keyword == name and line.fields is [digits] {
-    if digits.parse_digits(10) is some(number) and number >= least { return number }
+    if digits.parse_digits(10) is some(number) and number >= least {
+      if at < 2 and number >= 1 << 32 { fail line.mistake("expected at most 4294967295 {name}") }
+      return number
+    }
   }
 
   fail line.mistake("expected \"{name} N\", where N is at least {least}")

@@ -127,14 +127,15 @@ type Draft {
 }
   claim @settings.size <= 4 and every at, value in @settings { Setting.all[at].allows(value) }
 
-table Setting | least: Int {
-  batches     | 1
-  pools       | 1
-  dilution    | 1
-  positives   | 0
+// Batches and pools are numbered in 32 bits.
+table Setting | least: Int | most: Int {
+  batches     | 1          | u32.max_value()
+  pools       | 1          | u32.max_value()
+  dilution    | 1          | Int.max_value()
+  positives   | 0          | Int.max_value()
 }
 
-fn Setting.allows(self, value: Int) -> Bool { value >= @least }
+fn Setting.allows(self, value: Int) -> Bool { @least <= value <= @most }
 
 // It has no numbers if anything else is among them, and 0 for one that's too large.
 data PoolLine { line_number: Int, numbers: List<u32>? }
@@ -222,7 +223,12 @@ fn Draft.read_setting(self, setting: Setting, keyword: [u8], text: [u8]) -> Int 
 
   (digits, rest) = first_field(text)
   if keyword == setting.name.bytes and first_field(rest).0.is_empty() {
-    if digits.parse_digits(10) is some(number) and setting.allows(number) { return number }
+    if digits.parse_digits(10) is some(number) {
+      if setting.allows(number) { return number }
+      if number > setting.most {
+        fail @mistake("expected at most {setting.most} {setting.name}")
+      }
+    }
   }
 
   fail @mistake("expected \"{setting.name} N\", where N is at least {setting.least}")

@@ -176,9 +176,16 @@ test "a line that's false of the plan is never passed over, however the one befo
 }
 
 test "a huge count is refused before any memory is set aside for it" {
-  start = "batches 1\npools {Int.max_value()}\ndilution 1\npositives 1\n"
+  start = "batches 1\npools 4294967295\ndilution 1\npositives 1\n"
   expect mistake_in(start) == "0: expected 1 batch line, but found 0"
   expect mistake_in(start + "batch 1: 1").starts_with("5: expected a word of")
+}
+
+test "a count that doesn't fit in 32 bits is refused at once" {
+  count = each(1 << 32, Int.max_value())
+  expect mistake_in("batches {count}") == "1: expected at most 4294967295 batches"
+  expect mistake_in("batches 1\npools {count}") == "2: expected at most 4294967295 pools"
+  expect mistake_in("batches 1\npools 1\ndilution {count}\npositives {count}\nbatch 1: 1") == "none"
 }
 
 test "damage to a plan never changes its pools unnoticed" (position: u16, new_byte: u8?) {
