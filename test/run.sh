@@ -40,3 +40,5 @@ expect_exit 2 "$PROGRAM" decode plan missing
   printf 'batches 1\npools 4294967297\ndilution 1\npositives 1\nbatch 1: 1'
   head -c 1073741824 /dev/zero | tr '\0' 0
 } | expect_exit 2 "$PROGRAM" check /dev/stdin
+
+expect_exit 3 sh -c '"$PROGRAM" --help >&-'
