@@ -170,9 +170,22 @@ test "a comment doesn't swallow the positive result on the line after a lone CR"
   })
 }
 
-test "lost output is reported" with scenarios {
+test "help is printed for the command that's named" with scenarios {
+  help = """
+    usage: poolscreen check PLAN
+    check that no small group can hide a batch in a plan
+      -h, --help
+    """
   with_tool(() => {
-    process = start_command(plan_command)
+    expect run_command("check --help") == CommandResult { stdout: "{help}\n" }
+  })
+}
+
+test "lost output is reported, whatever was being printed" with scenarios {
+  command = each(plan_command, "check plan", "decode plan results", "--help", "plan -h", "help")
+  with_tool(() => {
+    write_file("results", "negative 1-4")
+    process = start_command(command)
     process.close_output()
     expect process.wait_for_exit(1m) == 3
   })
