@@ -166,7 +166,13 @@ fn print(bytes: [u8]) {
 }
 
 // Returns the exit code.
-fn run(command: Command) -> u8 {
+fn run() -> u8 {
+  command = cli.read<Command>("poolscreen", prints_help: false) catch e {
+    if e.reason != :help { return cli.report(e) }
+    for line in e.help { print("{line}\n") }
+    return 0
+  }
+
   match command {
     :plan(options) => run_plan(options)
     :check(file) => run_check(read_plan(file))
@@ -175,8 +181,7 @@ fn run(command: Command) -> u8 {
 }
 
 fn main() -> u8 {
-  command = cli.read<Command>("poolscreen") catch e { return cli.report(e) }
-  run(command) catch stop {
+  run() catch stop {
     io.report(stop.exit_code, "poolscreen: {system.unquoted_line(stop.message)}")
   }
 }
