@@ -26,3 +26,10 @@ expect_pass() {
 }
 
 expect_pass 999 1000 80 7
+
+# Words of one to four limbs, for smaller and larger groups.
+expect_pass 999 900 64 7
+expect_pass 500 384 96 4
+expect_pass 300 1000 130 7
+expect_pass 500 3000 130 12
+expect_pass 600 2000 200 7
