@@ -51,7 +51,9 @@ pub fn find(
   bits = wide.list(uncovered)
   first = bits.first() else return List<Size>()
   if seats == 0 or not has_large_share(uncovered, seats, rivals, shares) { return none }
-  if bits.size <= 64 and not covers_all(bits, seats, rivals, shares, edit narrow) { return none }
+
+  // A group that has all the bits has the first 64, and those are much quicker to ask about.
+  if not covers_all(bits.first_items(64), seats, rivals, shares, edit narrow) { return none }
 
   // Some member has to cover the first bit, so try each rival that does.
   var untried = copy rivals
