@@ -28,11 +28,13 @@ data PlanOptions {
 Command is cli.Cli
 PlanOptions is cli.Cli
 
-const answer_is_no: u8 = 1
-const bad_input: u8 = 2
-const output_lost: u8 = 3
+type FailureCode = u8 where it > 0
 
-data Stop { message: Text, exit_code: u8 }
+const answer_is_no: FailureCode = 1
+const bad_input: FailureCode = 2
+const output_lost: FailureCode = 3
+
+data Stop { message: Text, exit_code: FailureCode }
 
 fn run_plan(options: PlanOptions) -> u8 {
   // The plan that's printed is for the options given, and no batch in it can be hidden.
@@ -180,7 +182,28 @@ fn run() -> u8 {
   }
 }
 
+// Says that the command ran to its end, on the files that it names, and that its answer was yes.
+spec fn has_passed(command: Command) -> Bool {
+  match command {
+    :plan(options) => run_plan(options) returned 0
+    :check(file) => any parse_plan(path) returned plan {
+      identical(path, file.path()) and run_check(plan) returned 0
+    }
+    :decode(file, results) => any parse_plan(path) returned plan {
+      identical(path, file.path()) and any run_decode(decoded, source) returned 0 {
+        decoded == plan and identical(source, results)
+      }
+    }
+  }
+}
+
 fn main() -> u8 {
+  // No failure passes for a yes, and no yes is lost.
+  claim every cli.read<Command> returned command { (result == 0) == has_passed(command) }
+  claim cli.read<Command> returned _ or any cli.read<Command> failed e {
+    (result == 0) == (e.reason == :help and print never failed)
+  }
+
   run() catch stop {
     io.report(stop.exit_code, "poolscreen: {system.unquoted_line(stop.message)}")
   }
