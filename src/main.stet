@@ -105,9 +105,10 @@ fn run_check(plan: Plan) -> u8 {
 fn run_decode(plan: Plan, results: cli.FileOrDash) -> u8 {
   // It prints the report on the results that it read, and exits with 0 just when all is clear.
   claim if succeeds {
-    any read_text returned text {
+    any read_text(path) returned text {
       any results_file.read(parsed, _) returned given {
-        parsed == text
+        identical(path, results.path())
+          and parsed == text
           and io.printed() == report.text_of(plan, screening.interpret(plan, given))
           and (result == 0) == screening.all_test_negative(plan, given)
       }
@@ -142,6 +143,14 @@ fn read_plan(file: cli.File) -> Plan {
 }
 
 fn parse_plan(path: Path) -> Plan {
+  // No line that's refused is passed over, and the plan is the one that the parser makes.
+  claim if succeeds {
+    io.reader(path) returned _
+      and plan_file.Parser.add_line never failed
+      and io.Reader.each_line never failed
+      and any plan_file.Parser.finish returned parsed { result == parsed }
+  }
+
   var parser = plan_file.Parser.new()
   io.reader(path).each_line(line => parser.add_line(line))
   parser.finish()
@@ -149,6 +158,11 @@ fn parse_plan(path: Path) -> Plan {
 
 // Reads standard input if there's no path. Only a comment can get away with not being UTF-8.
 fn read_text(path: Path?) -> Text {
+  claim if succeeds {
+    io.reader_or_stdin(path) returned _
+      and any io.Reader.read_all returned bytes { result == bytes.utf8_lossy() }
+  }
+
   bytes = io.reader_or_stdin(path).read_all() catch e {
     fail Stop { message: "{e}", exit_code: bad_input }
   }
