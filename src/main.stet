@@ -46,7 +46,12 @@ fn run_plan(options: PlanOptions) -> u8 {
       and every batch in 0..options.batches { not can_be_hidden(printed, batch) }
   }
 
-  claim if succeeds { print_plan returned _ }
+  // It's printed once, after its heading, and nothing else is.
+  claim if succeeds {
+    result == 0 and any print_plan(top, printed) returned _ {
+      io.printed() == top.bytes + plan_file.whole_text(printed)
+    }
+  }
 
   PlanOptions { batches, tests, dilution, positives } = options
   request = Request { batches, tests, dilution, positives }
@@ -91,6 +96,17 @@ fn run_check(plan: Plan) -> u8 {
   // A plan passes just when no batch can be hidden.
   claim if succeeds {
     (result == 0) == every batch in 0..plan.words.count() { not can_be_hidden(plan, batch) }
+  }
+
+  // Otherwise it prints the batch and the group that were found.
+  claim if succeeds and result != 0 {
+    any hiding.find(searched) returned some(hidden) {
+      searched == plan
+        and io.printed()
+          == "Batch {hidden.batch + 1} can be hidden by ".bytes
+            + report.listing(hidden.group)
+            + ".\n"
+    }
   }
 
   found = hiding.find(plan) else {
