@@ -71,7 +71,8 @@ pub fn Plan.new(
     if word.is_empty() { fail Flaw.untested(batch) }
     for pool in word {
       if pool >= pool_count {
-        fail Flaw.no_such_pool(batch, word.filter(bit => bit >= pool_count).min() else pool)
+        lowest = word.filter(bit => bit >= pool_count).min() else panic("this pool is among them")
+        fail Flaw.no_such_pool(batch, lowest)
       }
 
       loads[pool] += 1

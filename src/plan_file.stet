@@ -312,7 +312,7 @@ fn describe(flaw: Flaw, dilution: Int) -> Text {
   match flaw {
     :untested(batch) => "batch {batch + 1} isn't in any pool"
     :no_such_pool(batch, pool) => "batch {batch + 1} is in pool {pool + 1}, which doesn't exist"
-    :repeated(batch, pool) => "batch {batch + 1} is in pool {pool + 1} twice"
+    :repeated(_, _) => panic("a hexadecimal number has each bit once")
     :overfull(pool, load) =>
       "pool {pool + 1} holds {load} batches, but the dilution limit is {dilution}"
   }

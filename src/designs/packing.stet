@@ -17,6 +17,7 @@ pub type Attempts {
   batches: Size,
   outcomes: List<(Attempt, Outcome)> = [],
   wanted: Attempt? = none,  // The first that was asked about and hasn't been started.
+  may_guess: Bool = true,
 }
 
 // Makes every attempt that `ask` depends on, so that its answer then rests on no guess.
@@ -24,7 +25,7 @@ pub type Attempts {
 // Each attempt depends on how the last one went, but that's usually easy to guess. So `ask` is run
 // on guesses, to see which attempt another core should start. A wrong guess only wastes that core.
 pub fn make_attempts(batches: Size, ask: pure fn(edit Attempts)) -> Attempts {
-  parallel.work_through(
+  made = parallel.work_through(
     Attempts { batches },
     at_once: attempts_at_once,
     next: (edit attempts) => {
@@ -34,6 +35,8 @@ pub fn make_attempts(batches: Size, ask: pure fn(edit Attempts)) -> Attempts {
     run: (take job) => (job.0, make_attempt(batches, job.1)),
     finish: (edit attempts, take done) => { attempts.outcomes[done.0].1 = done.1 },
   )
+
+  Attempts { ..made, may_guess: false }
 }
 
 // Returns the attempt to make next, and its place in `outcomes`.
@@ -87,6 +90,10 @@ fn Attempts.works(edit self, attempt: Attempt) -> Bool {
     some(:failed) => return false
     some(:running) => {}
     none => @wanted = @wanted else attempt
+  }
+
+  if not @may_guess {
+    panic("every attempt that the answer depends on has been made")
   }
 
   // The effort is capped, so a larger search doesn't get as far.
