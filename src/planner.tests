@@ -66,6 +66,21 @@ test "the tests may be exactly enough, but no fewer" {
   expect make_plan(Request { ..request, tests: 1 }) fails :no_room(2)
 }
 
+test "a refusal says how many tests would do, and the most positives that the tests do for" {
+  (batches, dilution) = each((9, 2), (12, 4), (20, 10), (25, 5), (30, 30), (50, 6))
+  sizes = List.filled_by(6, positives => plan_for(batches, dilution, positives).pool_count)
+  for positives, needed in sizes {
+    for tests in sizes[0]..needed {
+      fits = sizes.find_last_where(size => size <= tests) else panic("they do for no positives")
+      expect make_plan(Request { batches, tests, dilution, positives }) fails :too_few_tests(
+        needed, fits,
+      )
+    }
+
+    expect make_plan(Request { batches, tests: needed, dilution, positives }).pool_count == needed
+  }
+}
+
 test "the largest numbers don't overflow" {
   huge = Int.max_value()
   positives = each(0, 1, 2, huge)
