@@ -3,10 +3,21 @@
 ## Open questions about the spec
 - **Should a contradiction also cast doubt on the negative pools behind it?** The spec withdraws the
   clearances of the positive pool's members, and the program withdraws just those. If the wrong
-  result was a negative pool, its other members stay cleared.
-- **Is an implicated batch retested?** The program lists retests for uncertain batches only.
+  result was a negative pool, its other members stay cleared. With more positives than expected, a
+  contaminated batch can be among them. The alternative is to retest those too.
+- **Is an implicated batch retested?** The program lists retests for uncertain batches only. So a
+  false positive can condemn a clean batch: with 500 batches, 30 to a pool and 2 positives, about one
+  false positive in seven does. The alternative is a test for each implicated batch, or a warning when
+  more are implicated than were expected.
 - **What if the tests are too few to keep every batch from being hidden?** The program refuses, and
   says what would fit. It doesn't hand out a weaker plan than was asked for.
+- **How hard should it look before it refuses?** Its search has a fixed effort, so it can refuse a
+  request that has a plan. With 56 tests, 30 to a pool and 2 positives, it refuses 500 batches and
+  plans 501. A longer search would refuse less often, but more slowly, and could never be sure.
+- **Should there be limits on size and time?** There are none below 2^32 batches. A plan's text grows
+  as batches times pools, so a million batches at 10 to a pool, for 2 positives, take 75 GB. Refusing
+  a hundred million takes 11 s, and `check` takes as long as a dense plan needs. The alternative is to
+  refuse counts far above the spec's hundreds, and give up on a check after some time.
 
 ## Rules that must always hold
 1. No pool holds more batches than the dilution limit.
@@ -24,6 +35,7 @@
 ## Other rules
 - The same four numbers always give the same plan. Tests that it doesn't need are left unused.
 - A count of batches or pools that's 2^32 or more is refused, as an option or in a plan.
+- If an option is given twice, the last one counts.
 - The retests are listed even if they're more than the tests that are left.
 - A withdrawn batch is uncertain, and never implicated. No other batch is implicated by a pool that
   it shares with one.

@@ -82,6 +82,10 @@ and `#` comments are allowed. Name a file, or `-` for standard input.
 | 1 | No plan fits, a batch can be hidden, a batch isn't cleared, or there's a contradiction |
 | 2 | An option or a file is wrong |
 | 3 | The output couldn't be written |
+| 101, 102 | The program crashed, or ran out of memory |
+
+A wrong result doesn't always show as a contradiction. A false negative can clear a contaminated batch
+unnoticed if that batch is in only one pool, or if there are more positives than you expected.
 
 ## Speed
 These are the slowest runs in a season of screening, on four cores with AVX-512. Its 704 runs take
@@ -98,15 +102,17 @@ These are the slowest runs in a season of screening, on four cores with AVX-512.
 `bench/season.py FOLDER PROGRAM...` times that season, and checks that the builds print the same.
 Other requests can take longer: 20,000 batches, 150 to a pool, take 0.14 s for 3 positives, and 2,047
 batches take 0.3 s and 18 MB for 40. At worst, the time to check a plan of your own grows
-exponentially with the positives.
+exponentially with the positives, and it's slowest when each batch is in over 64 pools. With 500
+batches in 384 pools, 4 positives take 0.2 s if each batch is in 96 of them, and 14 s if it's in 128.
 
 ## How sure it is
-The proofs are about the runs that give an answer. They don't rule out a crash, or a run that never
-ends.
+The proofs are about the runs that give an answer. They don't rule out a run that never ends, or a
+crash, except that no index or conversion can fail in the code that parses the files' text.
 
 **Proved about the check,** with all its shortcuts, for a plan of any size:
-- `check` exits with 0 just when no group of `--positives` batches or fewer can hide another.
-  Otherwise it finds the first batch that can be hidden, and such a group that does hide it.
+- Once it has printed its answer, `check` exits with 0 just when no group of `--positives` batches or
+  fewer can hide another. Otherwise it names the first batch that can be hidden, and such a group that
+  does hide it.
 - If a plan passes, and there are no more positives than that, a full set of right results implicates
   each contaminated batch and clears all the others.
 
@@ -131,6 +137,7 @@ ends.
   just the batches that it was made from.
 - Once it has printed a report, `decode` exits with 0 just when no pool is positive and every batch is
   in a negative one.
+- No command exits with 0 if its options or a file were refused, or its answer couldn't be written.
 
 **Checked on every run,** with a proof that the check can't be skipped:
 - No pool exceeds the dilution limit, and every batch is tested, in a plan that's made or read.
@@ -139,12 +146,13 @@ ends.
 
 **Only tested:**
 - That a plan is found, how small it is, and that it's the same on any number of cores.
+- The numbers that a refusal suggests.
 - That a good file is accepted, including a plan that `plan` printed.
-- That a file is refused if it has only some of its pool lines, has a word of the wrong width, or gives
-  a pool the same reading twice.
-- Reading the options, opening the files, cutting a plan's file into lines and passing the plan that
-  they give on to `check` or `decode`.
-- The wording of `check`'s answer, of a plan's first two lines and of the error messages.
+- That a file is refused if it has only some of its pool lines, has a word of the wrong width, gives a
+  pool the same reading twice, or has a comment that runs on past a line break.
+- Reading the options, opening the files, and passing each line of a plan's file to the parser.
+- The wording of `check`'s answer when a plan passes, of a plan's first two lines and of the error
+  messages, and which of the exit codes above 0 is given.
 - Which group `check` names when there are several, and which pool implicates a batch.
 - That the tuned search makes just the trades that its plain version does.
 
