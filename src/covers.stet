@@ -340,8 +340,6 @@ inline fn Covers.push_choices(
 
   var limbs = u64(tally.used_limbs(found))
   while limbs != 0 {
-    invariant (old @choices).is_prefix_of(@choices)
-      and are_choices(@choices, old @choices.size, live, uncovered)
     invariant every s in 0..@shares.size {
       if is_found(found, stripe, s) and gain_of(@shares[s], uncovered) >= least_gain {
         is_listed(@choices, old @choices.size, s) or has_bit(limbs, s % mask_bits / 64)

@@ -58,6 +58,7 @@ pub fn find(
   // Some member has to cover the first bit, so try each rival that does.
   var untried = copy rivals
   while untried.first_where(rival => wide.is_set(shares[rival], first)) is some(found) {
+    // If there's a group, there's one that needs none of the rivals dropped so far.
     invariant if has_cover(uncovered, seats, rivals, shares) {
       has_cover(uncovered, seats, untried, shares)
     }
@@ -131,7 +132,6 @@ fn covers_all(
   for number, rival in rivals {
     share = shares[rival]
     for place, bit in bits {
-      invariant narrow.is_fresh() and is_packed(narrow, bits, rivals, shares, number)
       invariant every p in 0..place {
         if holds(shares, rival, bits[p]) { narrow.has(number, p) }
       }

@@ -153,11 +153,8 @@ inline fn add_shares(
   narrow.reset(rivals.count)
   for bit, pool in own_pools {
     members = pools[pool]
-    for at, rival in members {
+    for rival in members {
       invariant narrow.is_fresh() and are_added(narrow, pools, batch, own_pools, rivals, bit)
-      invariant every i in 0..at {
-        members[i] == batch or narrow.has(rivals.share_of(members[i]), bit)
-      }
 
       if rival != batch { narrow.add(rivals.numbers[rival] - 1, bit) }
     }

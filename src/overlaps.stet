@@ -276,9 +276,6 @@ simd fn tally_stripe(plan: Plan, stripe: Size, overlap: Int, edit found: BitSet)
   for batch in reverse 0..end {
     // Each pool's mask has those of the stripe's batches that are in it and have had their turn.
     invariant has_joined(members, plan.words, first, batch)
-    invariant every b: Int {
-      if (old found).has(b) { found.has(b) }
-    }
 
     invariant every later in first..end {
       every earlier in batch..later {

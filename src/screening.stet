@@ -253,6 +253,8 @@ pub proof fn expected_positives_need_no_retests(
   }
 
   words = plan.words
+
+  // Each positive pool holds a contaminated batch, which no pool clears.
   prove every batch in contaminated { not is_in_negative_pool(words, readings, batch) }
   prove every pool: Int { not is_contradiction(words, readings, pool) }
 

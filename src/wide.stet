@@ -81,11 +81,7 @@ pub inline fn overlaps(share: [u64], mask: [u64]) -> Bool {
   claim result == any bit in 0..64 * mask.size { has(share, bit) and has(mask, bit) }
 
   for at, limb in mask {
-    if share[at] & limb != 0 {
-      spec first = masks.first_set_bit(share[at] & limb)
-      prove has_bit(share[at], first) and has_bit(limb, first)
-      return true
-    }
+    if share[at] & limb != 0 { return true }
   }
 
   false

@@ -93,8 +93,6 @@ proof fn a_finished_draft_is_described(draft: Draft, entries: [Entry], plan: Pla
   require pool_lines_match(draft.pool_lines, plan, draft.pool_lines.size)
   claim describes(entries, plan)
 
-  prove every entry in entries { plan_lines.is_true_of(entry, plan) }
-
   // Each of the four settings came from a line.
   prove has_setting(entries, setting_name(0))
     and has_setting(entries, setting_name(1))
