@@ -1,3 +1,6 @@
+// What the readers of plans and of results share.
+must only panic explicitly
+
 // A mistake in a file. It has no line number if it's about the file as a whole.
 pub data Mistake { line_number: Int?, message: Text }
 
