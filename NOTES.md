@@ -1,23 +1,7 @@
 # Notes
 
 ## Open questions about the spec
-- **Should a contradiction also cast doubt on the negative pools behind it?** The spec withdraws the
-  clearances of the positive pool's members, and the program withdraws just those. If the wrong
-  result was a negative pool, its other members stay cleared. With more positives than expected, a
-  contaminated batch can be among them. The alternative is to retest those too.
-- **Is an implicated batch retested?** The program lists retests for uncertain batches only. So a
-  false positive can condemn a clean batch: with 500 batches, 30 to a pool and 2 positives, about one
-  false positive in seven does. The alternative is a test for each implicated batch, or a warning when
-  more are implicated than were expected.
-- **What if the tests are too few to keep every batch from being hidden?** The program refuses, and
-  says what would fit. It doesn't hand out a weaker plan than was asked for.
-- **How hard should it look before it refuses?** Its search has a fixed effort, so it can refuse a
-  request that has a plan. With 56 tests, 30 to a pool and 2 positives, it refuses 500 batches and
-  plans 501. A longer search would refuse less often, but more slowly, and could never be sure.
-- **Should there be limits on size and time?** There are none below 2^32 batches. A plan's text grows
-  as batches times pools, so a million batches at 10 to a pool, for 2 positives, take 75 GB. Refusing
-  a hundred million takes 11 s, and `check` takes as long as a dense plan needs. The alternative is to
-  refuse counts far above the spec's hundreds, and give up on a check after some time.
+None.
 
 ## Rules that must always hold
 1. No pool holds more batches than the dilution limit.
@@ -31,12 +15,31 @@
 7. Every batch is listed exactly once, as cleared, implicated or uncertain, and every uncertain
    batch gets a retest.
 8. A pool's list has just the batches whose words have its bit, each once and in ascending order.
+9. A new round leaves every old pool's number and members as they were, so earlier results stay true
+   of it.
+10. A round takes at most the tests that I have for it, puts every uncertain batch in exactly one new
+    pool and no cleared batch in any, and keeps the dilution limit.
+11. No new pool of several batches holds every uncleared member of a positive pool that has any.
 
 ## Other rules
 - The same four numbers always give the same plan. Tests that it doesn't need are left unused.
-- A count of batches or pools that's 2^32 or more is refused, as an option or in a plan.
+- Too few tests is a refusal. The program never hands out a weaker plan than was asked for.
+- The planner's effort is fixed, so it can refuse a request that has a plan. With 56 tests, 30 to a
+  pool and 2 positives, it refuses 500 batches and plans 501.
+- A count of batches or pools that's 2^32 or more is refused, as an option or in a plan. There's no
+  other limit on size or time.
+- The numbers in a plan's or a round's heading, and in `retest`'s refusal, have no commas.
 - If an option is given twice, the last one counts.
-- The retests are listed even if they're more than the tests that are left.
+- `decode` lists every uncertain batch as a retest, however few tests are left. It lists no implicated
+  batch: those are retested only by `retest --confirm`.
+- A contradiction withdraws only its own pool's members, and not the others in the negative pools
+  that cleared them.
+- The result that `decode` says to doubt counts like any other until it's marked `invalid`. So a
+  withdrawn batch gets a pool to itself in every round until then.
+- A batch is *alone* in a pool only if the pool holds no other, cleared or not. An *uncleared* batch
+  is an implicated or an uncertain one.
+- A refused round names the least number of tests, above those given, for which its steps succeed.
+  A smaller number than was given may succeed too, and a larger one than it names may fail.
 - A withdrawn batch is uncertain, and never implicated. No other batch is implicated by a pool that
   it shares with one.
 - An invalid pool neither clears nor implicates a batch.
@@ -46,6 +49,7 @@
 - A plan's four settings come first, in order. Its batch lines and its pool lines are each in order,
   and a word has one digit for every four pools, rounded up.
 - A plan is refused if its pool lines disagree with its words.
-- `decode` refuses a plan that breaks rule 1 or leaves a batch untested, but accepts one in which a
-  batch can be hidden, since the verdicts are sound either way.
-- A plan that's written by hand may have an empty pool. If that's positive, it's a contradiction.
+- `decode` and `retest` refuse a plan that breaks rule 1 or leaves a batch untested, but accept one in
+  which a batch can be hidden, since the verdicts are sound either way.
+- A plan that's written by hand may have an empty pool. If that's positive, it's a contradiction,
+  with no advice on what to doubt.
