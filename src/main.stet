@@ -59,9 +59,13 @@ fn run_plan(options: PlanOptions) -> u8 {
     fail Stop { message: explain(refusal, request), exit_code: answer_is_no }
   }
 
-  heading = "# This plan takes {plan.pool_count} of {tests.with_noun("available test")}.\n"
+  heading = "# This plan takes {plan.pool_count} of {available_tests(tests)}.\n"
   print_plan("{heading}# {no_hiding(positives)}\n", plan)
   0
+}
+
+fn available_tests(tests: TestCount) -> Text {
+  if tests == 1 { "1 available test" } else { "{tests} available tests" }
 }
 
 fn print_plan(heading: Str, plan: Plan) {

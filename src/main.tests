@@ -41,6 +41,15 @@ test "plan prints the pools and the words" with scenarios {
   })
 }
 
+test "the numbers in a plan's heading have no commas" with scenarios {
+  with_tool(() => {
+    expect run_command("plan --batches 1250 --tests 5000 --dilution 1 --positives 0").stdout
+      .starts_with("# This plan takes 1250 of 5000 available tests.\n")
+    expect run_command("plan --batches 2 --tests 1 --dilution 2 --positives 0").stdout
+      .starts_with("# This plan takes 1 of 1 available test.\n")
+  })
+}
+
 test "plan says what would fit when the tests are too few" with scenarios {
   with_tool(() => {
     expect run_command("plan --batches 6 --tests 1 --dilution 3 --positives 1")
