@@ -108,7 +108,7 @@ fn run_check(plan: Plan) -> u8 {
       searched == plan
         and io.printed()
           == "Batch {hidden.batch + 1} can be hidden by ".bytes
-            + report.listing(hidden.group)
+            + report.listing(:batch, hidden.group)
             + ".\n"
     }
   }
@@ -118,7 +118,7 @@ fn run_check(plan: Plan) -> u8 {
     return 0
   }
 
-  print("Batch {found.batch + 1} can be hidden by {report.batch_list(found.group)}.\n")
+  print("Batch {found.batch + 1} can be hidden by {report.list_of(:batch, found.group)}.\n")
   answer_is_no
 }
 

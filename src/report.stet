@@ -62,7 +62,7 @@ spec fn short_section(title: [u8], advice: [u8], batches: [Int]) -> [u8] {
   opaque
   title
     + ": {batches.size}\n"
-    + if batches.size == 0 { [] } else { "  ".bytes + advice + listing(batches) + "\n" }
+    + if batches.size == 0 { [] } else { "  ".bytes + advice + listing(:batch, batches) + "\n" }
 }
 
 spec fn reasons(batches: [Int], verdicts: [Verdict]) -> [[u8]] {
@@ -95,7 +95,7 @@ spec fn contradiction_line(pool: Int, members: [Int]) -> [u8] {
   }
 
   "pool {pool + 1} is positive, but negative pools cleared all that it holds: ".bytes
-    + listing(members)
+    + listing(:batch, members)
 }
 
 pub fn write(plan: Plan, findings: Findings) -> Text {
@@ -154,7 +154,7 @@ fn contradiction(pool: Size, members: [u32]) -> Text {
     return "pool {pool + 1} is positive, but it holds no batches"
   }
 
-  held = batch_list(members.map(batch => Size(batch)))
+  held = list_of(:batch, members.map(batch => Size(batch)))
   "pool {pool + 1} is positive, but negative pools cleared all that it holds: {held}"
 }
 
@@ -169,45 +169,50 @@ fn add_short_section(edit text: Text, title: Str, advice: Str, batches: [Size]) 
   claim text.bytes == (old text).bytes + short_section(title, advice, batches)
 
   text.add("{title}: {batches.size}\n")
-  if not batches.is_empty() { text.add("  {advice}{batch_list(batches)}\n") }
+  if not batches.is_empty() { text.add("  {advice}{list_of(:batch, batches)}\n") }
 }
 
-// Names the batches, with a range for each run of them, as in "batches 1-3 5".
-pub fn batch_list(batches: [Size]) -> Text {
-  claim result.bytes == listing(batches)
+pub table Noun | singular: Str | plural: Str {
+  batch        | "batch"       | "batches"
+  pool         | "pool"        | "pools"
+}
 
-  // Whoever reads it gets the numbers of just these batches, each once.
-  claim numbers_listed(result) == batches.map(batch => batch + 1)
+// Names the batches or the pools, with a range for each run of them, as in "batches 1-3 5".
+pub fn list_of(noun: Noun, items: [Size]) -> Text {
+  claim result.bytes == listing(noun, items)
 
-  var text = if batches.size == 1 { "batch" } else { "batches" }
-  for at, batch in batches {
-    starts_run = at == 0 or batches[at - 1] != batch - 1
-    ends_run = at == batches.size - 1 or batches[at + 1] != batch + 1
-    if starts_run { text.add(" {batch + 1}") } else if ends_run { text.add("-{batch + 1}") }
+  // Whoever reads it gets the numbers of just these items, each once.
+  claim numbers_listed(result) == items.map(item => item + 1)
+
+  var text: Text = if items.size == 1 { noun.singular } else { noun.plural }
+  for at, item in items {
+    starts_run = at == 0 or items[at - 1] != item - 1
+    ends_run = at == items.size - 1 or items[at + 1] != item + 1
+    if starts_run { text.add(" {item + 1}") } else if ends_run { text.add("-{item + 1}") }
   }
 
-  proof listing_reads_back(batches, batches.size)
+  proof listing_reads_back(noun, items, items.size)
   text
 }
 
 spec fn numbers_listed(text: [u8]) -> [Int] { text.parts(' ').flat_map(field => numbers_in(field)) }
 
-pub spec fn listing(batches: [Int]) -> [u8] { listing_up_to(batches, batches.size) }
+pub spec fn listing(noun: Noun, items: [Int]) -> [u8] { listing_up_to(noun, items, items.size) }
 
-spec fn listing_up_to(batches: [Int], end: Int) -> [u8] {
-  require 0 <= end <= batches.size
+spec fn listing_up_to(noun: Noun, items: [Int], end: Int) -> [u8] {
+  require 0 <= end <= items.size
   decreases end
 
   if end == 0 {
-    return if batches.size == 1 { "batch" } else { "batches" }
+    return if items.size == 1 { noun.singular } else { noun.plural }
   }
 
-  (before, number) = (listing_up_to(batches, end - 1), batches[end - 1] + 1)
-  if is_break(batches, end - 1) { return before + " {number}" }
-  if is_break(batches, end) { before + "-{number}" } else { before }
+  (before, number) = (listing_up_to(noun, items, end - 1), items[end - 1] + 1)
+  if is_break(items, end - 1) { return before + " {number}" }
+  if is_break(items, end) { before + "-{number}" } else { before }
 }
 
-// Says that no run goes on from the batch before this position to the one at it.
-spec fn is_break(batches: [Int], at: Int) -> Bool {
-  not (0 < at < batches.size and batches[at] == batches[at - 1] + 1)
+// Says that no run goes on from the item before this position to the one at it.
+spec fn is_break(items: [Int], at: Int) -> Bool {
+  not (0 < at < items.size and items[at] == items[at - 1] + 1)
 }

@@ -2,8 +2,10 @@ import bitset { BitSet }
 import ./plain
 import ./screening { Verdict }
 
-expect batch_list([4]) == "batch 5"
-expect batch_list([0, 1, 2, 4, 6, 7]) == "batches 1-3 5 7-8"
+expect list_of(:batch, [4]) == "batch 5"
+expect list_of(:batch, [0, 1, 2, 4, 6, 7]) == "batches 1-3 5 7-8"
+expect list_of(:pool, [1]) == "pool 2"
+expect list_of(:pool, [1, 3, 4]) == "pools 2 4-5"
 
 test "a positive pool with no batches is reported" {
   plan = Plan.new(plain.words_of([[0]]), 2, 1, 1)

@@ -9,31 +9,32 @@ proof fn times_listed(heading: Heading, verdicts: [Verdict], batch: Int, end: In
   if end > 0 { times_listed(heading, verdicts, batch, end - 1) }
 }
 
-// A list of batches reads back, a run at a time.
-proof fn listing_reads_back(batches: [Size], end: Int) {
-  require 0 <= end <= batches.size, is_break(batches, end)
+// A list reads back, a run at a time.
+proof fn listing_reads_back(noun: Noun, items: [Size], end: Int) {
+  require 0 <= end <= items.size, is_break(items, end)
   decreases end
-  claim numbers_listed(listing_up_to(batches, end)) == batches[..end].map(batch => batch + 1)
+  claim numbers_listed(listing_up_to(noun, items, end)) == items[..end].map(batch => batch + 1)
 
   if end == 0 {
     prove numbers_in("batch").size == 0 and numbers_in("batches").size == 0
+    prove numbers_in("pool").size == 0 and numbers_in("pools").size == 0
     return
   }
 
-  start = run_start(batches, end - 1)
-  (first, last) = (batches[start] + 1, batches[end - 1] + 1)
-  listing_reads_back(batches, start)
-  run_is_one_field(batches, end)
+  start = run_start(items, end - 1)
+  (first, last) = (items[start] + 1, items[end - 1] + 1)
+  listing_reads_back(noun, items, start)
+  run_is_one_field(noun, items, end)
   field_reads_back(first, last)
 }
 
-spec fn run_start(batches: [Int], at: Int) -> Int {
-  require 0 <= at < batches.size
+spec fn run_start(items: [Int], at: Int) -> Int {
+  require 0 <= at < items.size
   decreases at
-  claim 0 <= result <= at and is_break(batches, result)
-  claim every i in result..at + 1 { batches[i] == batches[result] + i - result }
+  claim 0 <= result <= at and is_break(items, result)
+  claim every i in result..at + 1 { items[i] == items[result] + i - result }
 
-  if is_break(batches, at) { at } else { run_start(batches, at - 1) }
+  if is_break(items, at) { at } else { run_start(items, at - 1) }
 }
 
 spec fn field_for(first: Int, last: Int) -> [u8] {
@@ -44,16 +45,16 @@ spec fn field_for(first: Int, last: Int) -> [u8] {
   }
 }
 
-proof fn run_is_one_field(batches: [Int], end: Int) {
-  require 0 < end <= batches.size
+proof fn run_is_one_field(noun: Noun, items: [Int], end: Int) {
+  require 0 < end <= items.size
   decreases end
 
-  spec start = run_start(batches, end - 1)
-  spec last = if is_break(batches, end) { batches[end - 1] } else { batches[start] }
-  claim listing_up_to(batches, end)
-    == listing_up_to(batches, start) + [' '] + field_for(batches[start] + 1, last + 1)
+  spec start = run_start(items, end - 1)
+  spec last = if is_break(items, end) { items[end - 1] } else { items[start] }
+  claim listing_up_to(noun, items, end)
+    == listing_up_to(noun, items, start) + [' '] + field_for(items[start] + 1, last + 1)
 
-  if not is_break(batches, end - 1) { run_is_one_field(batches, end - 1) }
+  if not is_break(items, end - 1) { run_is_one_field(noun, items, end - 1) }
 }
 
 proof fn field_reads_back(first: Int, last: Int) {
