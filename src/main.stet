@@ -129,7 +129,7 @@ fn run_decode(plan: Plan, results: cli.FileOrDash) -> u8 {
       any results_file.read(parsed, _) returned given {
         identical(path, results.path())
           and parsed == text
-          and io.printed() == report.text_of(plan, screening.interpret(plan, given))
+          and io.printed() == report.text_of(plan, given, screening.interpret(plan, given))
           and (result == 0) == screening.all_test_negative(plan, given)
       }
     }
@@ -141,7 +141,7 @@ fn run_decode(plan: Plan, results: cli.FileOrDash) -> u8 {
 
   findings = screening.interpret(plan, readings)
   proof screening.all_clear_means_no_positive(plan, readings)
-  print(report.write(plan, findings))
+  print(report.write(plan, readings, findings))
   if findings.is_all_clear() { 0 } else { answer_is_no }
 }
 

@@ -153,6 +153,75 @@ test "decode reports a contradiction, and withdraws its clearances" with scenari
   with_tool(() => expect_report("positive 1\nnegative 2-4", 1, report))
 }
 
+// The six batches, after a round in which batches 1, 3 and 6 were each tested alone.
+const six_retested = """
+  # This round takes 3 of 10 available tests: pools 5-7.
+  batches 6
+  pools 7
+  dilution 3
+  positives 1
+
+  # The batches that go into each pool.
+  pool 1: 1 3 6
+  pool 2: 2 3 5
+  pool 3: 1 4 5
+  pool 4: 2 4 6
+  pool 5: 1
+  pool 6: 3
+  pool 7: 6
+
+  # Each batch's word, in hexadecimal. The lowest bit is pool 1.
+  batch 1: 15
+  batch 2: 0a
+  batch 3: 23
+  batch 4: 0c
+  batch 5: 06
+  batch 6: 49
+
+  """
+
+const three_withdrawn = """
+  Cleared: 3
+    batches 2 4-5
+  Implicated: 0
+  Uncertain: 3
+    batch 1: its clearance is withdrawn
+    batch 3: its clearance is withdrawn
+    batch 6: its clearance is withdrawn
+  Retests: 3
+    test each alone: batches 1 3 6
+  """
+
+test "decode doubts a positive pool whose batches are each negative alone" with scenarios {
+  report = """
+    Contradictions: 1
+      pool 1 is positive, but negative pools cleared all that it holds: batches 1 3 6
+        doubt positive pool 1
+    {three_withdrawn}
+    """
+  with_tool(() => {
+    write_file("plan", six_retested)
+    expect_report("positive 1\nnegative 2-7", 1, report)
+    expect run_command("decode plan -", input: "invalid 1\nnegative 2-7").exit_code == 0
+  })
+}
+
+test "decode doubts the negative pool that holds a batch that's positive alone" with scenarios {
+  report = """
+    Contradictions: 2
+      pool 1 is positive, but negative pools cleared all that it holds: batches 1 3 6
+      pool 6 is positive, but negative pools cleared all that it holds: batch 3
+        doubt negative pool 2
+    {three_withdrawn}
+    """
+  with_tool(() => {
+    write_file("plan", six_retested)
+    expect_report("positive 1 6\nnegative 2-5 7", 1, report)
+    expect run_command("decode plan -", input: "positive 1 6\ninvalid 2\nnegative 3-5 7").stdout
+      .starts_with("Cleared: 5\n  batches 1-2 4-6\nImplicated: 1\n  batch 3:")
+  })
+}
+
 test "decode isn't all clear if a batch's pools all failed, or an empty pool is positive"
     with scenarios {
   with_tool(() => {

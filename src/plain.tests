@@ -1,6 +1,8 @@
 // Slow and obvious versions of the rules, written from the spec. They work on lists of numbers, and
 // call none of the code that they check.
+import random
 import ./plan { Plan }
+import ./screening { Reading }
 import ./words { Words }
 
 // Each way to end a line in Unicode, and so in some editor.
@@ -25,6 +27,26 @@ pub fn words_of(pools_of: [List<Size>]) -> Words {
 // Returns each batch's pools.
 pub fn pools_by_batch(words: Words) -> List<List<Int>> {
   List.filled_by(words.count(), batch => words.at(batch).map(pool => Int(pool)))
+}
+
+// Returns a small plan and results for it, which needn't be consistent. Its pools may be empty,
+// hold one batch or be at the dilution limit.
+pub fn random_screening(seed: u64) -> (Plan, List<Reading>) {
+  var rng = random.new(seed)
+  pools: List<Size> = List.filled_by(rng.between(3, 12), pool => pool)
+  pools_of = List.filled_by(rng.between(1, 14), _ => rng.sample(pools, rng.between(1, 3)))
+  loads = pools.map(pool => pools_of.count(word => word.has(pool)))
+  dilution = (loads.max() else panic("there are pools")) + rng.below(2)
+
+  // Some screenings have no negative pools, and others have few positive ones.
+  (negative_share, invalid_share) = (rng.below(8), rng.below(4))
+  readings = pools.map(_ => {
+    draw = rng.below(10)
+    if draw < negative_share { return Reading.negative }
+    if draw < negative_share + invalid_share { Reading.invalid } else { Reading.positive }
+  })
+
+  (Plan.new(words_of(pools_of), pools.size, dilution, rng.below(3)), readings)
 }
 
 pub fn hides(pools_of: [List<Int>], group: [Size], batch: Int) -> Bool {

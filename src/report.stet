@@ -2,9 +2,10 @@
 part proofs/report
 
 import bitset { BitSet }
+import ./doubts { Evidence, are_clean_alone, negatives_holding }
 import ./plan { Plan }
 import ./ranges { numbers_in }
-import ./screening { Findings, Verdict }
+import ./screening { Findings, Reading, Verdict }
 
 spec type Heading = cleared | implicated | uncertain
 
@@ -38,13 +39,13 @@ pub proof fn each_batch_is_listed_once(verdicts: [Verdict], batch: Int) {
 }
 
 // The whole report. The retests are the uncertain batches.
-pub spec fn text_of(plan: Plan, findings: Findings) -> [u8] {
+pub spec fn text_of(plan: Plan, readings: [Reading], findings: Findings) -> [u8] {
   opaque
   verdicts = findings.verdicts
   cleared = under(:cleared, verdicts, verdicts.size)
   implicated = under(:implicated, verdicts, verdicts.size)
   uncertain = under(:uncertain, verdicts, verdicts.size)
-  alarms = contradiction_lines(plan.pools, findings.contradictions, plan.pools.size)
+  alarms = contradiction_lines(plan, readings, findings.contradictions, plan.pools.size)
 
   (if alarms.size == 0 { [] } else { section("Contradictions", alarms) })
     + short_section("Cleared", "", cleared)
@@ -79,13 +80,32 @@ spec fn reason(batch: Int, verdict: Verdict?) -> [u8] {
   }
 }
 
-spec fn contradiction_lines(pools: [List<u32>], contradictions: BitSet, end: Int) -> [[u8]] {
-  require 0 <= end <= pools.size <= Size.max_items()
+spec fn contradiction_lines(
+  plan: Plan,
+  readings: [Reading],
+  contradictions: BitSet,
+  end: Int,
+) -> [[u8]] {
+  require 0 <= end <= plan.pools.size
   decreases end
 
   if end == 0 { return [] }
-  contradiction_lines(pools, contradictions, end - 1)
-    + if contradictions.has(end - 1) { [contradiction_line(end - 1, pools[end - 1])] } else { [] }
+  (pool, members) = (end - 1, plan.pools[end - 1])
+  entry = contradiction_line(pool, members) + doubt_line(plan, readings, pool, members)
+  contradiction_lines(plan, readings, contradictions, pool)
+    + if contradictions.has(pool) { [entry] } else { [] }
+}
+
+spec fn doubt_line(plan: Plan, readings: [Reading], pool: Int, members: [Int]) -> [u8] {
+  opaque
+  if members.size == 1 {
+    "\n    doubt negative ".bytes
+      + listing(:pool, negatives_holding(plan, readings, members[0], readings.size))
+  } else if are_clean_alone(plan, readings, members) {
+    "\n    doubt positive pool {pool + 1}"
+  } else {
+    ""
+  }
 }
 
 spec fn contradiction_line(pool: Int, members: [Int]) -> [u8] {
@@ -98,8 +118,8 @@ spec fn contradiction_line(pool: Int, members: [Int]) -> [u8] {
     + listing(:batch, members)
 }
 
-pub fn write(plan: Plan, findings: Findings) -> Text {
-  claim result.bytes == text_of(plan, findings)
+pub fn write(plan: Plan, readings: [Reading], findings: Findings) -> Text {
+  claim result.bytes == text_of(plan, readings, findings)
 
   var cleared = List<Size>(), retests = List<Size>()
   var implicated = List<Text>(), uncertain = List<Text>()
@@ -127,7 +147,7 @@ pub fn write(plan: Plan, findings: Findings) -> Text {
   }
 
   var text = ""
-  contradictions = list_contradictions(plan.pools, findings.contradictions)
+  contradictions = list_contradictions(plan, readings, findings.contradictions)
   if not contradictions.is_empty() { add_section(edit text, "Contradictions", contradictions) }
   add_short_section(edit text, "Cleared", "", cleared)
   add_section(edit text, "Implicated", implicated)
@@ -136,15 +156,31 @@ pub fn write(plan: Plan, findings: Findings) -> Text {
   text
 }
 
-fn list_contradictions(pools: [List<u32>], contradictions: BitSet) -> List<Text> {
-  claim contradiction_lines(pools, contradictions, pools.size) == result
+fn list_contradictions(plan: Plan, readings: [Reading], contradictions: BitSet) -> List<Text> {
+  claim contradiction_lines(plan, readings, contradictions, plan.pools.size) == result
 
   var entries = List<Text>()
-  for pool, members in pools {
-    if contradictions.has(pool) { entries.push(contradiction(pool, members)) }
+  if contradictions.first_from(0) is none { return entries }
+  evidence = Evidence.new(plan, readings)
+  for pool, members in plan.pools {
+    invariant contradiction_lines(plan, readings, contradictions, pool) == entries
+
+    if not contradictions.has(pool) { continue }
+    entries.push(contradiction(pool, members) + advice_on(pool, members, evidence))
   }
 
   entries
+}
+
+// This goes on the end of the contradiction's entry, so it isn't counted as one of its own.
+fn advice_on(pool: Size, members: [u32], evidence: Evidence) -> Text {
+  claim result.bytes == doubt_line(evidence.plan, evidence.readings, pool, members)
+
+  match evidence.doubt_about(members) {
+    :negatives(pools) => "\n    doubt negative {list_of(:pool, pools)}"
+    :positive => "\n    doubt positive pool {pool + 1}"
+    :undecided => ""
+  }
 }
 
 fn contradiction(pool: Size, members: [u32]) -> Text {

@@ -7,10 +7,54 @@ expect list_of(:batch, [0, 1, 2, 4, 6, 7]) == "batches 1-3 5 7-8"
 expect list_of(:pool, [1]) == "pool 2"
 expect list_of(:pool, [1, 3, 4]) == "pools 2 4-5"
 
+fn report_on(pools_of: [List<Size>], readings: [Reading]) -> Text {
+  plan = Plan.new(plain.words_of(pools_of), readings.size, pools_of.size, 1)
+  write(plan, readings, screening.interpret(plan, readings))
+}
+
 test "a positive pool with no batches is reported" {
-  plan = Plan.new(plain.words_of([[0]]), 2, 1, 1)
-  expect write(plan, screening.interpret(plan, [:negative, :positive]))
+  expect report_on([[0]], [:negative, :positive])
     .starts_with("Contradictions: 1\n  pool 2 is positive, but it holds no batches\nCleared: 1\n")
+}
+
+test "a batch that's positive alone casts doubt on each of its negative pools, in order" {
+  report = report_on(
+    [[5, 4, 3, 1, 0], [2, 3]],
+    [:positive, :negative, :negative, :negative, :negative, :invalid],
+  )
+  expect report.contains("holds: batch 1\n    doubt negative pools 2 4-5\nCleared: 1\n")
+}
+
+test "a positive pool is doubted only once each of its batches is negative alone" {
+  readings: List<Reading> = [:positive, :negative, :negative]
+  expect report_on([[0, 1], [0, 2]], readings).contains("1-2\n    doubt positive pool 1\n")
+  expect not report_on([[0, 1], [0, 2], [2]], readings).contains("doubt")
+}
+
+test "each contradiction gets just the advice that the rules give it" (seed: u64) {
+  (plan, readings) = plain.random_screening(seed)
+  findings = screening.interpret(plan, readings)
+  pools: List<Size> = List.filled_by(plan.pool_count, pool => pool)
+  negatives = pools.filter(pool => readings[pool] == :negative)
+  positives = pools.filter(pool => readings[pool] == :positive)
+
+  var expected = ""
+  for pool in findings.contradictions.list() {
+    members = plan.pools[pool]
+    expected.add("  {contradiction(pool, members)}\n")
+    if members is [batch] {
+      doubted = negatives.filter(other => plan.pools[other].has(batch))
+      expected.add("    doubt negative {list_of(:pool, doubted)}\n")
+    } else if members.size >= 2
+        and members.all(batch => negatives.any(other => plan.pools[other] == [batch]))
+        and not members.any(batch => positives.any(other => plan.pools[other] == [batch])) {
+      expected.add("    doubt positive pool {pool + 1}\n")
+    }
+  }
+
+  count = findings.contradictions.count()
+  title = if count == 0 { "" } else { "Contradictions: {count}\n" }
+  expect write(plan, readings, findings).starts_with("{title}{expected}Cleared: ")
 }
 
 // Returns the batch numbers that a section names, after checking them against its count.
@@ -36,7 +80,7 @@ fn listed_under(report: Str, title: Str) -> List<Int> {
 
 test "each batch is listed once, and retested just if it's uncertain" (verdicts: List<Verdict>) {
   plan = Plan.new(plain.words_of(verdicts.map(_ => [0])), 1, verdicts.size + 1, 0)
-  report = write(plan, Findings { verdicts, contradictions: BitSet.new() })
+  report = write(plan, [:invalid], Findings { verdicts, contradictions: BitSet.new() })
 
   numbers = List.filled_by(verdicts.size, batch => batch + 1)
   uncertain = numbers.filter(n => verdicts[n - 1] is :unresolved | :withdrawn)

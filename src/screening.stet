@@ -75,6 +75,21 @@ pub fn interpret(plan: Plan, readings: [Reading]) -> Findings {
   Findings { verdicts, contradictions }
 }
 
+// Returns the batches that have a pool to themselves with this reading.
+pub fn tested_alone(plan: Plan, readings: [Reading], wanted: Reading) -> BitSet {
+  require readings.size == plan.pool_count
+  claim every batch: Int {
+    result.has(batch) == is_alone_in(plan, readings, batch, wanted)
+  }
+
+  var batches = BitSet.new()
+  for pool, members in plan.pools {
+    if members.size == 1 and readings[pool] == wanted { batches.add(members[0]) }
+  }
+
+  batches
+}
+
 inline fn touches(word: Word, pools: BitSet) -> Bool { word.any(pool => pools.has(pool)) }
 
 fn pools_that_read(readings: [Reading], wanted: Reading) -> BitSet {
@@ -167,8 +182,14 @@ fn verdict_on_suspect(word: Word, telling: BitSet) -> Verdict {
 
 // The rules, a pool and a batch at a time. The claims above say that the masks agree with them.
 
-spec fn reads(readings: [Reading], pool: Int, reading: Reading) -> Bool {
+pub spec fn reads(readings: [Reading], pool: Int, reading: Reading) -> Bool {
   0 <= pool < readings.size and readings[pool] == reading
+}
+
+pub spec fn is_alone_in(plan: Plan, readings: [Reading], batch: Int, reading: Reading) -> Bool {
+  any pool, members in plan.pools {
+    members.size == 1 and members[0] == batch and reads(readings, pool, reading)
+  }
 }
 
 spec fn is_in_negative_pool(words: Words, readings: [Reading], batch: Int) -> Bool {

@@ -1,0 +1,86 @@
+// Works out which result to doubt in a contradiction. That's only advice, and changes no verdict.
+import bitset { BitSet }
+import ./plan { Plan }
+import ./screening { Reading, is_alone_in, reads, tested_alone }
+
+pub type Doubt =
+  | negatives(pools: List<Size>)  // These pools cleared a batch that's positive on its own.
+  | positive                      // Each of this pool's batches is negative on its own.
+  | undecided
+
+// What the results say about each batch. It's gathered once, since one batch may be in many
+// contradictions.
+pub type Evidence {
+  negative_pools: List<List<Size>>,
+  negative_alone: BitSet,
+  positive_alone: BitSet,
+  pub readonly plan: ProofOnly<Plan>,
+  pub readonly readings: ProofOnly<List<Reading>>,
+}
+  claim every batch, pools in @negative_pools {
+    negatives_holding(@plan, @readings, batch, @readings.size) == pools
+  }
+  claim every batch: Int {
+    @negative_alone.has(batch) == is_alone_in(@plan, @readings, batch, :negative)
+      and @positive_alone.has(batch) == is_alone_in(@plan, @readings, batch, :positive)
+  }
+
+pub fn Evidence.new(plan: Plan, readings: [Reading]) -> Evidence {
+  require readings.size == plan.pool_count
+  claim identical(result.plan, plan) and result.readings == readings
+
+  Evidence {
+    negative_pools: negative_pools_by_batch(plan, readings),
+    negative_alone: tested_alone(plan, readings, :negative),
+    positive_alone: tested_alone(plan, readings, :positive),
+    plan: proof_only(plan),
+    readings: proof_only(readings),
+  }
+}
+
+// Takes the members of a pool that's a contradiction.
+pub fn Evidence.doubt_about(self, members: [u32]) -> Doubt {
+  if members.size == 1 { return :negatives(@negative_pools[members[0]]) }
+  all_clean = members.all(batch => @negative_alone.has(batch) and not @positive_alone.has(batch))
+  if members.size > 1 and all_clean { :positive } else { :undecided }
+}
+
+fn negative_pools_by_batch(plan: Plan, readings: [Reading]) -> List<List<Size>> {
+  require readings.size == plan.pool_count
+  claim result.size == plan.words.count()
+  claim every batch, pools in result {
+    negatives_holding(plan, readings, batch, readings.size) == pools
+  }
+
+  var found = List.filled(plan.words.count(), List<Size>())
+  for pool, members in plan.pools {
+    invariant every b, pools in found { negatives_holding(plan, readings, b, pool) == pools }
+
+    if readings[pool] != :negative { continue }
+    for at, batch in members {
+      invariant every b, pools in found {
+        negatives_holding(plan, readings, b, pool)
+            + (if any i in 0..at { members[i] == b } { [pool] } else { [] })
+          == pools
+      }
+
+      found[batch].push(pool)
+    }
+  }
+
+  found
+}
+
+// The negative pools before `end` that hold the batch, in ascending order.
+pub spec fn negatives_holding(plan: Plan, readings: [Reading], batch: Int, end: Int) -> [Int] {
+  range_list(0, end)
+    .filter(pool => reads(readings, pool, :negative) and plan.words.has(batch, pool))
+}
+
+// Says that there are several batches, each alone in a negative pool and none in a positive one.
+pub spec fn are_clean_alone(plan: Plan, readings: [Reading], members: [Int]) -> Bool {
+  members.size > 1 and every batch in members {
+    is_alone_in(plan, readings, batch, :negative)
+      and not is_alone_in(plan, readings, batch, :positive)
+  }
+}
