@@ -1,0 +1,78 @@
+// Deals batches out to the pools that they share in a round of retests.
+import bitset { BitSet }
+import ./plan { Dilution }
+
+pub type Dealer {
+  pub readonly is_waiting: List<Bool>,  // Whether each batch is to be dealt.
+  pub readonly waiting_count: Size,
+  pub readonly sets: List<List<u32>>,  // No pool may hold the whole of one of these.
+  sets_ending_at: List<List<Size>>,    // Only its last batch can complete a set.
+  dilution: Dilution,
+}
+
+// Each set has two or more batches, in ascending order.
+pub fn Dealer.new(
+  take is_waiting: List<Bool>,
+  take sets: List<List<u32>>,
+  dilution: Dilution,
+) -> Dealer {
+  var sets_ending_at = List.filled(is_waiting.size, List<Size>())
+  for at, set in sets { sets_ending_at[set[set.size - 1]].push(at) }
+
+  waiting_count = is_waiting.count(waits => waits)
+  Dealer { is_waiting, waiting_count, sets, sets_ending_at, dilution }
+}
+
+// Puts each waiting batch in turn into the emptiest pool that can take it. Returns each batch's
+// pool, or none if a batch has nowhere to go.
+pub fn Dealer.deal(self, pool_count: Size) -> List<Size?>? {
+  if pool_count < @waiting_count.ceil_div(@dilution) { return none }
+
+  var open = Heap.of(List.filled_by(pool_count, number => OpenPool { load: 0, number }), is_emptier)
+  var pool_of = List<Size?>()
+  for batch, waits in @is_waiting {
+    if waits {
+      pool = try add_to_emptiest(edit open, @barred_pools(batch, pool_of), @dilution)
+      pool_of.push(pool)
+    } else {
+      pool_of.push(none)
+    }
+  }
+
+  pool_of
+}
+
+// Returns the pools in which this batch would complete a set.
+fn Dealer.barred_pools(self, batch: Size, pool_of: [Size?]) -> BitSet {
+  var barred = BitSet.new()
+  for at in @sets_ending_at[batch] {
+    if pool_with_all_but_last(@sets[at], pool_of) is some(pool) { barred.add(pool) }
+  }
+
+  barred
+}
+
+fn pool_with_all_but_last(set: [u32], pool_of: [Size?]) -> Size? {
+  pool = pool_of[set[0]]
+  if set[..set.size - 1].all(batch => pool_of[batch] == pool) { pool } else { none }
+}
+
+// A pool that's below the dilution limit.
+data OpenPool { load: Size, number: Size }
+
+fn is_emptier(a: OpenPool, b: OpenPool) -> Bool { (a.load, a.number) < (b.load, b.number) }
+
+// Counts one more batch in the emptiest pool that isn't barred, and returns that pool.
+fn add_to_emptiest(edit open: Heap<OpenPool>, barred: BitSet, dilution: Dilution) -> Size? {
+  var passed_over = List<OpenPool>(), pool = try open.pop(is_emptier)
+  while barred.has(pool.number) {
+    passed_over.push(pool)
+    pool = try open.pop(is_emptier)
+  }
+
+  for other in passed_over { open.push(other, is_emptier) }
+
+  pool.load += 1
+  if pool.load < dilution { open.push(pool, is_emptier) }
+  pool.number
+}
