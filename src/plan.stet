@@ -87,6 +87,21 @@ pub fn Plan.new(
   Plan { words, pools, pool_count, dilution, positives }
 }
 
+// Returns the plan with `count` more pools after its own. `pool_of` says which of those each batch
+// goes into, if any.
+pub fn Plan.with_pools(self, count: Size, pool_of: [Size?]) -> Plan {
+  require pool_of.size == @words.count()
+
+  var words = Words.new()
+  for batch, added in pool_of {
+    var word = copy @words.at(batch)
+    if added is some(pool) { word.push(u32(@pool_count + pool)) }
+    words.add(word)
+  }
+
+  Plan.new(words, @pool_count + count, @dilution, @positives)
+}
+
 fn transpose(words: Words, loads: [Int]) -> List<List<u32>> {
   claim if succeeds {
     result.size == loads.size and lists_match(result, words, words.count())
