@@ -10,13 +10,15 @@ import ./plan_file
 import ./planner { BatchCount, Refusal, Request, TestCount }
 import ./report
 import ./results_file
-import ./screening
+import ./rounds
+import ./screening { Reading }
 
 // Plans pooled screening of food batches, and works out what the results mean.
 type Command =
   | plan(PlanOptions)  // assign the batches to pools, and print the plan
   | check(plan: cli.File)  // check that no small group can hide a batch in a plan
   | decode(plan: cli.File, results: cli.FileOrDash)  // say what the results mean for each batch
+  | retest(plan: cli.File, results: cli.FileOrDash, RetestOptions)  // add a round of retests
 
 data PlanOptions {
   batches: BatchCount,   // how many batches there are
@@ -25,8 +27,14 @@ data PlanOptions {
   positives: Positives,  // the most contaminated batches that you expect
 }
 
+data RetestOptions {
+  tests: TestCount,  // how many tests are available for this round
+  confirm: Bool,     // also test each implicated batch alone
+}
+
 Command is cli.Cli
 PlanOptions is cli.Cli
+RetestOptions is cli.Cli
 
 type FailureCode = u8 where it > 0
 
@@ -135,14 +143,31 @@ fn run_decode(plan: Plan, results: cli.FileOrDash) -> u8 {
     }
   }
 
-  readings = results_file.read(read_text(results.path()), plan.pool_count) catch Mistake(mistake) {
-    fail stop_at(results.text(), mistake)
-  }
-
+  readings = read_results(results, plan)
   findings = screening.interpret(plan, readings)
   proof screening.all_clear_means_no_positive(plan, readings)
   print(report.write(plan, readings, findings))
   if findings.is_all_clear() { 0 } else { answer_is_no }
+}
+
+fn run_retest(plan: Plan, results: cli.FileOrDash, options: RetestOptions) -> u8 {
+  readings = read_results(results, plan)
+  next = rounds.add_round(plan, readings, options.tests, options.confirm) catch refusal {
+    message = match refusal {
+      :nothing_to_retest => "nothing to retest"
+      :too_few_tests(needed) => "this round needs {needed} tests"
+    }
+
+    fail Stop { message, exit_code: answer_is_no }
+  }
+
+  print_plan(round_heading(plan.pool_count, next.pool_count, options.tests), next)
+  0
+}
+
+fn round_heading(first_pool: Size, pool_count: Size, tests: TestCount) -> Text {
+  added: List<Size> = List.filled_by(pool_count - first_pool, at => first_pool + at)
+  "# This round takes {added.size} of {available_tests(tests)}: {report.list_of(:pool, added)}.\n"
 }
 
 fn no_hiding(positives: Positives) -> Text {
@@ -174,6 +199,12 @@ fn parse_plan(path: Path) -> Plan {
   var parser = plan_file.Parser.new()
   io.reader(path).each_line(line => parser.add_line(line))
   parser.finish()
+}
+
+fn read_results(file: cli.FileOrDash, plan: Plan) -> List<Reading> {
+  results_file.read(read_text(file.path()), plan.pool_count) catch Mistake(mistake) {
+    fail stop_at(file.text(), mistake)
+  }
 }
 
 // Reads standard input if there's no path. Only a comment can get away with not being UTF-8.
@@ -213,6 +244,7 @@ fn run() -> u8 {
     :plan(options) => run_plan(options)
     :check(file) => run_check(read_plan(file))
     :decode(file, results) => run_decode(read_plan(file), results)
+    :retest(file, results, options) => run_retest(read_plan(file), results, options)
   }
 }
 
@@ -226,6 +258,11 @@ spec fn has_passed(command: Command) -> Bool {
     :decode(file, results) => any parse_plan(path) returned plan {
       identical(path, file.path()) and any run_decode(decoded, source) returned 0 {
         decoded == plan and identical(source, results)
+      }
+    }
+    :retest(file, results, options) => any parse_plan(path) returned plan {
+      identical(path, file.path()) and any run_retest(retested, source, given) returned 0 {
+        retested == plan and identical(source, results) and given == options
       }
     }
   }
