@@ -26,6 +26,19 @@ pub proof fn a_pool_is_left_free(plan: Plan, group: List<Size>, batch: Int) {
   }
 }
 
+pub proof fn more_pools_hide_no_more(earlier: Plan, later: Plan, batch: Int) {
+  require later.extends(earlier)
+  claim if can_be_hidden(later, batch) { can_be_hidden(earlier, batch) }
+
+  prove every pool in 0..earlier.pool_count {
+    every b: Int { later.words.has(b, pool) == earlier.words.has(b, pool) }
+  }
+
+  prove every group: List<Size> {
+    if hides(later.words, group, batch) { hides(earlier.words, group, batch) }
+  }
+}
+
 // If a group's members have all the items between them, one of them has at least an equal part.
 pub proof fn some_member_has_an_equal_part<T: Exact>(
   items: [T],

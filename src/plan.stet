@@ -91,15 +91,63 @@ pub fn Plan.new(
 // goes into, if any.
 pub fn Plan.with_pools(self, count: Size, pool_of: [Size?]) -> Plan {
   require pool_of.size == @words.count()
+  claim if succeeds {
+    result.pool_count == @pool_count + count and result.extends(self)
+  }
+
+  claim if succeeds {
+    every batch: Int {
+      every pool: Int {
+        result.words.has(batch, pool)
+          == (@words.has(batch, pool) or goes_into(pool_of, batch, pool - @pool_count))
+      }
+    }
+  }
 
   var words = Words.new()
   for batch, added in pool_of {
+    invariant words.count() == batch
+    invariant every b in 0..batch {
+      every pool: Int {
+        words.has(b, pool) == (@words.has(b, pool) or goes_into(pool_of, b, pool - @pool_count))
+      }
+    }
+
     var word = copy @words.at(batch)
     if added is some(pool) { word.push(u32(@pool_count + pool)) }
     words.add(word)
   }
 
-  Plan.new(words, @pool_count + count, @dilution, @positives)
+  next = Plan.new(words, @pool_count + count, @dilution, @positives)
+  prove every pool, members in @pools { next.pools[pool] == members } by {
+    same_bits_give_same_list(self, next, pool)
+  }
+
+  next
+}
+
+pub spec fn goes_into(pool_of: [Size?], batch: Int, pool: Int) -> Bool {
+  0 <= batch < pool_of.size and pool_of[batch] is some(chosen) and chosen == pool
+}
+
+// Says that it has the earlier plan's batches and settings, and each of its pools as it was.
+pub spec fn Plan.extends(self, earlier: Plan) -> Bool {
+  @words.count() == earlier.words.count()
+    and @dilution == earlier.dilution
+    and @positives == earlier.positives
+    and @pools.size >= earlier.pools.size
+    and every pool, members in earlier.pools { @pools[pool] == members }
+}
+
+proof fn same_bits_give_same_list(a: Plan, b: Plan, pool: Int) {
+  require 0 <= pool < min(a.pool_count, b.pool_count)
+  require every batch: Int { a.words.has(batch, pool) == b.words.has(batch, pool) }
+  claim a.pools[pool] == b.pools[pool]
+
+  prove every batch in a.pools[pool] { b.words.has(batch, pool) }
+  prove every batch in b.pools[pool] { a.words.has(batch, pool) }
+
+  same_members_sorted(a.pools[pool], b.pools[pool], (x, y) => x < y)
 }
 
 fn transpose(words: Words, loads: [Int]) -> List<List<u32>> {
