@@ -151,6 +151,25 @@ fn run_decode(plan: Plan, results: cli.FileOrDash) -> u8 {
 }
 
 fn run_retest(plan: Plan, results: cli.FileOrDash, options: RetestOptions) -> u8 {
+  // After its heading, it prints just the round for the options and the results that it read.
+  claim if succeeds {
+    result == 0 and any read_text(path) returned text {
+      any results_file.read(parsed, _) returned given {
+        any rounds.add_round(earlier, used, tests, confirm) returned made {
+          identical(path, results.path())
+            and parsed == text
+            and earlier == plan
+            and used == given
+            and tests == options.tests
+            and confirm == options.confirm
+            and any round_heading returned top {
+              io.printed() == top.bytes + plan_file.whole_text(made)
+            }
+        }
+      }
+    }
+  }
+
   readings = read_results(results, plan)
   next = rounds.add_round(plan, readings, options.tests, options.confirm) catch refusal {
     message = match refusal {

@@ -212,7 +212,7 @@ spec fn is_cleared(words: Words, readings: [Reading], batch: Int) -> Bool {
   is_in_negative_pool(words, readings, batch) and not is_withdrawn(words, readings, batch)
 }
 
-spec fn singles_out(words: Words, readings: [Reading], pool: Int, batch: Int) -> Bool {
+pub spec fn singles_out(words: Words, readings: [Reading], pool: Int, batch: Int) -> Bool {
   reads(readings, pool, :positive) and words.has(batch, pool) and every other in 0..words.count() {
     other == batch or not words.has(other, pool) or is_cleared(words, readings, other)
   }
