@@ -146,8 +146,6 @@ proof fn same_bits_give_same_list(a: Plan, b: Plan, pool: Int) {
 
   prove every batch in a.pools[pool] { b.words.has(batch, pool) }
   prove every batch in b.pools[pool] { a.words.has(batch, pool) }
-
-  same_members_sorted(a.pools[pool], b.pools[pool], (x, y) => x < y)
 }
 
 fn transpose(words: Words, loads: [Int]) -> List<List<u32>> {

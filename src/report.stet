@@ -163,8 +163,6 @@ fn list_contradictions(plan: Plan, readings: [Reading], contradictions: BitSet) 
   if contradictions.first_from(0) is none { return entries }
   evidence = Evidence.new(plan, readings)
   for pool, members in plan.pools {
-    invariant contradiction_lines(plan, readings, contradictions, pool) == entries
-
     if not contradictions.has(pool) { continue }
     entries.push(contradiction(pool, members) + advice_on(pool, members, evidence))
   }

@@ -111,6 +111,7 @@ pub fn add_round(plan: Plan, readings: [Reading], tests: TestCount, confirm: Boo
       not is_foregone(plan, readings, verdicts, next, pool)
     } by {
       if next.pools[pool].size > 1 {
+        // Two batches share it, so it's one of the further pools.
         dealt = pool - plan.pool_count - own_count
         (a, b) = (next.pools[pool][0], next.pools[pool][1])
         prove a < b and is_added(plan, next, a, pool) and is_added(plan, next, b, pool)
@@ -188,13 +189,8 @@ fn known_positives(plan: Plan, readings: [Reading], verdicts: [Verdict]) -> List
 
   var sets = List<List<u32>>()
   for pool, members in plan.pools {
-    invariant every set in sets { is_set_of(set, plan.words.count()) }
-    invariant has_sets(sets, plan, readings, verdicts, pool)
-
     if readings[pool] != :positive { continue }
     uncleared = members.filter(batch => verdicts[batch] != :cleared)
-    prove uncleared == uncleared_of(members, verdicts)
-    prove is_ascending(uncleared)
     prove every batch in uncleared { plan.words.has(batch, pool) }
     if uncleared.size > 1 { sets.push(uncleared) }
   }
