@@ -1,6 +1,7 @@
 # poolscreen
 Plans pooled screening of food batches, and works out which batches the results clear, implicate or
-leave uncertain. Build it with `stet build -o tmp/poolscreen`, and put that on your PATH.
+leave uncertain. Then it plans their retests, a round at a time. Build it with
+`stet build -o tmp/poolscreen`, and put that on your PATH.
 
 ## Planning
 Give the number of batches, the tests available, the most batches that a pool may hold, and the most
@@ -76,16 +77,113 @@ and `#` comments are allowed. Name a file, or `-` for standard input.
     Retests: 3
       test each alone: batches 1 3 6
 
+A wrong result doesn't always show as a contradiction. A false negative can clear a contaminated batch
+unnoticed if that batch is in only one pool, or if there are more positives than you expected.
+
+## Retesting
+    poolscreen retest PLAN RESULTS --tests N [--confirm]
+
+This prints the whole plan again, with up to N new pools after the old ones. Run those, add their
+readings to the results, and use `decode` or `retest` on the new plan. Save each round under a new
+name, since `>` empties its file before the program can read it.
+
+1. Each withdrawn batch gets a pool to itself. With `--confirm`, so does each implicated batch that
+   isn't already alone in a positive pool, which can expose a false positive. These pools come first,
+   in batch order.
+2. The other uncertain batches get a further pool for each test that's left, but no more than one each.
+3. In ascending order, each goes into the emptiest further pool that can take it, the lowest-numbered
+   on a tie. A pool can't if it's at the dilution limit, or if it would then hold every uncleared
+   member of one of the batch's positive pools, since its result would be known already.
+
+If those steps fail, it says `this round needs M tests`, where M is the least number above N for which
+they succeed. If no batch needs a pool, it says `nothing to retest`.
+
+### A whole screening
+Twelve batches go into three pools, and the second is positive.
+
+    $ poolscreen plan --batches 12 --tests 3 --dilution 4 --positives 0 > round1.txt
+    $ printf 'negative 1 3\npositive 2\n' > results.txt
+    $ poolscreen decode round1.txt results.txt | tail -2
+    Retests: 4
+      test each alone: batches 5-8
+
+There are only two tests for the next round, so those four batches share them.
+
+    $ poolscreen retest round1.txt results.txt --tests 2 > round2.txt
+    $ grep -e round -e '^pool [45]' round2.txt
+    # This round takes 2 of 2 available tests: pools 4-5.
+    pool 4: 5 7
+    pool 5: 6 8
+
+Pool 5 is positive, and one more round tells its two batches apart.
+
+    $ printf 'negative 4\npositive 5\n' >> results.txt
+    $ poolscreen retest round2.txt results.txt --tests 10 > round3.txt
+    $ grep -e round -e '^pool [67]' round3.txt
+    # This round takes 2 of 10 available tests: pools 6-7.
+    pool 6: 6
+    pool 7: 8
+    $ printf 'negative 6\npositive 7\n' >> results.txt
+    $ poolscreen decode round3.txt results.txt
+    Cleared: 11
+      batches 1-7 9-12
+    Implicated: 1
+      batch 8: nothing else explains positive pool 2
+    Uncertain: 0
+    Retests: 0
+
+### Settling a contradiction
+A contradiction outlasts its retests, because the wrong result is still in the file. `decode` says
+which one to doubt when it can:
+- If the positive pool holds just one batch, doubt every negative pool that holds that batch.
+- If it holds several, each alone in a negative pool and none alone in a positive one, doubt the
+  positive pool.
+
+That's only advice, and no verdict changes until you mark the result `invalid`. In the six batches'
+contradiction above, batches 1, 3 and 6 were withdrawn, so each is tested alone.
+
+    $ printf 'positive 1\nnegative 2-4\n' | poolscreen retest plan.txt - --tests 5 > plan2.txt
+    $ grep -e round -e '^pool [5-7]' plan2.txt
+    # This round takes 3 of 5 available tests: pools 5-7.
+    pool 5: 1
+    pool 6: 3
+    pool 7: 6
+
+If all three are negative, pool 1 is the one to doubt. Marking it invalid clears every batch.
+
+    $ printf 'positive 1\nnegative 2-7\n' | poolscreen decode plan2.txt - | head -3
+    Contradictions: 1
+      pool 1 is positive, but negative pools cleared all that it holds: batches 1 3 6
+        doubt positive pool 1
+    $ printf 'invalid 1\nnegative 2-7\n' | poolscreen decode plan2.txt - | head -2
+    Cleared: 6
+      batches 1-6
+
+If batch 3 is positive instead, doubt the pool that cleared it. Marking that invalid implicates it.
+
+    $ printf 'positive 1 6\nnegative 2-5 7\n' | poolscreen decode plan2.txt - | head -4
+    Contradictions: 2
+      pool 1 is positive, but negative pools cleared all that it holds: batches 1 3 6
+      pool 6 is positive, but negative pools cleared all that it holds: batch 3
+        doubt negative pool 2
+    $ printf 'positive 1 6\ninvalid 2\nnegative 3-5 7\n' | poolscreen decode plan2.txt -
+    Cleared: 5
+      batches 1-2 4-6
+    Implicated: 1
+      batch 3: nothing else explains positive pool 1
+    Uncertain: 0
+    Retests: 0
+
+Any batch that only the invalid pool had cleared is no longer cleared, and may need another round.
+
+## Exit codes
 | Exit code | Meaning |
 |-|-|
-| 0 | A plan was made, it passed the check, or every batch is cleared with no contradiction |
-| 1 | No plan fits, a batch can be hidden, a batch isn't cleared, or there's a contradiction |
+| 0 | A plan or a round was made, a plan passed the check, or every batch is cleared with no contradiction |
+| 1 | No plan or round fits, there's nothing to retest, a batch can be hidden, a batch isn't cleared, or there's a contradiction |
 | 2 | An option or a file is wrong |
 | 3 | The output couldn't be written |
 | 101, 102 | The program crashed, or ran out of memory |
-
-A wrong result doesn't always show as a contradiction. A false negative can clear a contaminated batch
-unnoticed if that batch is in only one pool, or if there are more positives than you expected.
 
 ## Speed
 These are the slowest runs in a season of screening, on four cores with AVX-512. Its 704 runs take
@@ -104,6 +202,10 @@ Other requests can take longer: 20,000 batches, 150 to a pool, take 0.14 s for 3
 batches take 0.3 s and 18 MB for 40. At worst, the time to check a plan of your own grows
 exponentially with the positives, and it's slowest when each batch is in over 64 pools. With 500
 batches in 384 pools, 4 positives take 0.2 s if each batch is in 96 of them, and 14 s if it's in 128.
+
+A round of retests takes a few milliseconds for hundreds of batches, and 50 ms for 30,000. A refusal
+tries each number of tests in turn, so a plan can be written to slow it. With a positive pool for every
+pair of batches, it takes 0.2 s for 500 of them, and 3 s for 999, whose plan is 135 MB.
 
 ## How sure it is
 The proofs are about the runs that give an answer. They don't rule out a run that never ends, or a
@@ -125,6 +227,15 @@ crash, except that no index or conversion can fail in the code that parses the f
 - If the results are right, no contaminated batch is cleared, no clean batch is implicated and there's
   no contradiction, however many positives there are.
 
+**Proved about a round of retests** that's printed:
+- Every old pool keeps its number and its members, and the batch count, the dilution limit and the
+  positives stay the same. A plan in which no batch could be hidden still has none.
+- It takes at least one test, and no more than you have.
+- Each uncertain batch is in exactly one new pool. With `--confirm`, so is each implicated batch that
+  isn't alone in a positive pool. No other batch is in any.
+- A withdrawn or an implicated batch has its new pool to itself.
+- No new pool of several batches holds every uncleared member of a positive pool that has any.
+
 **Proved about what's read and printed:**
 - A pool's list has just the batches whose words have its bit, each once and in ascending order. No
   word has a pool twice.
@@ -134,30 +245,37 @@ crash, except that no index or conversion can fail in the code that parses the f
 - If the results are accepted, each pool has the reading that they give it, and they give it no other.
 - `decode` prints the report on those readings. It lists every contradiction, and each batch once,
   under its verdict. The retests are just the uncertain batches. A list such as `1-3 5` reads back as
-  just the batches that it was made from.
+  just the batches or pools that it was made from.
+- Each contradiction gets just the advice on what to doubt that the two rules above give it.
+- After its heading, `retest` prints just the plan with the round for those readings and your options.
 - Once it has printed a report, `decode` exits with 0 just when no pool is positive and every batch is
   in a negative one.
 - No command exits with 0 if its options or a file were refused, or its answer couldn't be written.
 
 **Checked on every run,** with a proof that the check can't be skipped:
-- No pool exceeds the dilution limit, and every batch is tested, in a plan that's made or read.
+- No pool exceeds the dilution limit, and every batch is tested, in a plan that's made, read or
+  given a new round.
 - A plan that's printed has the batches that you asked for, takes no more tests than you have, and has
   no batch that can be hidden. The designs aren't proved, so a slip in one would stop the program.
 
 **Only tested:**
 - That a plan is found, how small it is, and that it's the same on any number of cores.
+- That a round is made whenever its steps succeed, how many pools it has, their order, and which
+  further pool each batch goes into. The tests compare all that with a plain version of the steps.
 - The numbers that a refusal suggests.
-- That a good file is accepted, including a plan that `plan` printed.
+- That a good file is accepted, including a plan that `plan` or `retest` printed.
 - That a file is refused if it has only some of its pool lines, has a word of the wrong width, gives a
   pool the same reading twice, or has a comment that runs on past a line break.
 - Reading the options, opening the files, and passing each line of a plan's file to the parser.
-- The wording of `check`'s answer when a plan passes, of a plan's first two lines and of the error
-  messages, and which of the exit codes above 0 is given.
+- The wording of `check`'s answer when a plan passes, of a plan's or a round's heading and of the
+  error messages, and which of the exit codes above 0 is given.
 - Which group `check` names when there are several, and which pool implicates a batch.
 - That the tuned search makes just the trades that its plain version does.
 
 ## The code
 src/words.stet and src/plan.stet have the words, and src/screening.stet the verdicts.
+src/doubts.stet says which result to doubt. src/rounds.stet adds a round of retests, whose further
+pools src/dealing.stet fills.
 
 src/groups.stet defines hiding, and src/hiding.stet runs the enumeration. src/overlaps.stet first rules
 out the batches that no other overlaps enough, and src/covers.stet tries the groups for the rest. Both
