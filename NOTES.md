@@ -1,7 +1,11 @@
 # Notes
 
 ## Open questions about the spec
-None.
+- **Should a withdrawn batch be on the release sheet?** The ticket asks for a line for each batch that
+  has tested negative in a pool, and a withdrawn batch has. But the warehouse ships from the sheet, and
+  SPEC.md withdraws that batch's clearance (rule 5), so `release` leaves it off. With the README's six
+  batches and `positive 1`, `negative 2-4`, the sheet has batches 2, 4 and 5, and not 1, 3 or 6. If the
+  records need those batches' negative pools too, where should they go?
 
 ## Rules that must always hold
 1. No pool holds more batches than the dilution limit.
@@ -20,6 +24,9 @@ None.
 10. A round takes at most the tests that I have for it, puts every uncertain batch in exactly one new
     pool and no cleared batch in any, and keeps the dilution limit.
 11. No new pool of several batches holds every uncleared member of a positive pool that has any.
+12. The release sheet has just the cleared batches, in ascending order, and none of them twice.
+13. Every pool on a batch's line of the sheet is negative and holds that batch, and none of its negative
+    pools is left out.
 
 ## Other rules
 - The same four numbers always give the same plan. Tests that it doesn't need are left unused.
@@ -28,7 +35,8 @@ None.
   pool and 2 positives, it refuses 500 batches and plans 501.
 - A count of batches or pools that's 2^32 or more is refused, as an option or in a plan. There's no
   other limit on size or time.
-- The numbers in a plan's or a round's heading, and in `retest`'s refusal, have no commas.
+- The numbers in a plan's or a round's heading, in `plan`'s and `retest`'s refusals and on the release
+  sheet have no commas.
 - If an option is given twice, the last one counts.
 - `decode` lists every uncertain batch as a retest, however few tests are left. It lists no implicated
   batch: those are retested only by `retest --confirm`.
@@ -49,7 +57,7 @@ None.
 - A plan's four settings come first, in order. Its batch lines and its pool lines are each in order,
   and a word has one digit for every four pools, rounded up.
 - A plan is refused if its pool lines disagree with its words.
-- `decode` and `retest` refuse a plan that breaks rule 1 or leaves a batch untested, but accept one in
-  which a batch can be hidden, since the verdicts are sound either way.
+- `decode`, `retest` and `release` refuse a plan that breaks rule 1 or leaves a batch untested, but
+  accept one in which a batch can be hidden, since the verdicts are sound either way.
 - A plan that's written by hand may have an empty pool. If that's positive, it's a contradiction,
   with no advice on what to doubt.
