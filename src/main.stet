@@ -72,9 +72,12 @@ fn run_plan(options: PlanOptions) -> u8 {
   0
 }
 
-fn available_tests(tests: TestCount) -> Text {
-  if tests == 1 { "1 available test" } else { "{tests} available tests" }
+// Unlike `with_noun`, this puts no commas in the number.
+fn counted(count: Int, noun: Str) -> Text {
+  if count == 1 { "1 {noun}" } else { "{count} {noun}s" }
 }
+
+fn available_tests(tests: TestCount) -> Text { counted(tests, "available test") }
 
 fn print_plan(heading: Str, plan: Plan) {
   claim if succeeds { io.printed() == heading.bytes + plan_file.whole_text(plan) }
@@ -94,12 +97,12 @@ fn print_plan(heading: Str, plan: Plan) {
 }
 
 fn explain(refusal: Refusal, request: Request) -> Text {
-  available = request.tests.with_noun("test")
+  available = counted(request.tests, "test")
   match refusal {
     :no_room(needed) =>
       "{available} can't hold every batch within the dilution limit. That alone takes {needed}."
     :too_few_tests(needed, fits) =>
-      "the smallest plan found for {request.positives.with_noun("positive")} takes {needed} tests. "
+      "the smallest plan found for {counted(request.positives, "positive")} takes {needed} tests. "
         + "With {available}, there's a plan for --positives {fits}."
   }
 }

@@ -62,6 +62,25 @@ test "plan says what would fit when the tests are too few" with scenarios {
   })
 }
 
+test "the numbers in a plan's refusals have no commas" with scenarios {
+  with_tool(() => {
+    expect run_command("plan --batches 9000 --tests 1000 --dilution 2 --positives 2") == stopped(
+      1,
+      "1000 tests can't hold every batch within the dilution limit. That alone takes 4500.",
+    )
+    expect run_command("plan --batches 2000 --tests 1000 --dilution 2 --positives 1500") == stopped(
+      1,
+      "the smallest plan found for 1500 positives takes 2000 tests. "
+        + "With 1000 tests, there's a plan for --positives 0.",
+    )
+    expect run_command("plan --batches 2 --tests 1 --dilution 2 --positives 1") == stopped(
+      1,
+      "the smallest plan found for 1 positive takes 2 tests. "
+        + "With 1 test, there's a plan for --positives 0.",
+    )
+  })
+}
+
 test "a number that's missing or out of range is refused" with scenarios {
   options = each(
     "--batches 0 --tests 5 --dilution 3 --positives 1",
