@@ -1,7 +1,9 @@
 // Works out which result to doubt in a contradiction. That's only advice, and changes no verdict.
 import bitset { BitSet }
 import ./plan { Plan }
-import ./screening { Reading, is_alone_in, reads, tested_alone }
+import ./screening {
+  Reading, is_alone_in, negative_pools_by_batch, negatives_holding, tested_alone,
+}
 
 pub type Doubt =
   | negatives(pools: List<Size>)  // These pools cleared a batch that's positive on its own.
@@ -43,38 +45,6 @@ pub fn Evidence.doubt_about(self, members: [u32]) -> Doubt {
   if members.size == 1 { return :negatives(@negative_pools[members[0]]) }
   all_clean = members.all(batch => @negative_alone.has(batch) and not @positive_alone.has(batch))
   if members.size > 1 and all_clean { :positive } else { :undecided }
-}
-
-fn negative_pools_by_batch(plan: Plan, readings: [Reading]) -> List<List<Size>> {
-  require readings.size == plan.pool_count
-  claim result.size == plan.words.count()
-  claim every batch, pools in result {
-    negatives_holding(plan, readings, batch, readings.size) == pools
-  }
-
-  var found = List.filled(plan.words.count(), List<Size>())
-  for pool, members in plan.pools {
-    invariant every b, pools in found { negatives_holding(plan, readings, b, pool) == pools }
-
-    if readings[pool] != :negative { continue }
-    for at, batch in members {
-      invariant every b, pools in found {
-        negatives_holding(plan, readings, b, pool)
-            + (if any i in 0..at { members[i] == b } { [pool] } else { [] })
-          == pools
-      }
-
-      found[batch].push(pool)
-    }
-  }
-
-  found
-}
-
-// The negative pools before `end` that hold the batch, in ascending order.
-pub spec fn negatives_holding(plan: Plan, readings: [Reading], batch: Int, end: Int) -> [Int] {
-  range_list(0, end)
-    .filter(pool => reads(readings, pool, :negative) and plan.words.has(batch, pool))
 }
 
 // Says that there are several batches, each alone in a negative pool and none in a positive one.

@@ -2,10 +2,10 @@
 part proofs/report
 
 import bitset { BitSet }
-import ./doubts { Evidence, are_clean_alone, negatives_holding }
+import ./doubts { Evidence, are_clean_alone }
 import ./plan { Plan }
 import ./ranges { numbers_in }
-import ./screening { Findings, Reading, Verdict }
+import ./screening { Findings, Reading, Verdict, negatives_holding }
 
 spec type Heading = cleared | implicated | uncertain
 

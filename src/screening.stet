@@ -90,6 +90,32 @@ pub fn tested_alone(plan: Plan, readings: [Reading], wanted: Reading) -> BitSet 
   batches
 }
 
+pub fn negative_pools_by_batch(plan: Plan, readings: [Reading]) -> List<List<Size>> {
+  require readings.size == plan.pool_count
+  claim result.size == plan.words.count()
+  claim every batch, pools in result {
+    negatives_holding(plan, readings, batch, readings.size) == pools
+  }
+
+  var found = List.filled(plan.words.count(), List<Size>())
+  for pool, members in plan.pools {
+    invariant every b, pools in found { negatives_holding(plan, readings, b, pool) == pools }
+
+    if readings[pool] != :negative { continue }
+    for at, batch in members {
+      invariant every b, pools in found {
+        negatives_holding(plan, readings, b, pool)
+            + (if any i in 0..at { members[i] == b } { [pool] } else { [] })
+          == pools
+      }
+
+      found[batch].push(pool)
+    }
+  }
+
+  found
+}
+
 inline fn touches(word: Word, pools: BitSet) -> Bool { word.any(pool => pools.has(pool)) }
 
 fn pools_that_read(readings: [Reading], wanted: Reading) -> BitSet {
@@ -190,6 +216,12 @@ pub spec fn is_alone_in(plan: Plan, readings: [Reading], batch: Int, reading: Re
   any pool, members in plan.pools {
     members.size == 1 and members[0] == batch and reads(readings, pool, reading)
   }
+}
+
+// The negative pools before `end` that hold the batch, in ascending order.
+pub spec fn negatives_holding(plan: Plan, readings: [Reading], batch: Int, end: Int) -> [Int] {
+  range_list(0, end)
+    .filter(pool => reads(readings, pool, :negative) and plan.words.has(batch, pool))
 }
 
 spec fn is_in_negative_pool(words: Words, readings: [Reading], batch: Int) -> Bool {
