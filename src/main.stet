@@ -12,6 +12,7 @@ import ./report
 import ./results_file
 import ./rounds
 import ./screening { Reading }
+import ./sheet
 
 // Plans pooled screening of food batches, and works out what the results mean.
 type Command =
@@ -19,6 +20,7 @@ type Command =
   | check(plan: cli.File)  // check that no small group can hide a batch in a plan
   | decode(plan: cli.File, results: cli.FileOrDash)  // say what the results mean for each batch
   | retest(plan: cli.File, results: cli.FileOrDash, RetestOptions)  // add a round of retests
+  | release(plan: cli.File, results: cli.FileOrDash)  // print a sheet of the cleared batches
 
 data PlanOptions {
   batches: BatchCount,   // how many batches there are
@@ -192,6 +194,13 @@ fn round_heading(first_pool: Size, pool_count: Size, tests: TestCount) -> Text {
   "# This round takes {added.size} of {available_tests(tests)}: {report.list_of(:pool, added)}.\n"
 }
 
+fn run_release(plan: Plan, results: cli.FileOrDash) -> u8 {
+  readings = read_results(results, plan)
+  findings = screening.interpret(plan, readings)
+  print(sheet.write(plan, readings, findings))
+  if findings.is_all_clear() { 0 } else { answer_is_no }
+}
+
 fn no_hiding(positives: Positives) -> Text {
   match positives {
     0 => "No positives are expected, so any that turns up may need retests."
@@ -267,6 +276,7 @@ fn run() -> u8 {
     :check(file) => run_check(read_plan(file))
     :decode(file, results) => run_decode(read_plan(file), results)
     :retest(file, results, options) => run_retest(read_plan(file), results, options)
+    :release(file, results) => run_release(read_plan(file), results)
   }
 }
 
@@ -285,6 +295,11 @@ spec fn has_passed(command: Command) -> Bool {
     :retest(file, results, options) => any parse_plan(path) returned plan {
       identical(path, file.path()) and any run_retest(retested, source, given) returned 0 {
         retested == plan and identical(source, results) and given == options
+      }
+    }
+    :release(file, results) => any parse_plan(path) returned plan {
+      identical(path, file.path()) and any run_release(released, source) returned 0 {
+        released == plan and identical(source, results)
       }
     }
   }

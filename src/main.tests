@@ -377,11 +377,12 @@ test "the number in a round's refusal has no commas" with scenarios {
   })
 }
 
-test "retest refuses its files as decode does" with scenarios {
+test "retest and release refuse their files as decode does" with scenarios {
+  command = each("retest --tests 9", "release")
   files = each("other results", "plan other", "results results", "plan results")
   with_tool(() => {
     write_file("results", "positive 1-3")
-    result = run_command("retest {files} --tests 9")
+    result = run_command("{command} {files}")
     expect result.exit_code == 2 and result == run_command("decode {files}")
   })
 }
@@ -391,6 +392,72 @@ test "retest needs at least one test" with scenarios {
   with_tool(() => {
     result = run_command("retest plan - {options}", input: "positive 1-4")
     expect result.exit_code == 2 and result.stdout == ""
+  })
+}
+
+// Runs `release` on a file and on standard input, and checks that `decode` exits the same way.
+fn expect_sheet(results: Str, exit_code: u8, lines: Str) {
+  expected = CommandResult { exit_code, stdout: "batch,negative pools\n{lines}" }
+  write_file("results", results)
+  expect run_command("release plan results") == expected
+  expect run_command("release plan -", input: results) == expected
+  expect run_command("decode plan results").exit_code == exit_code
+}
+
+test "release lists each cleared batch with its negative pools" with scenarios {
+  with_tool(() => {
+    expect_sheet("negative 1-4\n", 0, "1,1 3\n2,2 4\n3,1 2\n4,3 4\n5,2 3\n6,1 4\n")
+    expect_sheet("positive 1 2\nnegative 3-4\n", 1, "1,3\n2,4\n4,3 4\n5,3\n6,4\n")
+  })
+}
+
+test "release shows no invalid or positive pool, and may print only its heading" with scenarios {
+  with_tool(() => {
+    write_plan(4, 2, 1, "5 9 6 a")
+    expect_sheet("invalid 1 3\nnegative 4 2\n", 1, "2,4\n3,2\n4,2 4\n")
+    expect_sheet("positive 1-4\n", 1, "")
+  })
+}
+
+test "release prints not even its heading if a result is missing" with scenarios {
+  with_tool(() => {
+    write_plan(4, 2, 1, "5 9 6 a")
+    write_file("results", "negative 1-3\n")
+    expect run_command("release plan results")
+      == stopped(2, "results: pool 4 has no result. If its test failed, list it as invalid.")
+  })
+}
+
+test "release takes a plan from a later round" with scenarios {
+  with_tool(() => {
+    write_plan(7, 4, 0, "01 01 01 01 0a 32 0a 52 04 04 04 04")
+    expect_sheet(
+      "negative 1 3\npositive 2\nnegative 4\npositive 5\nnegative 6\npositive 7\n",
+      1,
+      "1,1\n2,1\n3,1\n4,1\n5,4\n6,6\n7,4\n9,3\n10,3\n11,3\n12,3\n",
+    )
+  })
+}
+
+test "release writes every pool's number out, with no ranges or commas" with scenarios {
+  words = "08{"0".repeat(248)}7 07{"f".repeat(248)}8 1{"0".repeat(250)}"
+  with_tool(() => {
+    write_plan(1001, 1, 1, words)
+    expect_sheet("negative 1-3 1000-1001\ninvalid 4-999\n", 1, "1,1 2 3 1000\n3,1001\n")
+  })
+}
+
+test "release leaves the withdrawn batches off until their contradiction is settled"
+    with scenarios {
+  others = "2,2 4\n4,3 4\n5,2 3\n"
+  with_tool(() => {
+    expect_sheet("positive 1\nnegative 2-4", 1, others)
+    write_file("plan", six_retested)
+
+    // Batch 3 is positive on its own, though pool 2 holds it and is negative.
+    expect_sheet("positive 1 6\nnegative 2-5 7", 1, others)
+    expect_sheet("positive 1\nnegative 2-7", 1, others)
+    expect_sheet("invalid 1\nnegative 2-7", 0, "1,3 5\n2,2 4\n3,2 6\n4,3 4\n5,2 3\n6,4 7\n")
   })
 }
 
@@ -411,6 +478,7 @@ test "lost output is reported, whatever was being printed" with scenarios {
     "check plan",
     "decode plan results",
     "retest plan unsettled --tests 6",
+    "release plan results",
     "--help",
     "plan -h",
     "help",

@@ -1,0 +1,41 @@
+import ./plain
+
+fn sheet_for(pools_of: [List<Size>], readings: [Reading]) -> Text {
+  plan = Plan.new(plain.words_of(pools_of), readings.size, pools_of.size, 1)
+  write(plan, readings, screening.interpret(plan, readings))
+}
+
+test "a batch's negative pools are in order, whatever the order of its word" {
+  expect sheet_for([[4, 0, 3, 2], [1]], [:negative, :positive, :invalid, :negative, :negative])
+    == "batch,negative pools\n1,1 4 5\n"
+}
+
+test "a batch whose clearance is withdrawn is left off, but not the others in its negative pool" {
+  expect sheet_for([[0, 1], [0]], [:negative, :positive]) == "batch,negative pools\n2,1\n"
+}
+
+test "a positive pool with no batches keeps none off the sheet" {
+  expect sheet_for([[0]], [:negative, :positive]) == "batch,negative pools\n1,1\n"
+}
+
+test "a batch's number has no commas" {
+  expect sheet_for(List.filled(1000, [0]), [:negative]).ends_with("\n999,1\n1000,1\n")
+}
+
+test "it agrees with the words of the ticket and the spec, on any results" (seed: u64) {
+  (plan, readings) = plain.random_screening(seed)
+  pools_of = plain.pools_by_batch(plan.words)
+  negatives = pools_of.map(pools => pools.sorted().filter(pool => readings[pool] == :negative))
+
+  var expected = "batch,negative pools\n"
+  for batch, pools in pools_of {
+    is_withdrawn = pools.any(pool => {
+      readings[pool] == :positive and plan.pools[pool].all(member => negatives[member].size > 0)
+    })
+
+    if negatives[batch].is_empty() or is_withdrawn { continue }
+    expected.add("{batch + 1},{negatives[batch].map(pool => "{pool + 1}").join(" ")}\n")
+  }
+
+  expect write(plan, readings, screening.interpret(plan, readings)) == expected
+}
