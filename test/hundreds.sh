@@ -38,6 +38,23 @@ screen() {
     echo "Retests: 0"
   } > expected
   sed -e '/^  batches /d' -e 's/: nothing else explains.*//' report | diff expected -
+
+  # The sheet has each clean batch, with the negative pools that the worksheet puts it in.
+  code=0
+  timeout 5 "$PROGRAM" release plan results > sheet || code=$?
+  test "$code" = 1
+  awk -v contaminated=" $* " -v batches="$batches" '
+    NR == FNR { reading[$2 ":"] = $1; next }
+    $1 == "pool" && reading[$2] == "negative" {
+      for (i = 3; i <= NF; i++) pools[$i] = pools[$i] " " ($2 + 0)
+    }
+    END {
+      print "batch,negative pools"
+      for (batch = 1; batch <= batches; batch++) {
+        if (!index(contaminated, " " batch " ")) print batch "," substr(pools[batch], 2)
+      }
+    }
+  ' results plan | cmp - sheet
 }
 
 screen 500 12 250 333
