@@ -195,8 +195,21 @@ fn round_heading(first_pool: Size, pool_count: Size, tests: TestCount) -> Text {
 }
 
 fn run_release(plan: Plan, results: cli.FileOrDash) -> u8 {
+  // It prints the sheet for the results that it read, and exits with 0 just when all is clear.
+  claim if succeeds {
+    any read_text(path) returned text {
+      any results_file.read(parsed, _) returned given {
+        identical(path, results.path())
+          and parsed == text
+          and io.printed() == sheet.text_of(plan, given, screening.interpret(plan, given))
+          and (result == 0) == screening.all_test_negative(plan, given)
+      }
+    }
+  }
+
   readings = read_results(results, plan)
   findings = screening.interpret(plan, readings)
+  proof screening.all_clear_means_no_positive(plan, readings)
   print(sheet.write(plan, readings, findings))
   if findings.is_all_clear() { 0 } else { answer_is_no }
 }

@@ -1,13 +1,51 @@
 // Writes the release sheet, which the warehouse ships from.
 import ./plan { Plan }
-import ./screening { Findings, Reading }
+import ./screening { Findings, Reading, Verdict, interpret, negatives_holding, reads }
+
+pub spec fn text_of(plan: Plan, readings: [Reading], findings: Findings) -> [u8] {
+  opaque
+  "batch,negative pools\n".bytes + lines(plan, readings, findings.verdicts, findings.verdicts.size)
+}
+
+spec fn lines(plan: Plan, readings: [Reading], verdicts: [Verdict], end: Int) -> [u8] {
+  listed(verdicts, end)
+    .flat_map(batch => line(batch, negatives_holding(plan, readings, batch, readings.size)))
+}
+
+// Those of the batches before `end` that get a line.
+spec fn listed(verdicts: [Verdict], end: Int) -> [Int] {
+  range_list(0, end).filter(batch => verdicts.get(batch) is some(:cleared))
+}
+
+spec fn line(batch: Int, pools: [Int]) -> [u8] {
+  opaque
+  "{batch + 1},".bytes + numbers(pools, pools.size) + "\n"
+}
+
+spec fn numbers(pools: [Int], end: Int) -> [u8] {
+  require 0 <= end <= pools.size
+  decreases end
+
+  if end == 0 { return [] }
+  if end == 1 { "{pools[0] + 1}" } else { numbers(pools, end - 1) + " {pools[end - 1] + 1}" }
+}
+
+spec fn ascends(items: [Int]) -> Bool {
+  every j in 0..items.size {
+    every i in 0..j { items[i] < items[j] }
+  }
+}
 
 pub fn write(plan: Plan, readings: [Reading], findings: Findings) -> Text {
   require readings.size == plan.pool_count, findings.verdicts.size == plan.words.count()
+  claim result.bytes == text_of(plan, readings, findings)
 
   negative_pools = screening.negative_pools_by_batch(plan, readings)
   var text = "batch,negative pools\n"
   for batch, verdict in findings.verdicts {
+    invariant text.bytes
+      == "batch,negative pools\n".bytes + lines(plan, readings, findings.verdicts, batch)
+
     // A negative pool isn't enough, since a contradiction may have withdrawn the clearance.
     if verdict is :cleared { add_line(edit text, batch, negative_pools[batch]) }
   }
@@ -17,11 +55,43 @@ pub fn write(plan: Plan, readings: [Reading], findings: Findings) -> Text {
 
 // It has no ranges, since a spreadsheet takes "3-4" for a date.
 fn add_line(edit text: Text, batch: Size, pools: [Size]) {
+  claim text.bytes == (old text).bytes + line(batch, pools)
+
   text.add("{batch + 1},")
   for at, pool in pools {
+    invariant text.bytes == (old text).bytes + "{batch + 1}," + numbers(pools, at)
+
     if at > 0 { text.push(' ') }
     text.add("{pool + 1}")
   }
 
   text.push('\n')
+}
+
+pub proof fn each_cleared_batch_is_listed_once(verdicts: [Verdict]) {
+  spec batches = listed(verdicts, verdicts.size)
+  claim every batch: Int {
+    batches.has(batch) == (verdicts.get(batch) is some(:cleared))
+  }
+
+  claim ascends(batches)
+}
+
+pub proof fn a_line_has_just_the_negative_pools(plan: Plan, readings: [Reading], batch: Int) {
+  spec pools = negatives_holding(plan, readings, batch, readings.size)
+  claim every pool: Int {
+    pools.has(pool) == (reads(readings, pool, :negative) and plan.words.has(batch, pool))
+  }
+
+  claim ascends(pools)
+}
+
+// Whichever results are wrong, the warehouse never ships all of a positive pool. So it never ships
+// a batch that's positive on its own.
+pub proof fn a_positive_pool_is_never_shipped_whole(plan: Plan, readings: [Reading], pool: Int) {
+  require readings.size == plan.pool_count
+  require reads(readings, pool, :positive), plan.pools[pool].size > 0
+  claim any batch in plan.pools[pool] {
+    not listed(interpret(plan, readings).verdicts, plan.words.count()).has(batch)
+  }
 }
