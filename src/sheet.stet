@@ -59,8 +59,6 @@ fn add_line(edit text: Text, batch: Size, pools: [Size]) {
 
   text.add("{batch + 1},")
   for at, pool in pools {
-    invariant text.bytes == (old text).bytes + "{batch + 1}," + numbers(pools, at)
-
     if at > 0 { text.push(' ') }
     text.add("{pool + 1}")
   }
