@@ -1,7 +1,7 @@
 # poolscreen
 Plans pooled screening of food batches, and works out which batches the results clear, implicate or
-leave uncertain. Then it plans their retests, a round at a time. Build it with
-`stet build -o tmp/poolscreen`, and put that on your PATH.
+leave uncertain. Then it plans their retests, a round at a time, and prints a release sheet for the
+warehouse. Build it with `stet build -o tmp/poolscreen`, and put that on your PATH.
 
 ## Planning
 Give the number of batches, the tests available, the most batches that a pool may hold, and the most
@@ -176,6 +176,30 @@ If batch 3 is positive instead, doubt the pool that cleared it. Marking that inv
 
 Any batch that only the invalid pool had cleared is no longer cleared, and may need another round.
 
+## Releasing batches
+    poolscreen release PLAN RESULTS
+
+This prints a sheet for the warehouse, in comma-separated lines, from a plan of any round. Each cleared
+batch has a line, with its number and those of all its negative pools. The exit code is the one that
+`decode` gives, and the sheet is printed whether that's 0 or 1.
+
+    $ printf 'positive 1 2\nnegative 3-4\n' | poolscreen release plan.txt -
+    batch,negative pools
+    1,3
+    2,4
+    4,3 4
+    5,3
+    6,4
+
+A batch whose clearance is withdrawn is left off, though it's in a negative pool, until its
+contradiction is settled. Here that's batches 1, 3 and 6. `decode` says why any batch is missing.
+
+    $ printf 'positive 1\nnegative 2-4\n' | poolscreen release plan.txt -
+    batch,negative pools
+    2,2 4
+    4,3 4
+    5,2 3
+
 ## Exit codes
 | Exit code | Meaning |
 |-|-|
@@ -207,6 +231,8 @@ A round of retests takes a few milliseconds for hundreds of batches, and 50 ms f
 tries each number of tests in turn, so a plan can be written to slow it. With a positive pool for every
 pair of batches, it takes 0.2 s for 500 of them, and 3 s for 999, whose plan is 135 MB.
 
+A release sheet takes 2 ms for 999 batches, and about 20 ms for 30,000.
+
 ## How sure it is
 The proofs are about the runs that give an answer. They don't rule out a run that never ends, or a
 crash, except that no index or conversion can fail in the code that parses the files' text.
@@ -236,6 +262,13 @@ crash, except that no index or conversion can fail in the code that parses the f
 - A withdrawn or an implicated batch has its new pool to itself.
 - No new pool of several batches holds every uncleared member of a positive pool that has any.
 
+**Proved about the release sheet:**
+- `release` prints just the heading and a line for each cleared batch, for the readings that it's
+  given. The batches are in ascending order, and none is there twice.
+- A batch's line has just the negative pools that hold it, each written out once, in ascending order.
+- Whichever results are wrong, a positive pool that holds any batches has at least one that's not on
+  the sheet. So a batch that's positive on its own is never there.
+
 **Proved about what's read and printed:**
 - A pool's list has just the batches whose words have its bit, each once and in ascending order. No
   word has a pool twice.
@@ -248,8 +281,8 @@ crash, except that no index or conversion can fail in the code that parses the f
   just the batches or pools that it was made from.
 - Each contradiction gets just the advice on what to doubt that the two rules above give it.
 - After its heading, `retest` prints just the plan with the round for those readings and your options.
-- Once it has printed a report, `decode` exits with 0 just when no pool is positive and every batch is
-  in a negative one.
+- Once they have printed their answer, `decode` and `release` exit with 0 just when no pool is positive
+  and every batch is in a negative one.
 - No command exits with 0 if its options or a file were refused, or its answer couldn't be written.
 
 **Checked on every run,** with a proof that the check can't be skipped:
@@ -275,7 +308,7 @@ crash, except that no index or conversion can fail in the code that parses the f
 ## The code
 src/words.stet and src/plan.stet have the words, and src/screening.stet the verdicts.
 src/doubts.stet says which result to doubt. src/rounds.stet adds a round of retests, whose further
-pools src/dealing.stet fills.
+pools src/dealing.stet fills. src/sheet.stet writes the release sheet.
 
 src/groups.stet defines hiding, and src/hiding.stet runs the enumeration. src/overlaps.stet first rules
 out the batches that no other overlaps enough, and src/covers.stet tries the groups for the rest. Both
