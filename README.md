@@ -235,14 +235,15 @@ A release sheet takes 2 ms for 999 batches, and about 20 ms for 30,000.
 
 ## How sure it is
 The proofs are about the runs that give an answer. They don't rule out a run that never ends, or a
-crash, except that no index or conversion can fail in the code that parses the files' text.
+crash, except that no index or conversion can fail in the code that parses the files' text. Where
+an answer's text is proved, it's only tested that the program prints nothing else before or after it.
 
 **Proved about the check,** with all its shortcuts, for a plan of any size:
 - Once it has printed its answer, `check` exits with 0 just when no group of `--positives` batches or
   fewer can hide another. Otherwise it names the first batch that can be hidden, and such a group that
   does hide it.
-- If a plan passes, and there are no more positives than that, a full set of right results implicates
-  each contaminated batch and clears all the others.
+- If a plan passes, there are no more positives than that, and no result is wrong or invalid, then each
+  contaminated batch is implicated and all the others are cleared.
 
 **Proved about the verdicts,** for every plan and every set of results:
 - A batch is cleared just when it's in a negative pool and in no contradiction.
@@ -260,14 +261,16 @@ crash, except that no index or conversion can fail in the code that parses the f
 - Each uncertain batch is in exactly one new pool. With `--confirm`, so is each implicated batch that
   isn't alone in a positive pool. No other batch is in any.
 - A withdrawn or an implicated batch has its new pool to itself.
-- No new pool of several batches holds every uncleared member of a positive pool that has any.
+- No new pool of several batches is known to be positive already. That is, none holds all the uncleared
+  batches that remain in a positive pool.
 
 **Proved about the release sheet:**
-- `release` prints just the heading and a line for each cleared batch, for the readings that it's
-  given. The batches are in ascending order, and none is there twice.
+- The sheet that `release` prints has the heading, and a line for each batch that your results clear
+  and no other. The batches are in ascending order, and none is there twice.
 - A batch's line has just the negative pools that hold it, each written out once, in ascending order.
-- Whichever results are wrong, a positive pool that holds any batches has at least one that's not on
-  the sheet. So a batch that's positive on its own is never there.
+- The sheet never has all the batches of a positive pool, so it never has a batch that's positive on
+  its own. That holds even if a result is wrong, but then the batch that's left off may not be the
+  contaminated one.
 
 **Proved about what's read and printed:**
 - A pool's list has just the batches whose words have its bit, each once and in ascending order. No
@@ -279,8 +282,8 @@ crash, except that no index or conversion can fail in the code that parses the f
 - `decode` prints the report on those readings. It lists every contradiction, and each batch once,
   under its verdict. The retests are just the uncertain batches. A list such as `1-3 5` reads back as
   just the batches or pools that it was made from.
-- Each contradiction gets just the advice on what to doubt that the two rules above give it.
-- After its heading, `retest` prints just the plan with the round for those readings and your options.
+- The advice on what to doubt follows the two rules under "Settling a contradiction".
+- `retest` prints its heading, and then the plan with the round for your results and options.
 - Once they have printed their answer, `decode` and `release` exit with 0 just when no pool is positive
   and every batch is in a negative one.
 - No command exits with 0 if its options or a file were refused, or its answer couldn't be written.
@@ -288,8 +291,9 @@ crash, except that no index or conversion can fail in the code that parses the f
 **Checked on every run,** with a proof that the check can't be skipped:
 - No pool exceeds the dilution limit, and every batch is tested, in a plan that's made, read or
   given a new round.
-- A plan that's printed has the batches that you asked for, takes no more tests than you have, and has
-  no batch that can be hidden. The designs aren't proved, so a slip in one would stop the program.
+- A plan from `plan` has the batches that you asked for, takes no more tests than you have, and has no
+  batch that can be hidden. The designs aren't proved, so a slip in one would stop the program.
+  `decode`, `retest` and `release` don't look for hidden batches, so run `check` on a plan of your own.
 
 **Only tested:**
 - That a plan is found, how small it is, and that it's the same on any number of cores.
@@ -300,8 +304,9 @@ crash, except that no index or conversion can fail in the code that parses the f
 - That a file is refused if it has only some of its pool lines, has a word of the wrong width, gives a
   pool the same reading twice, or has a comment that runs on past a line break.
 - Reading the options, opening the files, and passing each line of a plan's file to the parser.
-- The wording of `check`'s answer when a plan passes, of a plan's or a round's heading and of the
-  error messages, and which of the exit codes above 0 is given.
+- What a plan's or a round's heading says, including how many tests it takes and which pools are new.
+- The wording of `check`'s answer when a plan passes and of the error messages, and which of the exit
+  codes above 0 is given.
 - Which group `check` names when there are several, and which pool implicates a batch.
 - That the tuned search makes just the trades that its plain version does.
 
