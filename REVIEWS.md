@@ -41,3 +41,45 @@ plan2.txt and round1.txt are the README's.
    or more positives expected, about 100 present and six or more rounds, which is far from the spec's
    "nearly all are clean". A round can't make a batch hideable, so that check isn't needed. Is the time
    acceptable?
+
+## 2027-01-08, at 1a4ca0f
+**No bug found.** The code is the same as yesterday's, so I looked where that review didn't.
+
+### What I tried
+- 600 whole screenings, with each test wrong in turn (22,018 runs), following the advice on what to
+  doubt and printing a sheet every round. All of them ended with no contradiction left. A contaminated
+  batch was shipped only if it was in just one pool, as the README warns, or as in point 6.
+- 4,000 requests for 3,000 to 200,000 batches and up to 129 positives. None crashed or took over 3 s.
+- Every batch count up to 999, with ten dilution limits and 1 to 8 positives. Expecting more positives
+  never took fewer tests.
+- `check` on 3,000 changed plans: pools dropped, merged or doubled, batches added or reordered, and
+  positives raised. Every group that it named does hide its batch. For up to 10 positives it took about
+  10 ms at most. I stopped 16 runs at 20 s, all for 14 or more, as the README warns can happen.
+- 2,000 requests on the release build, on one core and with 16 threads, and 100 of them under valgrind,
+  which has no AVX-512. The answers were the same.
+- A plan overwritten while it's read, 1,000 times. Each gave the old sheet, the new one or a refusal.
+- Lines of up to 97 MB, CR LF at 400 offsets in a large plan, slow and non-blocking pipes, a terminal,
+  closed streams, signals, odd file names, misspelt flags, and options of 2^63 - 1.
+
+### For the owner to decide
+README.md or NOTES.md allows these too. The worst is first, and the numbers go on from those above.
+
+6. **After one false negative, following `decode`'s advice ships the contaminated batch.** With
+   round1.txt, let only batch 8 be contaminated: `negative 1 3`, `positive 2`. `retest --tests 4` tests
+   batches 5-8 alone, and batch 8's test misses it: `negative 4-7`. `decode` rightly withdraws all four,
+   but at once says `doubt positive pool 2`, which is a true result. Mark that invalid, as the README
+   shows, and `release` lists all twelve batches with exit code 0. One wrong result explains those
+   readings either way. Another `retest`, in place of the advice, would have tested batch 8 again.
+   Should that advice wait until the batches have been retested after their withdrawal?
+7. **A later sheet drops batches that an earlier one shipped, and doesn't say so.** With plan.txt,
+   `positive 1 2`, `negative 3-4` releases batches 1, 2, 4, 5 and 6. Run `retest --tests 1 --confirm`
+   and add `negative 5`, and the sheet has only batch 4. Both sheets exit with 1 and no warning. Only
+   `decode` says that the other four are withdrawn. Each sheet also repeats the earlier rounds' cleared
+   batches. Should the warehouse get only the last sheet, or be told what to hold back?
+8. **`plan` can ask for nearly half as many tests again as are needed.** For `--batches 253 --tests 23
+   --dilution 77 --positives 2`, it says that it takes 34, and offers `--positives 1`. Yet the 253 words
+   of weight 7 in the 23-bit Golay code make just that plan, and `check` passes it. The README says that
+   a plan isn't always the smallest. Is a gap of this size acceptable?
+9. **`retest` drops a plan's comments.** Change a line of round1.txt to `batch 5: 2 # lot A17`, and the
+   next round's plan doesn't name the lot. A comment is the only place in a plan for a batch's real
+   name, so the technician has to go back to the first file. Should comments be carried over?
