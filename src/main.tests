@@ -278,6 +278,37 @@ fn write_plan(pools: Int, dilution: Int, positives: Int, words: Str) {
 
 fn write_three_pools_of_four() { write_plan(3, 4, 0, "1 1 1 1 2 2 2 2 4 4 4 4") }
 
+// The report when the second of those pools is positive, but its batches are each negative alone.
+fn second_pool_withdrawn(advice: Str) -> Text {
+  """
+    Contradictions: 1
+      pool 2 is positive, but negative pools cleared all that it holds: batches 5-8{advice}
+    Cleared: 8
+      batches 1-4 9-12
+    Implicated: 0
+    Uncertain: 4
+      batch 5: its clearance is withdrawn
+      batch 6: its clearance is withdrawn
+      batch 7: its clearance is withdrawn
+      batch 8: its clearance is withdrawn
+    Retests: 4
+      test each alone: batches 5-8
+    """
+}
+
+test "decode doesn't doubt a positive pool until each batch is negative twice" with scenarios {
+  first_round = "negative 1 3\npositive 2\n"
+  with_tool(() => {
+    write_plan(7, 4, 0, "01 01 01 01 0a 12 22 42 04 04 04 04")
+    expect_report("{first_round}negative 4-7", 1, second_pool_withdrawn(""))
+
+    write_plan(11, 4, 0, "001 001 001 001 08a 112 222 442 004 004 004 004")
+    expect_report("{first_round}negative 4-10\ninvalid 11", 1, second_pool_withdrawn(""))
+    advice = "\n    doubt positive pool 2"
+    expect_report("{first_round}negative 4-11", 1, second_pool_withdrawn(advice))
+  })
+}
+
 // Runs `retest`, and checks its heading, its last pool lines and all of its words.
 fn expect_round(results: Str, options: Str, takes: Str, new_pools: Str, words: Str) {
   CommandResult { exit_code, stdout, stderr } =
