@@ -2,7 +2,7 @@
 import bitset { BitSet }
 import ./plan { Plan }
 import ./screening {
-  Reading, is_alone_in, negative_pools_by_batch, negatives_holding, tested_alone,
+  Reading, is_alone_in, negative_pools_by_batch, negatives_holding, reads, tested_alone,
 }
 
 pub type Doubt =
@@ -53,4 +53,31 @@ pub spec fn are_clean_alone(plan: Plan, readings: [Reading], members: [Int]) -> 
     is_alone_in(plan, readings, batch, :negative)
       and not is_alone_in(plan, readings, batch, :positive)
   }
+}
+
+spec fn holds_any(plan: Plan, pool: Int, batches: [Size]) -> Bool {
+  any batch in batches { plan.words.has(batch, pool) }
+}
+
+spec fn is_wrong(plan: Plan, readings: [Reading], contaminated: [Size], pool: Int) -> Bool {
+  reads(readings, pool, if holds_any(plan, pool, contaminated) { :negative } else { :positive })
+}
+
+// If at most one result is wrong, a positive pool that holds a contaminated batch isn't doubted.
+pub proof fn a_true_positive_is_not_doubted(
+  plan: Plan,
+  readings: [Reading],
+  contaminated: [Size],
+  pool: Int,
+) {
+  require readings.size == plan.pool_count
+  require every one in 0..readings.size {
+    every other in 0..one {
+      not (is_wrong(plan, readings, contaminated, one)
+        and is_wrong(plan, readings, contaminated, other))
+    }
+  }
+
+  require reads(readings, pool, :positive), holds_any(plan, pool, contaminated)
+  claim not are_clean_alone(plan, readings, plan.pools[pool])
 }
