@@ -27,6 +27,8 @@
 12. The release sheet has just the cleared batches, in ascending order, and none of them twice.
 13. Every pool on a batch's line of the sheet is negative and holds that batch, and none of its negative
     pools is left out.
+14. If at most one result is wrong, `decode` never says to doubt a positive pool that really holds a
+    contaminated batch.
 
 ## Other rules
 - The same four numbers always give the same plan. Tests that it doesn't need are left unused.

@@ -136,11 +136,11 @@ Pool 5 is positive, and one more round tells its two batches apart.
 A contradiction outlasts its retests, because the wrong result is still in the file. `decode` says
 which one to doubt when it can:
 - If the positive pool holds just one batch, doubt every negative pool that holds that batch.
-- If it holds several, each alone in a negative pool and none alone in a positive one, doubt the
-  positive pool.
+- If it holds several, doubt the positive pool once each of them is alone in a negative pool, is in at
+  least two negative pools in all, and isn't alone in a positive one.
 
-That's only advice, and no verdict changes until you mark the result `invalid`. In the six batches'
-contradiction above, batches 1, 3 and 6 were withdrawn, so each is tested alone.
+While there's no advice, retest. No verdict changes until you mark the doubted result `invalid`. In the
+six batches' contradiction above, batches 1, 3 and 6 were withdrawn, so each is tested alone.
 
     $ printf 'positive 1\nnegative 2-4\n' | poolscreen retest plan.txt - --tests 5 > plan2.txt
     $ grep -e round -e '^pool [5-7]' plan2.txt
@@ -282,7 +282,8 @@ an answer's text is proved, it's only tested that the program prints nothing els
 - `decode` prints the report on those readings. It lists every contradiction, and each batch once,
   under its verdict. The retests are just the uncertain batches. A list such as `1-3 5` reads back as
   just the batches or pools that it was made from.
-- The advice on what to doubt follows the two rules under "Settling a contradiction".
+- The advice on what to doubt follows the two rules under "Settling a contradiction". If at most one
+  result is wrong, it never doubts a positive pool that holds a contaminated batch.
 - `retest` prints its heading, and then the plan with the round for your results and options.
 - Once they have printed their answer, `decode` and `release` exit with 0 just when no pool is positive
   and every batch is in a negative one.

@@ -7,7 +7,7 @@ import ./screening {
 
 pub type Doubt =
   | negatives(pools: List<Size>)  // These pools cleared a batch that's positive on its own.
-  | positive                      // Each of this pool's batches is negative on its own.
+  | positive                      // Each of this pool's batches is negative twice, once on its own.
   | undecided
 
 // What the results say about each batch. It's gathered once, since one batch may be in many
@@ -43,15 +43,24 @@ pub fn Evidence.new(plan: Plan, readings: [Reading]) -> Evidence {
 // Takes the members of a pool that's a contradiction.
 pub fn Evidence.doubt_about(self, members: [u32]) -> Doubt {
   if members.size == 1 { return :negatives(@negative_pools[members[0]]) }
-  all_clean = members.all(batch => @negative_alone.has(batch) and not @positive_alone.has(batch))
+
+  // Against just one negative result, the positive one is as likely to be right.
+  all_clean = members.all(batch => {
+    @negative_alone.has(batch)
+      and not @positive_alone.has(batch)
+      and @negative_pools[batch].size >= 2
+  })
+
   if members.size > 1 and all_clean { :positive } else { :undecided }
 }
 
-// Says that there are several batches, each alone in a negative pool and none in a positive one.
-pub spec fn are_clean_alone(plan: Plan, readings: [Reading], members: [Int]) -> Bool {
+// Says that there are several batches. Each is alone in a negative pool, isn't alone in a positive
+// one, and is in at least two negative pools in all.
+pub spec fn outweigh_a_positive(plan: Plan, readings: [Reading], members: [Int]) -> Bool {
   members.size > 1 and every batch in members {
     is_alone_in(plan, readings, batch, :negative)
       and not is_alone_in(plan, readings, batch, :positive)
+      and negatives_holding(plan, readings, batch, readings.size).size >= 2
   }
 }
 
@@ -79,5 +88,17 @@ pub proof fn a_true_positive_is_not_doubted(
   }
 
   require reads(readings, pool, :positive), holds_any(plan, pool, contaminated)
-  claim not are_clean_alone(plan, readings, plan.pools[pool])
+  claim not outweigh_a_positive(plan, readings, plan.pools[pool])
+
+  // Each negative pool that holds a contaminated batch is wrong.
+  prove every batch in contaminated {
+    negatives_holding(plan, readings, batch, readings.size).size < 2
+  } by {
+    missed = negatives_holding(plan, readings, batch, readings.size)
+    if missed.size >= 2 {
+      prove missed[0] < missed[1]
+      prove is_wrong(plan, readings, contaminated, missed[0])
+        and is_wrong(plan, readings, contaminated, missed[1])
+    }
+  }
 }

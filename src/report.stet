@@ -2,7 +2,7 @@
 part proofs/report
 
 import bitset { BitSet }
-import ./doubts { Evidence, are_clean_alone }
+import ./doubts { Evidence, outweigh_a_positive }
 import ./plan { Plan }
 import ./ranges { numbers_in }
 import ./screening { Findings, Reading, Verdict, negatives_holding }
@@ -101,7 +101,7 @@ spec fn doubt_line(plan: Plan, readings: [Reading], pool: Int, members: [Int]) -
   if members.size == 1 {
     "\n    doubt negative ".bytes
       + listing(:pool, negatives_holding(plan, readings, members[0], readings.size))
-  } else if are_clean_alone(plan, readings, members) {
+  } else if outweigh_a_positive(plan, readings, members) {
     "\n    doubt positive pool {pool + 1}"
   } else {
     ""

@@ -25,10 +25,12 @@ test "a batch that's positive alone casts doubt on each of its negative pools, i
   expect report.contains("holds: batch 1\n    doubt negative pools 2 4-5\nCleared: 1\n")
 }
 
-test "a positive pool is doubted only once each of its batches is negative alone" {
-  readings: List<Reading> = [:positive, :negative, :negative]
-  expect report_on([[0, 1], [0, 2]], readings).contains("1-2\n    doubt positive pool 1\n")
-  expect not report_on([[0, 1], [0, 2], [2]], readings).contains("doubt")
+test "a positive pool is doubted only once each of its batches is negative twice, once alone" {
+  readings: List<Reading> = [:positive, :negative, :negative, :negative]
+  expect report_on([[0, 1, 3], [0, 2, 3]], readings).contains("1-2\n    doubt positive pool 1\n")
+  expect not report_on([[0, 1, 3], [0, 2, 3], [2]], readings).contains("doubt")
+  expect not report_on([[0, 1, 3], [0, 2]], readings).contains("doubt")
+  expect not report_on([[0, 1], [0, 2]], readings).contains("doubt")
 }
 
 test "each contradiction gets just the advice that the rules give it" (seed: u64) {
@@ -47,6 +49,7 @@ test "each contradiction gets just the advice that the rules give it" (seed: u64
       expected.add("    doubt negative {list_of(:pool, doubted)}\n")
     } else if members.size >= 2
         and members.all(batch => negatives.any(other => plan.pools[other] == [batch]))
+        and members.all(batch => negatives.count(other => plan.pools[other].has(batch)) >= 2)
         and not members.any(batch => positives.any(other => plan.pools[other] == [batch])) {
       expected.add("    doubt positive pool {pool + 1}\n")
     }
