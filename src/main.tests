@@ -225,17 +225,18 @@ test "decode doubts a positive pool whose batches are each negative alone" with 
   })
 }
 
+const pool_2_doubted = """
+  Contradictions: 2
+    pool 1 is positive, but negative pools cleared all that it holds: batches 1 3 6
+    pool 6 is positive, but negative pools cleared all that it holds: batch 3
+      doubt negative pool 2
+  {three_withdrawn}
+  """
+
 test "decode doubts the negative pool that holds a batch that's positive alone" with scenarios {
-  report = """
-    Contradictions: 2
-      pool 1 is positive, but negative pools cleared all that it holds: batches 1 3 6
-      pool 6 is positive, but negative pools cleared all that it holds: batch 3
-        doubt negative pool 2
-    {three_withdrawn}
-    """
   with_tool(() => {
     write_file("plan", six_retested)
-    expect_report("positive 1 6\nnegative 2-5 7", 1, report)
+    expect_report("positive 1 6\nnegative 2-5 7", 1, pool_2_doubted)
     expect run_command("decode plan -", input: "positive 1 6\ninvalid 2\nnegative 3-5 7").stdout
       .starts_with("Cleared: 5\n  batches 1-2 4-6\nImplicated: 1\n  batch 3:")
   })
@@ -489,6 +490,26 @@ test "release leaves the withdrawn batches off until their contradiction is sett
     expect_sheet("positive 1 6\nnegative 2-5 7", 1, others)
     expect_sheet("positive 1\nnegative 2-7", 1, others)
     expect_sheet("invalid 1\nnegative 2-7", 0, "1,3 5\n2,2 4\n3,2 6\n4,3 4\n5,2 3\n6,4 7\n")
+  })
+}
+
+test "release leaves a cleared batch off if decode doubts all its negative pools" with scenarios {
+  results = "positive 1 6\ninvalid 4\nnegative 2 3 5 7\n"
+  with_tool(() => {
+    write_file("plan", six_retested)
+    expect_report(results, 1, pool_2_doubted)
+    expect_sheet(results, 1, "4,3\n5,2 3\n")
+
+    // Batch 2's two pools are doubted under different contradictions.
+    write_plan(5, 2, 0, "05 03 0a 10")
+    expect_sheet("negative 1 2 5\npositive 3 4\n", 1, "4,5\n")
+  })
+}
+
+test "a batch that stays on the sheet shows its doubted pools too" with scenarios {
+  with_tool(() => {
+    write_plan(3, 2, 0, "3 5")
+    expect_sheet("negative 1 3\npositive 2\n", 1, "2,1 3\n")
   })
 }
 
