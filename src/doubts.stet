@@ -2,7 +2,7 @@
 import bitset { BitSet }
 import ./plan { Plan }
 import ./screening {
-  Reading, is_alone_in, negative_pools_by_batch, negatives_holding, reads, tested_alone,
+  Reading, interpret, is_alone_in, negative_pools_by_batch, negatives_holding, reads, tested_alone,
 }
 
 pub type Doubt =
@@ -61,6 +61,23 @@ pub spec fn outweigh_a_positive(plan: Plan, readings: [Reading], members: [Int])
     is_alone_in(plan, readings, batch, :negative)
       and not is_alone_in(plan, readings, batch, :positive)
       and negatives_holding(plan, readings, batch, readings.size).size >= 2
+  }
+}
+
+// Says that the pool is negative, though it holds a batch that's positive on its own.
+pub spec fn is_doubted_negative(plan: Plan, readings: [Reading], pool: Int) -> Bool {
+  reads(readings, pool, :negative) and any batch in 0..plan.words.count() {
+    plan.words.has(batch, pool) and is_alone_in(plan, readings, batch, :positive)
+  }
+}
+
+// Those are just the negative pools that the advice names, under one contradiction or another.
+pub proof fn the_advice_names_each_doubted_negative(plan: Plan, readings: [Reading], pool: Int) {
+  require readings.size == plan.pool_count
+  claim is_doubted_negative(plan, readings, pool) == any positive, members in plan.pools {
+    interpret(plan, readings).contradictions.has(positive)
+      and members.size == 1
+      and negatives_holding(plan, readings, members[0], readings.size).has(pool)
   }
 }
 

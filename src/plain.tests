@@ -49,6 +49,19 @@ pub fn random_screening(seed: u64) -> (Plan, List<Reading>) {
   (Plan.new(words_of(pools_of), pools.size, dilution, rng.below(3)), readings)
 }
 
+// Returns the numbers in a list such as "batches 1-3 5".
+pub fn numbers_listed(list: Str) -> List<Int> {
+  var numbers = List<Int>()
+  for field in list.words().list()[1..] {
+    (from, to) = field.cut('-')
+    first = from.to_int() else panic("not a number")
+    last = (to else from).to_int() else panic("not a number")
+    for number in first..=last { numbers.push(number) }
+  }
+
+  numbers
+}
+
 pub fn hides(pools_of: [List<Int>], group: [Size], batch: Int) -> Bool {
   not group.has(batch) and pools_of[batch].all(p => group.any(member => pools_of[member].has(p)))
 }

@@ -68,12 +68,7 @@ fn listed_under(report: Str, title: Str) -> List<Int> {
       is_inside = line.starts_with("{title}: ")
       if is_inside { count = line.trim_prefix("{title}: ").to_int() }
     } else if is_inside {
-      for field in line.trim_prefix("  test each alone:").cut(':').0.words().list()[1..] {
-        (from, to) = field.cut('-')
-        first = from.to_int() else panic("not a batch number")
-        last = (to else from).to_int() else panic("not a batch number")
-        for number in first..=last { numbers.push(number) }
-      }
+      numbers.append(plain.numbers_listed(line.trim_prefix("  test each alone:").cut(':').0))
     }
   }
 

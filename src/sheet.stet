@@ -1,4 +1,5 @@
 // Writes the release sheet, which the warehouse ships from.
+import ./doubts { is_doubted_negative }
 import ./plan { Plan }
 import ./screening { Findings, Reading, Verdict, interpret, negatives_holding, reads }
 
@@ -8,13 +9,20 @@ pub spec fn text_of(plan: Plan, readings: [Reading], findings: Findings) -> [u8]
 }
 
 spec fn lines(plan: Plan, readings: [Reading], verdicts: [Verdict], end: Int) -> [u8] {
-  listed(verdicts, end)
+  listed(plan, readings, verdicts, end)
     .flat_map(batch => line(batch, negatives_holding(plan, readings, batch, readings.size)))
 }
 
 // Those of the batches before `end` that get a line.
-spec fn listed(verdicts: [Verdict], end: Int) -> [Int] {
-  range_list(0, end).filter(batch => verdicts.get(batch) is some(:cleared))
+spec fn listed(plan: Plan, readings: [Reading], verdicts: [Verdict], end: Int) -> [Int] {
+  range_list(0, end).filter(batch => is_released(plan, readings, verdicts, batch))
+}
+
+spec fn is_released(plan: Plan, readings: [Reading], verdicts: [Verdict], batch: Int) -> Bool {
+  verdicts.get(batch) is some(:cleared)
+    and any pool in negatives_holding(plan, readings, batch, readings.size) {
+      not is_doubted_negative(plan, readings, pool)
+    }
 }
 
 spec fn line(batch: Int, pools: [Int]) -> [u8] {
@@ -66,10 +74,14 @@ fn add_line(edit text: Text, batch: Size, pools: [Size]) {
   text.push('\n')
 }
 
-pub proof fn each_cleared_batch_is_listed_once(verdicts: [Verdict]) {
-  spec batches = listed(verdicts, verdicts.size)
+pub proof fn each_released_batch_is_listed_once(
+  plan: Plan,
+  readings: [Reading],
+  verdicts: [Verdict],
+) {
+  spec batches = listed(plan, readings, verdicts, verdicts.size)
   claim every batch: Int {
-    batches.has(batch) == (verdicts.get(batch) is some(:cleared))
+    batches.has(batch) == is_released(plan, readings, verdicts, batch)
   }
 
   claim ascends(batches)
@@ -90,6 +102,6 @@ pub proof fn a_positive_pool_is_never_shipped_whole(plan: Plan, readings: [Readi
   require readings.size == plan.pool_count
   require reads(readings, pool, :positive), plan.pools[pool].size > 0
   claim any batch in plan.pools[pool] {
-    not listed(interpret(plan, readings).verdicts, plan.words.count()).has(batch)
+    not listed(plan, readings, interpret(plan, readings).verdicts, plan.words.count()).has(batch)
   }
 }

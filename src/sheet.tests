@@ -1,4 +1,5 @@
 import ./plain
+import ./report
 
 fn sheet_for(pools_of: [List<Size>], readings: [Reading]) -> Text {
   plan = Plan.new(plain.words_of(pools_of), readings.size, pools_of.size, 1)
@@ -22,10 +23,19 @@ test "a batch's number has no commas" {
   expect sheet_for(List.filled(1000, [0]), [:negative]).ends_with("\n999,1\n1000,1\n")
 }
 
+// Returns the numbers of the negative pools that decode's report says to doubt.
+fn doubted_in_report(plan: Plan, readings: [Reading]) -> List<Int> {
+  report.write(plan, readings, screening.interpret(plan, readings))
+    .lines()
+    .filter_map(text => text.strip_prefix("    doubt negative "))
+    .flat_map(list => plain.numbers_listed(list))
+}
+
 test "it agrees with the words of the ticket and the spec, on any results" (seed: u64) {
   (plan, readings) = plain.random_screening(seed)
   pools_of = plain.pools_by_batch(plan.words)
   negatives = pools_of.map(pools => pools.sorted().filter(pool => readings[pool] == :negative))
+  doubted = doubted_in_report(plan, readings)
 
   var expected = "batch,negative pools\n"
   for batch, pools in pools_of {
@@ -33,7 +43,7 @@ test "it agrees with the words of the ticket and the spec, on any results" (seed
       readings[pool] == :positive and plan.pools[pool].all(member => negatives[member].size > 0)
     })
 
-    if negatives[batch].is_empty() or is_withdrawn { continue }
+    if negatives[batch].all(pool => doubted.has(pool + 1)) or is_withdrawn { continue }
     expected.add("{batch + 1},{negatives[batch].map(pool => "{pool + 1}").join(" ")}\n")
   }
 
