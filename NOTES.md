@@ -24,7 +24,8 @@
 10. A round takes at most the tests that I have for it, puts every uncertain batch in exactly one new
     pool and no cleared batch in any, and keeps the dilution limit.
 11. No new pool of several batches holds every uncleared member of a positive pool that has any.
-12. The release sheet has just the cleared batches, in ascending order, and none of them twice.
+12. The release sheet has just the cleared batches that have a negative pool which `decode` doesn't
+    doubt, in ascending order, and none of them twice.
 13. Every pool on a batch's line of the sheet is negative and holds that batch, and none of its negative
     pools is left out.
 14. If at most one result is wrong, `decode` never says to doubt a positive pool that really holds a
@@ -44,8 +45,9 @@
   batch: those are retested only by `retest --confirm`.
 - A contradiction withdraws only its own pool's members, and not the others in the negative pools
   that cleared them.
-- The result that `decode` says to doubt counts like any other until it's marked `invalid`. So a
-  withdrawn batch gets a pool to itself in every round until then.
+- In the verdicts and the rounds, the result that `decode` says to doubt counts like any other until
+  it's marked `invalid`. So until then a withdrawn batch gets a pool to itself in every round, and a
+  cleared batch that's kept off the sheet gets no retest.
 - A batch is *alone* in a pool only if the pool holds no other, cleared or not. An *uncleared* batch
   is an implicated or an uncertain one.
 - A refused round names the least number of tests, above those given, for which its steps succeed.

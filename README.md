@@ -180,8 +180,9 @@ Any batch that only the invalid pool had cleared is no longer cleared, and may n
     poolscreen release PLAN RESULTS
 
 This prints a sheet for the warehouse, in comma-separated lines, from a plan of any round. Each cleared
-batch has a line, with its number and those of all its negative pools. The exit code is the one that
-`decode` gives, and the sheet is printed whether that's 0 or 1.
+batch has a line, unless `decode` doubts every one of its negative pools. The line has the batch's
+number and those of all its negative pools, doubted or not. The exit code is the one that `decode`
+gives, and the sheet is printed whether that's 0 or 1.
 
     $ printf 'positive 1 2\nnegative 3-4\n' | poolscreen release plan.txt -
     batch,negative pools
@@ -192,12 +193,20 @@ batch has a line, with its number and those of all its negative pools. The exit 
     6,4
 
 A batch whose clearance is withdrawn is left off, though it's in a negative pool, until its
-contradiction is settled. Here that's batches 1, 3 and 6. `decode` says why any batch is missing.
+contradiction is settled. Here that's batches 1, 3 and 6.
 
     $ printf 'positive 1\nnegative 2-4\n' | poolscreen release plan.txt -
     batch,negative pools
     2,2 4
     4,3 4
+    5,2 3
+
+Below, `decode` clears batch 2, but doubts its only negative pool, so that's left off too. Once pool 2
+is marked invalid, `retest` gives the batch another test.
+
+    $ printf 'positive 1 6\ninvalid 4\nnegative 2 3 5 7\n' | poolscreen release plan2.txt -
+    batch,negative pools
+    4,3
     5,2 3
 
 ## Exit codes
@@ -265,8 +274,9 @@ an answer's text is proved, it's only tested that the program prints nothing els
   batches that remain in a positive pool.
 
 **Proved about the release sheet:**
-- The sheet that `release` prints has the heading, and a line for each batch that your results clear
-  and no other. The batches are in ascending order, and none is there twice.
+- The sheet that `release` prints has the heading, and a line for just those batches that your results
+  clear and that have a negative pool which `decode` doesn't doubt. They're in ascending order, and
+  none is there twice.
 - A batch's line has just the negative pools that hold it, each written out once, in ascending order.
 - The sheet never has all the batches of a positive pool, so it never has a batch that's positive on
   its own. That holds even if a result is wrong, but then the batch that's left off may not be the

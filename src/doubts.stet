@@ -1,6 +1,8 @@
-// Works out which result to doubt in a contradiction. That's only advice, and changes no verdict.
+// Works out which result to doubt in a contradiction. That changes no verdict, but it can keep a
+// cleared batch off the release sheet.
 import bitset { BitSet }
 import ./plan { Plan }
+import ./ranges
 import ./screening {
   Reading, interpret, is_alone_in, negative_pools_by_batch, negatives_holding, reads, tested_alone,
 }
@@ -64,6 +66,27 @@ pub spec fn outweigh_a_positive(plan: Plan, readings: [Reading], members: [Int])
   }
 }
 
+pub fn doubted_negatives(plan: Plan, readings: [Reading]) -> BitSet {
+  require readings.size == plan.pool_count
+  claim every pool: Int {
+    result.has(pool) == is_doubted_negative(plan, readings, pool)
+  }
+
+  positive_alone = tested_alone(plan, readings, :positive)
+  var doubted = BitSet.new()
+  for pool, members in plan.pools {
+    invariant every p: Int {
+      doubted.has(p) == (p < pool and is_doubted_negative(plan, readings, p))
+    }
+
+    if readings[pool] == :negative and members.any(batch => positive_alone.has(batch)) {
+      doubted.add(pool)
+    }
+  }
+
+  doubted
+}
+
 // Says that the pool is negative, though it holds a batch that's positive on its own.
 pub spec fn is_doubted_negative(plan: Plan, readings: [Reading], pool: Int) -> Bool {
   reads(readings, pool, :negative) and any batch in 0..plan.words.count() {
@@ -78,6 +101,23 @@ pub proof fn the_advice_names_each_doubted_negative(plan: Plan, readings: [Readi
     interpret(plan, readings).contradictions.has(positive)
       and members.size == 1
       and negatives_holding(plan, readings, members[0], readings.size).has(pool)
+  }
+
+  prove every batch: Int {
+    negatives_holding(plan, readings, batch, readings.size).has(pool)
+      == (reads(readings, pool, :negative) and plan.words.has(batch, pool))
+  } by {
+    ranges.range_has(0, readings.size - 1, pool)
+  }
+
+  // A batch that's positive on its own, and in a negative pool too, makes a contradiction.
+  prove every positive, members in plan.pools {
+    if members.size == 1
+        and reads(readings, positive, :positive)
+        and reads(readings, pool, :negative)
+        and plan.words.has(members[0], pool) {
+      interpret(plan, readings).contradictions.has(positive)
+    }
   }
 }
 

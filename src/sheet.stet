@@ -49,13 +49,16 @@ pub fn write(plan: Plan, readings: [Reading], findings: Findings) -> Text {
   claim result.bytes == text_of(plan, readings, findings)
 
   negative_pools = screening.negative_pools_by_batch(plan, readings)
+  doubted = doubts.doubted_negatives(plan, readings)
   var text = "batch,negative pools\n"
   for batch, verdict in findings.verdicts {
     invariant text.bytes
       == "batch,negative pools\n".bytes + lines(plan, readings, findings.verdicts, batch)
 
-    // A negative pool isn't enough, since a contradiction may have withdrawn the clearance.
-    if verdict is :cleared { add_line(edit text, batch, negative_pools[batch]) }
+    pools = negative_pools[batch]
+    if verdict is :cleared and pools.any(pool => not doubted.has(pool)) {
+      add_line(edit text, batch, pools)
+    }
   }
 
   text
@@ -103,5 +106,9 @@ pub proof fn a_positive_pool_is_never_shipped_whole(plan: Plan, readings: [Readi
   require reads(readings, pool, :positive), plan.pools[pool].size > 0
   claim any batch in plan.pools[pool] {
     not listed(plan, readings, interpret(plan, readings).verdicts, plan.words.count()).has(batch)
+  }
+
+  prove any batch in plan.pools[pool] {
+    interpret(plan, readings).verdicts.get(batch) is not some(:cleared)
   }
 }

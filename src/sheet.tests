@@ -12,7 +12,11 @@ test "a batch's negative pools are in order, whatever the order of its word" {
 }
 
 test "a batch whose clearance is withdrawn is left off, but not the others in its negative pool" {
-  expect sheet_for([[0, 1], [0]], [:negative, :positive]) == "batch,negative pools\n2,1\n"
+  expect sheet_for([[0, 1], [0], [0, 1]], [:negative, :positive]) == "batch,negative pools\n2,1\n"
+}
+
+test "those others are left off too if that pool is doubted, and they have no other" {
+  expect sheet_for([[0, 1], [0]], [:negative, :positive]) == "batch,negative pools\n"
 }
 
 test "a positive pool with no batches keeps none off the sheet" {
