@@ -428,12 +428,16 @@ test "retest needs at least one test" with scenarios {
 }
 
 // Runs `release` on a file and on standard input, and checks that `decode` exits the same way.
-fn expect_sheet(results: Str, exit_code: u8, lines: Str) {
-  expected = CommandResult { exit_code, stdout: "batch,negative pools\n{lines}" }
+fn expect_sheet(results: Str, exit_code: u8, lines: Str, stderr: Str = "") {
+  expected = CommandResult { exit_code, stdout: "batch,negative pools\n{lines}", stderr }
   write_file("results", results)
   expect run_command("release plan results") == expected
   expect run_command("release plan -", input: results) == expected
   expect run_command("decode plan results").exit_code == exit_code
+}
+
+fn hold_back(batches: Str) -> Text {
+  "poolscreen: hold back {batches}, whatever an earlier sheet says\n"
 }
 
 test "release lists each cleared batch with its negative pools" with scenarios {
@@ -510,6 +514,14 @@ test "a batch that stays on the sheet shows its doubted pools too" with scenario
   with_tool(() => {
     write_plan(3, 2, 0, "3 5")
     expect_sheet("negative 1 3\npositive 2\n", 1, "2,1 3\n")
+  })
+}
+
+test "release says to hold back the batches that a later round takes off the sheet" with scenarios {
+  results = "positive 1 2\nnegative 3-4\nnegative 5\n"
+  with_tool(() => {
+    write_plan(5, 3, 1, "05 0a 13 0c 06 09")
+    expect_sheet(results, 1, "4,3 4\n", hold_back("batches 1-3 5-6"))
   })
 }
 
