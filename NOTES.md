@@ -30,6 +30,7 @@
     pools is left out.
 14. If at most one result is wrong, `decode` never says to doubt a positive pool that really holds a
     contaminated batch.
+15. Every batch in a negative pool is either on the sheet or named to be held back, and never both.
 
 ## Other rules
 - The same four numbers always give the same plan. Tests that it doesn't need are left unused.
@@ -54,6 +55,8 @@
   A smaller number than was given may succeed too, and a larger one than it names may fail.
 - A withdrawn batch is uncertain, and never implicated. No other batch is implicated by a pool that
   it shares with one.
+- `release` names the batches to hold back before it prints the sheet, so it does so even if the sheet
+  can't be written. If standard error can't be written, the sheet and the exit code are the same.
 - An invalid pool neither clears nor implicates a batch.
 - Results that leave a pool out, or list one twice, are refused, and no batch gets a verdict.
 - Lines end in LF or CR LF. A file is refused if a comment runs on past any other line break, such as

@@ -192,10 +192,12 @@ gives, and the sheet is printed whether that's 0 or 1.
     5,3
     6,4
 
-A batch whose clearance is withdrawn is left off, though it's in a negative pool, until its
-contradiction is settled. Here that's batches 1, 3 and 6.
+If any batches are in a negative pool but aren't on the sheet, one line on standard error names them.
+An earlier sheet may have had them, so tell the warehouse to stop them. That happens in two ways. A
+batch whose clearance is withdrawn is left off until its contradiction is settled.
 
     $ printf 'positive 1\nnegative 2-4\n' | poolscreen release plan.txt -
+    poolscreen: hold back batches 1 3 6, whatever an earlier sheet says
     batch,negative pools
     2,2 4
     4,3 4
@@ -205,6 +207,7 @@ Below, `decode` clears batch 2, but doubts its only negative pool, so that's lef
 is marked invalid, `retest` gives the batch another test.
 
     $ printf 'positive 1 6\ninvalid 4\nnegative 2 3 5 7\n' | poolscreen release plan2.txt -
+    poolscreen: hold back batches 1-3 6, whatever an earlier sheet says
     batch,negative pools
     4,3
     5,2 3
@@ -278,6 +281,8 @@ an answer's text is proved, it's only tested that the program prints nothing els
   clear and that have a negative pool which `decode` doesn't doubt. They're in ascending order, and
   none is there twice.
 - A batch's line has just the negative pools that hold it, each written out once, in ascending order.
+- `release` says to hold back just the batches that are in a negative pool and aren't on the sheet. With
+  no such batch, it doesn't give that line. That the line reaches standard error whole is only tested.
 - The sheet never has all the batches of a positive pool, so it never has a batch that's positive on
   its own. That holds even if a result is wrong, but then the batch that's left off may not be the
   contaminated one.

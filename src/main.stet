@@ -195,13 +195,22 @@ fn round_heading(first_pool: Size, pool_count: Size, tests: TestCount) -> Text {
 }
 
 fn run_release(plan: Plan, results: cli.FileOrDash) -> u8 {
-  // It prints the sheet for the results that it read, and exits with 0 just when all is clear.
+  // It prints the sheet and the warning for the results that it read, and exits with 0 just when
+  // all is clear.
   claim if succeeds {
     any read_text(path) returned text {
       any results_file.read(parsed, _) returned given {
         identical(path, results.path())
           and parsed == text
           and io.printed() == sheet.text_of(plan, given, screening.interpret(plan, given))
+          and has_warned_of(
+            sheet.left_off(
+              plan,
+              given,
+              screening.interpret(plan, given).verdicts,
+              plan.words.count(),
+            )
+          )
           and (result == 0) == screening.all_test_negative(plan, given)
       }
     }
@@ -210,8 +219,32 @@ fn run_release(plan: Plan, results: cli.FileOrDash) -> u8 {
   readings = read_results(results, plan)
   findings = screening.interpret(plan, readings)
   proof screening.all_clear_means_no_positive(plan, readings)
-  print(sheet.write(plan, readings, findings))
+  release = sheet.write(plan, readings, findings)
+
+  // The warning comes first, since it's needed even if the sheet can't be written.
+  warn_of(release.held_back)
+  print(release.sheet)
   if findings.is_all_clear() { 0 } else { answer_is_no }
+}
+
+fn warn_of(held_back: [Size]) {
+  claim has_warned_of(held_back)
+
+  if held_back.is_empty() { return }
+
+  // `io.report` would cut a long list short.
+  batches = report.list_of(:batch, held_back)
+  io.print_error("poolscreen: hold back {batches}, whatever an earlier sheet says")
+}
+
+spec fn has_warned_of(held_back: [Int]) -> Bool {
+  io.print_error.calls.size == Int(held_back.size > 0)
+    and every io.print_error(warning) returned _ {
+      warning.bytes
+        == "poolscreen: hold back ".bytes
+          + report.listing(:batch, held_back)
+          + ", whatever an earlier sheet says"
+    }
 }
 
 fn no_hiding(positives: Positives) -> Text {

@@ -487,14 +487,14 @@ test "release writes every pool's number out, with no ranges or commas" with sce
 
 test "release leaves the withdrawn batches off until their contradiction is settled"
     with scenarios {
-  others = "2,2 4\n4,3 4\n5,2 3\n"
+  (others, warning) = ("2,2 4\n4,3 4\n5,2 3\n", hold_back("batches 1 3 6"))
   with_tool(() => {
-    expect_sheet("positive 1\nnegative 2-4", 1, others)
+    expect_sheet("positive 1\nnegative 2-4", 1, others, warning)
     write_file("plan", six_retested)
 
     // Batch 3 is positive on its own, though pool 2 holds it and is negative.
-    expect_sheet("positive 1 6\nnegative 2-5 7", 1, others)
-    expect_sheet("positive 1\nnegative 2-7", 1, others)
+    expect_sheet("positive 1 6\nnegative 2-5 7", 1, others, warning)
+    expect_sheet("positive 1\nnegative 2-7", 1, others, warning)
     expect_sheet("invalid 1\nnegative 2-7", 0, "1,3 5\n2,2 4\n3,2 6\n4,3 4\n5,2 3\n6,4 7\n")
   })
 }
@@ -504,18 +504,18 @@ test "release leaves a cleared batch off if decode doubts all its negative pools
   with_tool(() => {
     write_file("plan", six_retested)
     expect_report(results, 1, pool_2_doubted)
-    expect_sheet(results, 1, "4,3\n5,2 3\n")
+    expect_sheet(results, 1, "4,3\n5,2 3\n", hold_back("batches 1-3 6"))
 
     // Batch 2's two pools are doubted under different contradictions.
     write_plan(5, 2, 0, "05 03 0a 10")
-    expect_sheet("negative 1 2 5\npositive 3 4\n", 1, "4,5\n")
+    expect_sheet("negative 1 2 5\npositive 3 4\n", 1, "4,5\n", hold_back("batches 1-3"))
   })
 }
 
 test "a batch that stays on the sheet shows its doubted pools too" with scenarios {
   with_tool(() => {
     write_plan(3, 2, 0, "3 5")
-    expect_sheet("negative 1 3\npositive 2\n", 1, "2,1 3\n")
+    expect_sheet("negative 1 3\npositive 2\n", 1, "2,1 3\n", hold_back("batch 1"))
   })
 }
 

@@ -1,7 +1,10 @@
-// Writes the release sheet, which the warehouse ships from.
+// Writes the release sheet, which the warehouse ships from, and says which batches to hold back.
 import ./doubts { is_doubted_negative }
 import ./plan { Plan }
 import ./screening { Findings, Reading, Verdict, interpret, negatives_holding, reads }
+
+// An earlier sheet may have had the batches that are held back.
+pub data Release { sheet: Text, held_back: List<Size> }
 
 pub spec fn text_of(plan: Plan, readings: [Reading], findings: Findings) -> [u8] {
   opaque
@@ -18,7 +21,16 @@ spec fn listed(plan: Plan, readings: [Reading], verdicts: [Verdict], end: Int) -
   range_list(0, end).filter(batch => is_released(plan, readings, verdicts, batch))
 }
 
+// Those that are in a negative pool, but get no line.
+pub spec fn left_off(plan: Plan, readings: [Reading], verdicts: [Verdict], end: Int) -> [Int] {
+  range_list(0, end).filter(batch => {
+    negatives_holding(plan, readings, batch, readings.size).size > 0
+      and not is_released(plan, readings, verdicts, batch)
+  })
+}
+
 spec fn is_released(plan: Plan, readings: [Reading], verdicts: [Verdict], batch: Int) -> Bool {
+  opaque
   verdicts.get(batch) is some(:cleared)
     and any pool in negatives_holding(plan, readings, batch, readings.size) {
       not is_doubted_negative(plan, readings, pool)
@@ -44,24 +56,30 @@ spec fn ascends(items: [Int]) -> Bool {
   }
 }
 
-pub fn write(plan: Plan, readings: [Reading], findings: Findings) -> Text {
+pub fn write(plan: Plan, readings: [Reading], findings: Findings) -> Release {
   require readings.size == plan.pool_count, findings.verdicts.size == plan.words.count()
-  claim result.bytes == text_of(plan, readings, findings)
+  claim result.sheet.bytes == text_of(plan, readings, findings)
+  claim left_off(plan, readings, findings.verdicts, plan.words.count()) == result.held_back
 
   negative_pools = screening.negative_pools_by_batch(plan, readings)
   doubted = doubts.doubted_negatives(plan, readings)
-  var text = "batch,negative pools\n"
+  var text = "batch,negative pools\n", held_back = List<Size>()
   for batch, verdict in findings.verdicts {
     invariant text.bytes
       == "batch,negative pools\n".bytes + lines(plan, readings, findings.verdicts, batch)
+    invariant left_off(plan, readings, findings.verdicts, batch) == held_back
 
     pools = negative_pools[batch]
-    if verdict is :cleared and pools.any(pool => not doubted.has(pool)) {
+    may_ship = verdict is :cleared and pools.any(pool => not doubted.has(pool))
+    prove may_ship == is_released(plan, readings, findings.verdicts, batch)
+    if may_ship {
       add_line(edit text, batch, pools)
+    } else if not pools.is_empty() {
+      held_back.push(batch)
     }
   }
 
-  text
+  Release { sheet: text, held_back }
 }
 
 // It has no ranges, since a spreadsheet takes "3-4" for a date.
@@ -88,6 +106,23 @@ pub proof fn each_released_batch_is_listed_once(
   }
 
   claim ascends(batches)
+}
+
+// A batch that's in a negative pool is on the sheet or held back, and not both. No other is either.
+pub proof fn no_batch_is_dropped_in_silence(
+  plan: Plan,
+  readings: [Reading],
+  verdicts: [Verdict],
+  batch: Int,
+) {
+  spec is_listed = listed(plan, readings, verdicts, plan.words.count()).has(batch)
+  spec is_held_back = left_off(plan, readings, verdicts, plan.words.count()).has(batch)
+  claim not (is_listed and is_held_back)
+  claim (is_listed or is_held_back) == any pool: Int {
+    reads(readings, pool, :negative) and plan.words.has(batch, pool)
+  }
+
+  a_line_has_just_the_negative_pools(plan, readings, batch)
 }
 
 pub proof fn a_line_has_just_the_negative_pools(plan: Plan, readings: [Reading], batch: Int) {

@@ -3,7 +3,7 @@ import ./report
 
 fn sheet_for(pools_of: [List<Size>], readings: [Reading]) -> Text {
   plan = Plan.new(plain.words_of(pools_of), readings.size, pools_of.size, 1)
-  write(plan, readings, screening.interpret(plan, readings))
+  write(plan, readings, screening.interpret(plan, readings)).sheet
 }
 
 test "a batch's negative pools are in order, whatever the order of its word" {
@@ -51,5 +51,5 @@ test "it agrees with the words of the ticket and the spec, on any results" (seed
     expected.add("{batch + 1},{negatives[batch].map(pool => "{pool + 1}").join(" ")}\n")
   }
 
-  expect write(plan, readings, screening.interpret(plan, readings)) == expected
+  expect write(plan, readings, screening.interpret(plan, readings)).sheet == expected
 }

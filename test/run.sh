@@ -42,3 +42,16 @@ expect_exit 2 "$PROGRAM" decode plan missing
 } | expect_exit 2 "$PROGRAM" check /dev/stdin
 
 expect_exit 3 sh -c '"$PROGRAM" --help >&-'
+
+# Every other batch of a year's stock is withdrawn. The one line names them all, however long it is,
+# and even if the sheet is lost.
+awk 'BEGIN {
+  print "batches 30000\npools 2\ndilution 30000\npositives 0"
+  for (batch = 1; batch <= 30000; batch++) print "batch " batch ": " (batch % 2 ? 3 : 1)
+}' > plan
+printf 'negative 1\npositive 2\n' > results
+echo "poolscreen: hold back batches $(seq -s ' ' 1 2 30000), whatever an earlier sheet says" > warning
+expect_exit 1 "$PROGRAM" release plan results
+cmp warning err
+expect_exit 3 sh -c '"$PROGRAM" release plan results >&-'
+head -1 err | cmp warning -
