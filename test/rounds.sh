@@ -14,14 +14,14 @@ add_results() {
   ' plan >> results
 }
 
-# screen BATCHES DILUTION POSITIVES SPACING TESTS_PER_ROUND
-screen() {
+# run_rounds BATCHES DILUTION POSITIVES SPACING TESTS_PER_ROUND TRIES [--confirm]
+run_rounds() {
   batches=$1 spacing=$4 tests=$5
   "$PROGRAM" plan --batches "$batches" --tests "$batches" --dilution "$2" --positives "$3" > plan
   : > results
-  for _ in $(seq 60); do
+  for _ in $(seq "$6"); do
     add_results
-    if timeout 20 "$PROGRAM" retest plan results --tests "$tests" --confirm > next 2> refusal; then
+    if timeout 20 "$PROGRAM" retest plan results --tests "$tests" ${7-} > next 2> refusal; then
       grep '^pool ' plan > old_pools
       grep -m "$(wc -l < old_pools)" '^pool ' next | cmp - old_pools
       test "$(grep -c '^pool ' next)" -le $(($(wc -l < old_pools) + tests))
@@ -29,10 +29,14 @@ screen() {
       tests=$5
     else
       tests=$(sed -n 's/^poolscreen: this round needs \([0-9]*\) tests$/\1/p' refusal)
-      test -n "$tests" || break
+      test -n "$tests" || { grep -q 'nothing to retest' refusal; break; }
     fi
   done
+}
 
+# screen BATCHES DILUTION POSITIVES SPACING TESTS_PER_ROUND
+screen() {
+  run_rounds "$@" 60 --confirm
   echo 'poolscreen: nothing to retest' | diff - refusal
   timeout 20 "$PROGRAM" check plan > /dev/null
   {
@@ -50,6 +54,15 @@ screen 500 10 0 37 20
 screen 500 250 1 71 8
 screen 999 32 3 9 50
 screen 30000 300 2 97 1000
+
+# In the middle of a screening, few batches have a pool to themselves. `check` may still take only
+# seconds.
+check_after() {
+  run_rounds "$@"
+  timeout 10 "$PROGRAM" check plan > /dev/null || { echo "$*: exit code $?"; exit 1; }
+}
+
+check_after 999 32 25 7 32 8
 
 # The last batch shares a positive pool with each of the others, so every deal fails at its very end
 # until there's a test for each batch.
