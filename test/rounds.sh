@@ -64,6 +64,12 @@ check_after() {
 
 check_after 999 32 25 7 32 8
 
+# Each of the designs, after rounds of large pools and of small ones. The most rounds put some
+# batches in over 64 pools.
+for request in '999 999 1' '721 21 7' '999 200 6' '302 27 15' '999 999 30'; do
+  for rounds in '5 8 30' '2 64 12' '2 2 70'; do check_after $request $rounds; done
+done
+
 # The last batch shares a positive pool with each of the others, so every deal fails at its very end
 # until there's a test for each batch.
 awk 'BEGIN {
