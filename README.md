@@ -239,6 +239,9 @@ batches take 0.3 s and 18 MB for 40. At worst, the time to check a plan of your 
 exponentially with the positives, and it's slowest when each batch is in over 64 pools. With 500
 batches in 384 pools, 4 positives take 0.2 s if each batch is in 96 of them, and 14 s if it's in 128.
 
+A plan that `plan` made and `retest` extended is always quick to check. With 999 batches and 25
+positives, it takes 6 ms after eight rounds, and about 0.1 s after sixty.
+
 A round of retests takes a few milliseconds for hundreds of batches, and 50 ms for 30,000. A refusal
 tries each number of tests in turn, so a plan can be written to slow it. With a positive pool for every
 pair of batches, it takes 0.2 s for 500 of them, and 3 s for 999, whose plan is 135 MB.
@@ -324,6 +327,7 @@ an answer's text is proved, it's only tested that the program prints nothing els
 - The wording of `check`'s answer when a plan passes and of the error messages, and which of the exit
   codes above 0 is given.
 - Which group `check` names when there are several, and which pool implicates a batch.
+- That `check` needs to try no groups on a plan that `plan` made and `retest` extended.
 - That the tuned search makes just the trades that its plain version does.
 
 ## The code
@@ -332,9 +336,9 @@ src/doubts.stet says which result to doubt. src/rounds.stet adds a round of rete
 pools src/dealing.stet fills. src/sheet.stet writes the release sheet.
 
 src/groups.stet defines hiding, and src/hiding.stet runs the enumeration. src/overlaps.stet first rules
-out the batches that no other overlaps enough, and src/covers.stet tries the groups for the rest. Both
-count with the bit masks of src/tally.stet. src/first_cover.stet names the group, and takes the batches
-that are in over 64 pools.
+out the batches that no other overlaps enough, and src/covers.stet tries the groups for the rest, unless
+src/hiding.stet sees that a batch's first pools protect it. The first two count with the bit masks of
+src/tally.stet. src/first_cover.stet names the group, and takes the batches that are in over 64 pools.
 
 src/plan_file.stet, src/results_file.stet and src/report.stet read and write the text. For the proofs,
 src/plan_lines.stet says what a plan's lines mean, and src/ranges.stet what a range does. Most lemmas

@@ -39,6 +39,34 @@ pub proof fn more_pools_hide_no_more(earlier: Plan, later: Plan, batch: Int) {
   }
 }
 
+// How many of these pools the batch is in.
+pub spec fn times_in(plan: Plan, pools: [u32], batch: Int) -> Int {
+  pools.count(pool => plan.words.has(batch, pool))
+}
+
+// A batch is safe if no other is in an equal part of some of its pools.
+pub proof fn small_overlaps_hide_nothing(plan: Plan, batch: Int, pools: [u32], most: Int) {
+  require every pool in pools { plan.words.has(batch, pool) }
+  require every other: Int { other == batch or times_in(plan, pools, other) <= most }
+  require most >= 0, plan.positives * most < pools.size
+  claim not can_be_hidden(plan, batch)
+
+  prove every group: List<Size> {
+    if hides(plan.words, group, batch) { group.size > plan.positives }
+  } by {
+    prove every member in group { pools.count(pool => plan.words.has(member, pool)) <= most } by {
+      unfold times_in(plan, pools, member)
+    }
+
+    some_member_has_an_equal_part(
+      pools,
+      group,
+      (member, pool) => plan.words.has(member, pool),
+      most,
+    )
+  }
+}
+
 // If a group's members have all the items between them, one of them has at least an equal part.
 pub proof fn some_member_has_an_equal_part<T: Exact>(
   items: [T],

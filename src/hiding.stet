@@ -7,7 +7,7 @@ part proofs/hiding
 
 import ./covers { Covers }
 import ./first_cover { holds }
-import ./groups { can_be_hidden, hides }
+import ./groups { can_be_hidden, hides, times_in }
 import ./overlaps
 import ./plan { Plan }
 import ./wide { Wide }
@@ -77,6 +77,7 @@ fn group_that_hides(
 
   own_pools = smallest_first(plan, plan.words.at(batch))
   rivals.renumber(plan.pools, batch, own_pools)
+  if first_pools_protect(plan, batch, rivals) { return none }
   if own_pools.size <= 64 {
     add_shares(plan.pools, batch, own_pools, rivals, edit narrow)
     proof hiding_is_a_narrow_cover(plan, batch, own_pools, rivals, narrow)
@@ -91,6 +92,48 @@ fn group_that_hides(
   group = cover.map(rival => Size(rivals.batches[rival]))
   proof a_cover_hides(plan, batch, own_pools, rivals, shares, cover, group)
   group
+}
+
+// Returns true if each rival is in so few of the batch's first pools, up to some point, that no
+// group could cover those. That's how every design protects a batch, and a round only adds pools
+// after the design's. So however much the retests overlap, no groups need be tried.
+fn first_pools_protect(plan: Plan, batch: Size, rivals: Rivals) -> Bool {
+  require batch < plan.words.count(), plan.positives >= 1
+  claim if result { not can_be_hidden(plan, batch) }
+
+  own_pools = plan.words.at(batch).sorted()
+  equal_part = own_pools.size.ceil_div(plan.positives)
+  var times_met = List.filled(rivals.count, 0), most = 0
+  for at, pool in own_pools {
+    invariant most >= 0 and every times in times_met { times <= most }
+    invariant every other: Int {
+      other == batch
+        or times_in(plan, own_pools[..at], other) <= (times_met.get(rivals.share_of(other)) else 0)
+    }
+
+    members = plan.pools[pool]
+    for done, rival in members {
+      invariant most >= 0 and every times in times_met { times <= most }
+      invariant every other: Int {
+        other == batch
+          or times_in(plan, own_pools[..at], other) + Int(any i in 0..done { members[i] == other })
+            <= (times_met.get(rivals.share_of(other)) else 0)
+      }
+
+      if rival == batch { continue }
+      edit times = times_met[rivals.numbers[rival] - 1]
+      times += 1
+      most = max(most, times)
+    }
+
+    if most >= equal_part { return false }
+    if most * plan.positives <= at {
+      proof groups.small_overlaps_hide_nothing(plan, batch, own_pools[..at + 1], most)
+      return true
+    }
+  }
+
+  false
 }
 
 // The smallest pools come first, since they leave the fewest members to choose from.

@@ -12,22 +12,11 @@ proof fn hidden_batch_has_a_rival(plan: Plan, batch: Int, overlap: Int) {
 
   words = plan.words
   if not has_rival(words, batch, overlap) {
-    prove every group: List<Size> {
-      if hides(words, group, batch) { group.size > plan.positives }
-    } by {
-      prove every member in group {
-        words.at(batch).count(pool => words.has(member, pool)) < overlap
-      } by {
-        unfold shared_count(words, batch, member)
-      }
-
-      groups.some_member_has_an_equal_part(
-        words.at(batch),
-        group,
-        (member, pool) => words.has(member, pool),
-        overlap - 1,
-      )
+    prove every other: Int {
+      groups.times_in(plan, words.at(batch), other) == shared_count(words, batch, other)
     }
+
+    groups.small_overlaps_hide_nothing(plan, batch, words.at(batch), overlap - 1)
   }
 }
 
