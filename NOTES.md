@@ -1,11 +1,7 @@
 # Notes
 
 ## Open questions about the spec
-- **Should a withdrawn batch be on the release sheet?** The ticket asks for a line for each batch that
-  has tested negative in a pool, and a withdrawn batch has. But the warehouse ships from the sheet, and
-  SPEC.md withdraws that batch's clearance (rule 5), so `release` leaves it off. With the README's six
-  batches and `positive 1`, `negative 2-4`, the sheet has batches 2, 4 and 5, and not 1, 3 or 6. If the
-  records need those batches' negative pools too, where should they go?
+None.
 
 ## Rules that must always hold
 1. No pool holds more batches than the dilution limit.

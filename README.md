@@ -79,6 +79,7 @@ and `#` comments are allowed. Name a file, or `-` for standard input.
 
 A wrong result doesn't always show as a contradiction. A false negative can clear a contaminated batch
 unnoticed if that batch is in only one pool, or if there are more positives than you expected.
+A failed test can have the same effect, as "Limits" says.
 
 ## Retesting
     poolscreen retest PLAN RESULTS --tests N [--confirm]
@@ -211,6 +212,14 @@ is marked invalid, `retest` gives the batch another test.
     batch,negative pools
     4,3
     5,2 3
+
+## Limits
+- A failed test can leave a batch with just one negative pool. That still clears it, so a false negative
+  there goes unnoticed.
+- Nothing ties results to their plan, beyond the number of pools.
+- `retest` doesn't carry a plan's comments over.
+- `release` never sees earlier sheets, so it doesn't name a batch whose negative pools have all since
+  been marked invalid.
 
 ## Exit codes
 | Exit code | Meaning |

@@ -1,4 +1,6 @@
 # Reviews
+The owner has decided all nine points below. Points 1, 5, 6 and 7 are fixed. The others stay as they
+are, and README.md says so.
 
 ## 2027-01-07, at 9bc24ee
 **No bug found.**
