@@ -105,7 +105,7 @@ fn first_pools_protect(plan: Plan, batch: Size, rivals: Rivals) -> Bool {
   equal_part = own_pools.size.ceil_div(plan.positives)
   var times_met = List.filled(rivals.count, 0), most = 0
   for at, pool in own_pools {
-    invariant most >= 0 and every times in times_met { times <= most }
+    // No other batch is in more of the pools so far than has been counted.
     invariant every other: Int {
       other == batch
         or times_in(plan, own_pools[..at], other) <= (times_met.get(rivals.share_of(other)) else 0)

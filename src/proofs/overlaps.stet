@@ -12,10 +12,6 @@ proof fn hidden_batch_has_a_rival(plan: Plan, batch: Int, overlap: Int) {
 
   words = plan.words
   if not has_rival(words, batch, overlap) {
-    prove every other: Int {
-      groups.times_in(plan, words.at(batch), other) == shared_count(words, batch, other)
-    }
-
     groups.small_overlaps_hide_nothing(plan, batch, words.at(batch), overlap - 1)
   }
 }
