@@ -342,12 +342,12 @@ an answer's text is proved, it's only tested that the program prints nothing els
 ## The code
 src/words.stet and src/plan.stet have the words, and src/screening.stet the verdicts.
 src/doubts.stet says which result to doubt. src/rounds.stet adds a round of retests, whose further
-pools src/dealing.stet fills. src/sheet.stet writes the release sheet.
+pools src/dealing.stet fills. src/sheet.stet writes the release sheet, and lists the batches to hold back.
 
 src/groups.stet defines hiding, and src/hiding.stet runs the enumeration. src/overlaps.stet first rules
 out the batches that no other overlaps enough, and src/covers.stet tries the groups for the rest, unless
-src/hiding.stet sees that a batch's first pools protect it. The first two count with the bit masks of
-src/tally.stet. src/first_cover.stet names the group, and takes the batches that are in over 64 pools.
+their first pools are enough to protect them. Both count with the bit masks of src/tally.stet.
+src/first_cover.stet names the group, and takes the batches that are in over 64 pools.
 
 src/plan_file.stet, src/results_file.stet and src/report.stet read and write the text. For the proofs,
 src/plan_lines.stet says what a plan's lines mean, and src/ranges.stet what a range does. Most lemmas
