@@ -194,8 +194,8 @@ gives, and the sheet is printed whether that's 0 or 1.
     6,4
 
 If any batches are in a negative pool but aren't on the sheet, one line on standard error names them.
-An earlier sheet may have had them, so tell the warehouse to stop them. That happens in two ways. A
-batch whose clearance is withdrawn is left off until its contradiction is settled.
+An earlier sheet may have had them, so tell the warehouse to stop them. For one, a batch whose
+clearance is withdrawn is left off until its contradiction is settled.
 
     $ printf 'positive 1\nnegative 2-4\n' | poolscreen release plan.txt -
     poolscreen: hold back batches 1 3 6, whatever an earlier sheet says
@@ -248,8 +248,8 @@ batches take 0.3 s and 18 MB for 40. At worst, the time to check a plan of your 
 exponentially with the positives, and it's slowest when each batch is in over 64 pools. With 500
 batches in 384 pools, 4 positives take 0.2 s if each batch is in 96 of them, and 14 s if it's in 128.
 
-A plan that `plan` made and `retest` extended is always quick to check. With 999 batches and 25
-positives, it takes 6 ms after eight rounds, and about 0.1 s after sixty.
+A plan that `plan` made and `retest` extended has no such worst case. With 999 batches and 25
+positives, `check` takes 6 ms after eight rounds, and about 0.1 s after sixty.
 
 A round of retests takes a few milliseconds for hundreds of batches, and 50 ms for 30,000. A refusal
 tries each number of tests in turn, so a plan can be written to slow it. With a positive pool for every
