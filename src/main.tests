@@ -43,6 +43,34 @@ test "plan prints the pools and the words" with scenarios {
   })
 }
 
+test "plan puts each batch in one pool if no positives are expected" with scenarios {
+  plan = """
+    # This plan takes 3 of 9 available tests.
+    # No positives are expected, so any that turns up may need retests.
+    batches 5
+    pools 3
+    dilution 2
+    positives 0
+
+    # The batches that go into each pool.
+    pool 1: 1 2
+    pool 2: 3 4
+    pool 3: 5
+
+    # Each batch's word, in hexadecimal. The lowest bit is pool 1.
+    batch 1: 1
+    batch 2: 1
+    batch 3: 2
+    batch 4: 2
+    batch 5: 4
+
+    """
+  with_tool(() => {
+    expect run_command("plan --batches 5 --tests 9 --dilution 2 --positives 0")
+      == CommandResult { stdout: plan }
+  })
+}
+
 test "the numbers in a plan's heading have no commas" with scenarios {
   with_tool(() => {
     expect run_command("plan --batches 1250 --tests 5000 --dilution 1 --positives 0").stdout
@@ -105,6 +133,25 @@ test "check passes a sound plan, and names a group that hides a batch" with scen
     write_file("plan", six_batches.replace("positives 1", "positives 2"))
     expect run_command("check plan")
       == CommandResult { exit_code: 1, stdout: "Batch 1 can be hidden by batches 3-4.\n" }
+  })
+}
+
+test "check tries groups of up to as many batches as the plan expects" with scenarios {
+  with_tool(() => {
+    write_plan(7, 4, 2, "0f 13 25 49")
+    expect run_command("check plan")
+      == CommandResult { stdout: "No group of up to 2 batches can hide another batch.\n" }
+    write_plan(7, 4, 3, "0f 13 25 49")
+    expect run_command("check plan")
+      == CommandResult { exit_code: 1, stdout: "Batch 1 can be hidden by batches 2-4.\n" }
+  })
+}
+
+test "check finds the group that hides a batch in over 64 pools" with scenarios {
+  with_tool(() => {
+    write_plan(68, 2, 2, "400000001ffffffff 3ffffffffffffffff bfffffffe00000000")
+    expect run_command("check plan")
+      == CommandResult { exit_code: 1, stdout: "Batch 2 can be hidden by batches 1 3.\n" }
   })
 }
 
@@ -241,6 +288,47 @@ test "decode doubts the negative pool that holds a batch that's positive alone" 
     expect_report("positive 1 6\nnegative 2-5 7", 1, pool_2_doubted)
     expect run_command("decode plan -", input: "positive 1 6\ninvalid 2\nnegative 3-5 7").stdout
       .starts_with("Cleared: 5\n  batches 1-2 4-6\nImplicated: 1\n  batch 3:")
+  })
+}
+
+test "decode doubts every negative pool of a batch that's positive alone" with scenarios {
+  report = """
+    Contradictions: 1
+      pool 3 is positive, but negative pools cleared all that it holds: batch 1
+        doubt negative pools 1-2 4
+    Cleared: 1
+      batch 2
+    Implicated: 0
+    Uncertain: 1
+      batch 1: its clearance is withdrawn
+    Retests: 1
+      test each alone: batch 1
+
+    """
+  with_tool(() => {
+    write_plan(5, 2, 0, "0f 11")
+    write_file("results", "negative 1-2 4\npositive 3\ninvalid 5\n")
+    expect run_command("decode plan results") == CommandResult { exit_code: 1, stdout: report }
+  })
+}
+
+test "decode fills every section, from results with a capital, a comment and CR LF" with scenarios {
+  report = """
+    Contradictions: 1
+      pool 4 is positive, but it holds no batches
+    Cleared: 2
+      batches 1-2
+    Implicated: 1
+      batch 3: nothing else explains positive pool 2
+    Uncertain: 2
+      batch 4: no pool clears it or singles it out
+      batch 5: no pool clears it or singles it out
+    Retests: 2
+      test each alone: batches 4-5
+    """
+  with_tool(() => {
+    write_plan(4, 2, 0, "3 1 2 4 4")
+    expect_report("Positive 4 2  # faint\r\n\r\nnegative 1\r\ninvalid 3\r\n", 1, report)
   })
 }
 
@@ -463,6 +551,15 @@ test "release prints not even its heading if a result is missing" with scenarios
     write_file("results", "negative 1-3\n")
     expect run_command("release plan results")
       == stopped(2, "results: pool 4 has no result. If its test failed, list it as invalid.")
+  })
+}
+
+test "release refuses a plan that breaks the dilution limit" with scenarios {
+  with_tool(() => {
+    write_plan(1, 2, 0, "1 1 1")
+    write_file("results", "negative 1\n")
+    expect run_command("release plan results")
+      == stopped(2, "plan: pool 1 holds 3 batches, but the dilution limit is 2")
   })
 }
 
