@@ -2,8 +2,8 @@
 import cli
 import io
 import system
-import ./groups { can_be_hidden }
-import ./hiding
+import ./hiding/groups { can_be_hidden }
+import ./hiding/hiding
 import ./lines { Mistake }
 import ./plan { Dilution, Plan, Positives }
 import ./plan_file

@@ -3,8 +3,8 @@ import ./designs/packing { Attempts }
 import ./designs/polynomials
 import ./designs/runs
 import ./designs/subsets
-import ./groups { can_be_hidden }
-import ./hiding
+import ./hiding/groups { can_be_hidden }
+import ./hiding/hiding
 import ./plan { Dilution, Plan, Positives }
 import ./words { Words }
 

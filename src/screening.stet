@@ -1,7 +1,7 @@
 // Works out what the pools' results say about each batch. Nothing here relies on the number of
 // positives that was expected, so the verdicts are still sound when there are more.
 import bitset { BitSet }
-import ./groups { can_be_hidden }
+import ./hiding/groups { can_be_hidden }
 import ./plan { Plan }
 import ./words { Word, Words, has_bit }
 

@@ -1,5 +1,5 @@
 import random
-import ./plain
+import ../plain
 
 test "both ways find just the batches that overlap another" (seed: u64) {
   var rng = random.new(seed)

@@ -6,7 +6,7 @@ proof fn hiding_is_a_narrow_cover(
   batch: Size,
   own_pools: [u32],
   rivals: Rivals,
-  narrow: Covers,
+  narrow: NarrowSearch,
 ) {
   require batch < plan.words.count(), every pool in own_pools { plan.words.at(batch).has(pool) }
   require 1 <= own_pools.size <= 64,
@@ -19,7 +19,7 @@ proof fn hiding_is_a_narrow_cover(
     }
   } by {
     cover = group.map(member => rivals.share_of(member))
-    covers.a_cover_is_enough(narrow, cover, own_pools.size, plan.positives)
+    narrow_search.a_cover_is_enough(narrow, cover, own_pools.size, plan.positives)
   }
 }
 
@@ -37,12 +37,12 @@ proof fn hiding_is_a_wide_cover(
   require every bit: Int { wide.has(everything, bit) == (0 <= bit < own_pools.size) }
   require everyone.size == shares.size, every i in 0..everyone.size { everyone[i] == i }
   claim if can_be_hidden(plan, batch) {
-    first_cover.has_cover(everything, plan.positives, everyone, shares)
+    wide_search.has_cover(everything, plan.positives, everyone, shares)
   }
 
   prove every group: List<Size> {
     if group.size <= plan.positives and hides(plan.words, group, batch) {
-      first_cover.has_cover(everything, plan.positives, everyone, shares)
+      wide_search.has_cover(everything, plan.positives, everyone, shares)
     }
   } by {
     cover = group.map(member => rivals.share_of(member))
@@ -54,7 +54,7 @@ proof fn hiding_is_a_wide_cover(
       }
     }
 
-    prove first_cover.is_cover(cover, everything, everyone, shares)
+    prove wide_search.is_cover(cover, everything, everyone, shares)
   }
 }
 

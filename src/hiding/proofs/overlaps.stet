@@ -1,3 +1,4 @@
+// Why the overlaps rule out no batch that can be hidden.
 part of overlaps
 
 proof fn lone_batch_is_safe(plan: Plan, pool: Int) {

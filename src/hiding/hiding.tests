@@ -1,7 +1,7 @@
 import random
-import ./plain
+import ../plain
 import ./plain_hiding
-import ./planner { Request }
+import ../planner { Request }
 
 fn plan_of(pools_of: [List<Size>], pool_count: Size, positives: Size) -> Plan {
   Plan.new(plain.words_of(pools_of), pool_count, 1000, positives)

@@ -11,7 +11,7 @@ fn fewest_that_cover(shares: [u64], everything: u64) -> Int? {
 }
 
 test "it agrees with trying every subset" (seed: u64) {
-  var rng = random.new(seed), covers = Covers.new()
+  var rng = random.new(seed), search = NarrowSearch.new()
   width = if rng.below(4) == 0 { 64 } else { rng.between(1, 24) }
   everything = u64.max_value() >> (64 - width)
   shares = List.filled_by(rng.between(0, 11), _ => {
@@ -22,13 +22,13 @@ test "it agrees with trying every subset" (seed: u64) {
   spacing = rng.between(1, 150)
   fewest = fewest_that_cover(shares, everything)
   for seats in 1..=8 {
-    covers.reset(shares.size * spacing)
+    search.reset(shares.size * spacing)
     for at, share in shares {
       for bit in 0..width {
-        if (share >> bit) & 1 == 1 { covers.add(at * spacing, bit) }
+        if (share >> bit) & 1 == 1 { search.add(at * spacing, bit) }
       }
     }
 
-    expect covers.exists(width, seats) == (fewest is some(size) and size <= seats)
+    expect search.finds_a_cover(width, seats) == (fewest is some(size) and size <= seats)
   }
 }

@@ -1,6 +1,6 @@
 // The enumeration as it was before it was tuned. The fast one has to name the same batch and group.
 import bitset { BitSet }
-import ./plan { Plan }
+import ../plan { Plan }
 
 // Returns the first batch that a group of at most `plan.positives` others hides, and such a group.
 pub fn find(plan: Plan) -> (Size, List<Size>)? {

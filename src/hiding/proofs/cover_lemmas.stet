@@ -1,5 +1,5 @@
-// The facts about covering bits with shares that the shortcuts in covers.stet rest on. A share that
-// has been set aside is written as 0.
+// What it means for shares to cover some bits, and the facts about that which narrow_search's
+// shortcuts rest on. They hold of any search. A share that has been set aside is written as 0.
 
 // Says that at most `seats` of the shares have all the uncovered bits between them.
 pub spec fn can_cover(shares: [u64], uncovered: u64, seats: Int) -> Bool {

@@ -1,4 +1,5 @@
-part of first_cover
+// Why the wide search misses no group.
+part of wide_search
 
 proof fn dropped_rivals_are_needless(
   uncovered: [u64],
@@ -72,7 +73,7 @@ proof fn small_shares_fall_short(
       }
     }
 
-    groups.some_member_has_an_equal_part(
+    counting.some_member_has_an_equal_part(
       bits,
       group,
       (member, bit) => is_among(rivals, member) and holds(shares, member, bit),
@@ -82,7 +83,7 @@ proof fn small_shares_fall_short(
 }
 
 proof fn packing_keeps_a_cover(
-  narrow: Covers,
+  narrow: NarrowSearch,
   bits: [Size],
   seats: Int,
   rivals: [Size],
@@ -99,6 +100,6 @@ proof fn packing_keeps_a_cover(
     }
   } by {
     numbers = group.map(member => rivals.find_where(rival => rival == member) else -1)
-    covers.a_cover_is_enough(narrow, numbers, bits.size, seats)
+    narrow_search.a_cover_is_enough(narrow, numbers, bits.size, seats)
   }
 }

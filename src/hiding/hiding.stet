@@ -5,11 +5,11 @@
 // only passes over the groups that can be seen not to work.
 part proofs/hiding
 
-import ./covers { Covers }
-import ./first_cover { holds }
+import ./narrow_search { NarrowSearch }
+import ./wide_search { holds }
 import ./groups { can_be_hidden, hides, times_in }
 import ./overlaps
-import ./plan { Plan }
+import ../plan { Plan }
 import ./wide { Wide }
 
 pub data Hiding { batch: Size, group: List<Size> }
@@ -27,7 +27,7 @@ pub fn find(plan: Plan) -> Hiding? {
   }
 
   if plan.positives == 0 { return none }
-  var rivals = Rivals.new(plan.words.count()), narrow = Covers.new()
+  var rivals = Rivals.new(plan.words.count()), narrow = NarrowSearch.new()
   doubtful = overlaps.doubtful_batches(plan)
   for batch in 0..plan.words.count() {
     if not doubtful.has(batch) { continue }
@@ -67,7 +67,7 @@ fn group_that_hides(
   plan: Plan,
   batch: Size,
   edit rivals: Rivals,
-  edit narrow: Covers,
+  edit narrow: NarrowSearch,
 ) -> List<Size>? {
   require batch < plan.words.count()
   claim if can_be_hidden(plan, batch) { result is not none }
@@ -81,14 +81,14 @@ fn group_that_hides(
   if own_pools.size <= 64 {
     add_shares(plan.pools, batch, own_pools, rivals, edit narrow)
     proof hiding_is_a_narrow_cover(plan, batch, own_pools, rivals, narrow)
-    if not narrow.exists(own_pools.size, plan.positives) { return none }
+    if not narrow.finds_a_cover(own_pools.size, plan.positives) { return none }
   }
 
   shares = wide_shares(plan.pools, batch, own_pools, rivals)
   everything = wide.full(own_pools.size)
   everyone: List<Size> = List.filled_by(shares.size, rival => rival)
   proof hiding_is_a_wide_cover(plan, batch, own_pools, rivals, everything, everyone, shares)
-  cover = try first_cover.find(everything, plan.positives, everyone, shares, edit narrow)
+  cover = try wide_search.find(everything, plan.positives, everyone, shares, edit narrow)
   group = cover.map(rival => Size(rivals.batches[rival]))
   proof a_cover_hides(plan, batch, own_pools, rivals, shares, cover, group)
   group
@@ -169,7 +169,7 @@ fn Rivals.renumber(edit self, pools: [List<u32>], batch: Size, own_pools: [u32])
 
 // Says that the shares have the bits of the first `end` pools.
 spec fn are_added(
-  narrow: Covers,
+  narrow: NarrowSearch,
   pools: [List<u32>],
   batch: Size,
   own_pools: [u32],
@@ -188,7 +188,7 @@ inline fn add_shares(
   batch: Size,
   own_pools: [u32],
   rivals: Rivals,
-  edit narrow: Covers,
+  edit narrow: NarrowSearch,
 ) {
   require own_pools.size <= 64
   claim narrow.is_fresh() and are_added(narrow, pools, batch, own_pools, rivals, own_pools.size)

@@ -1,12 +1,13 @@
-// Decides whether a few masks of up to 64 bits, the shares, have some bits between them.
+// Decides whether a few masks of up to 64 bits, the shares, have some bits between them. It only
+// answers yes or no, which leaves it free to try the groups in the quickest order.
 //
 // It enumerates the groups with their largest share first. That one has to cover an equal part of
 // what's left, which few shares do, and a tally of the uncovered bits finds those 512 at a time.
-part proofs/covers
+part proofs/narrow_search
 
 import masks
 import cpu/simd512
-import ./covering {
+import ./proofs/cover_lemmas {
   can_cover, every_bit_needs_a_holder, gain_of, group_can_cover, small_shares_cover_little,
 }
 import ./tally { Mask, mask_bits }
@@ -18,7 +19,7 @@ type Stripe { holders: [Mask; 64] = [tally.empty; 64], untried: Mask = tally.ful
 data Choice { share: u32, gain: u8 }
 
 // Its lists are kept from one question to the next.
-pub type Covers {
+pub type NarrowSearch {
   shares: List<u64> = [],
   stripes: List<Stripe> = [],
   choices: List<Choice> = [],  // A stack, with a run for each member of the group so far.
@@ -34,35 +35,35 @@ spec fn holders_match(shares: [u64], stripes: [Stripe]) -> Bool {
   }
 }
 
-pub spec fn Covers.has(self, share: Int, bit: Int) -> Bool {
+pub spec fn NarrowSearch.has(self, share: Int, bit: Int) -> Bool {
   0 <= share < @shares.size and has_bit(@shares[share], bit)
 }
 
 // Says that the group's shares have the lowest `width` bits between them.
-pub spec fn Covers.is_cover(self, group: [Int], width: Int) -> Bool {
+pub spec fn NarrowSearch.is_cover(self, group: [Int], width: Int) -> Bool {
   every bit in 0..width {
     any share in group { @has(share, bit) }
   }
 }
 
 // Says that at most `seats` of the shares do. `a_cover_is_enough` ties it to `is_cover`.
-pub spec fn Covers.has_cover(self, width: Int, seats: Int) -> Bool {
+pub spec fn NarrowSearch.has_cover(self, width: Int, seats: Int) -> Bool {
   opaque
   1 <= width <= 64 and can_cover(@shares, u64.max_value() >> (64 - width), seats)
 }
 
-pub proof fn a_cover_is_enough(covers: Covers, group: [Int], width: Int, seats: Int) {
-  require 1 <= width <= 64, group.size <= seats, covers.is_cover(group, width)
-  claim covers.has_cover(width, seats)
+pub proof fn a_cover_is_enough(search: NarrowSearch, group: [Int], width: Int, seats: Int) {
+  require 1 <= width <= 64, group.size <= seats, search.is_cover(group, width)
+  claim search.has_cover(width, seats)
 
   everything = u64.max_value() >> (64 - width)
-  group_can_cover(covers.shares, group, everything, seats)
+  group_can_cover(search.shares, group, everything, seats)
 }
 
-pub fn Covers.new() -> Covers { Covers {} }
+pub fn NarrowSearch.new() -> NarrowSearch { NarrowSearch {} }
 
 // Begins a new question, with this many empty shares.
-pub fn Covers.reset(edit self, count: Size) {
+pub fn NarrowSearch.reset(edit self, count: Size) {
   claim @is_fresh()
 
   @shares.clear()
@@ -73,11 +74,11 @@ pub fn Covers.reset(edit self, count: Size) {
 }
 
 // Says that no share has been tried.
-pub spec fn Covers.is_fresh(self) -> Bool {
+pub spec fn NarrowSearch.is_fresh(self) -> Bool {
   every share in 0..@shares.size { is_untried(@stripes, share) }
 }
 
-pub inline fn Covers.add(edit self, share: Size, bit: Size) {
+pub inline fn NarrowSearch.add(edit self, share: Size, bit: Size) {
   require bit < 64
   claim @has(share, bit)
   claim every s: Int {
@@ -94,7 +95,7 @@ pub inline fn Covers.add(edit self, share: Size, bit: Size) {
 
 // Returns true if at most `seats` of the shares have the lowest `width` bits. It can be asked once
 // after each reset.
-pub simd fn Covers.exists(edit self, width: Size, seats: Int) -> Bool {
+pub simd fn NarrowSearch.finds_a_cover(edit self, width: Size, seats: Int) -> Bool {
   require 1 <= width <= 64, seats >= 1
   proved require @is_fresh()
   claim if (old self).has_cover(width, seats) { result }
@@ -115,7 +116,7 @@ pub simd fn Covers.exists(edit self, width: Size, seats: Int) -> Bool {
   @can_finish(everything, seats)
 }
 
-simd fn Covers.can_finish(edit self, uncovered: u64, seats: Int) -> Bool {
+simd fn NarrowSearch.can_finish(edit self, uncovered: u64, seats: Int) -> Bool {
   proved require seats >= 0
   claim result or not can_cover(old untried_shares(@shares, @stripes), uncovered, seats)
   claim result or @is_back_to(old self)
@@ -155,7 +156,7 @@ simd fn Covers.can_finish(edit self, uncovered: u64, seats: Int) -> Bool {
 }
 
 // Pushes the untried shares that have at least `least_gain` of the uncovered bits.
-inline fn Covers.push_large_shares(edit self, uncovered: u64, least_gain: Int) {
+inline fn NarrowSearch.push_large_shares(edit self, uncovered: u64, least_gain: Int) {
   require least_gain >= 1
   spec live = old untried_shares(@shares, @stripes)
   claim (old @choices).is_prefix_of(@choices)
@@ -179,7 +180,7 @@ inline fn Covers.push_large_shares(edit self, uncovered: u64, least_gain: Int) {
 }
 
 // Pushes the untried shares that have one of the uncovered bits.
-inline fn Covers.push_holders(edit self, uncovered: u64, bit: Int) {
+inline fn NarrowSearch.push_holders(edit self, uncovered: u64, bit: Int) {
   proved require has_bit(uncovered, bit)
   spec live = old untried_shares(@shares, @stripes)
   claim (old @choices).is_prefix_of(@choices)
@@ -205,7 +206,7 @@ inline fn Covers.push_holders(edit self, uncovered: u64, bit: Int) {
 }
 
 // Returns a stripe's untried shares that have `least_gain` of the uncovered bits, or 16.
-inline fn Covers.large_shares(self, stripe: Size, uncovered: u64, least_gain: Int) -> Mask {
+inline fn NarrowSearch.large_shares(self, stripe: Size, uncovered: u64, least_gain: Int) -> Mask {
   require stripe < @stripes.size, least_gain >= 1
   claim every share in 0..@shares.size {
     if share / mask_bits == stripe {
@@ -252,7 +253,7 @@ inline fn sort_by_gain(edit choices: [Choice], start: Size) {
 }
 
 // Tries the choices from `start` on, largest first. No other share gains over `others_gain`.
-inline fn Covers.try_choices(
+inline fn NarrowSearch.try_choices(
   edit self,
   uncovered: u64,
   seats: Int,
@@ -317,7 +318,7 @@ inline fn most_covered(choices: [Choice], at: Size, seats: Int, others_gain: Int
   most
 }
 
-inline fn Covers.push_choices(
+inline fn NarrowSearch.push_choices(
   edit self,
   found: Mask,
   stripe: Size,
@@ -380,7 +381,7 @@ inline fn Covers.push_choices(
   }
 }
 
-inline fn Covers.count_holders(self, bit: Int) -> Int {
+inline fn NarrowSearch.count_holders(self, bit: Int) -> Int {
   var count = 0
   for stripe in @stripes {
     for k in 0..8 {
@@ -391,7 +392,7 @@ inline fn Covers.count_holders(self, bit: Int) -> Int {
   count
 }
 
-inline fn Covers.set_aside(edit self, share: u32) {
+inline fn NarrowSearch.set_aside(edit self, share: u32) {
   proved require share < @shares.size
   claim untried_shares(@shares, @stripes)
     == (old untried_shares(@shares, @stripes)).with_item_at(share, 0)
@@ -400,7 +401,7 @@ inline fn Covers.set_aside(edit self, share: u32) {
 }
 
 // Makes the choices from `start` to `end` untried again.
-inline fn Covers.put_back(edit self, start: Size, end: Size) {
+inline fn NarrowSearch.put_back(edit self, start: Size, end: Size) {
   require start <= end <= @choices.size
   claim every s in 0..@shares.size {
     is_untried(@stripes, s)

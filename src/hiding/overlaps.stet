@@ -7,9 +7,9 @@ import bitset { BitSet }
 import parallel
 import cpu/simd512
 import ./groups { can_be_hidden, hides }
-import ./plan { Plan }
+import ../plan { Plan }
 import ./tally { Mask, mask_bits }
-import ./words { Word, Words, has_bit, has_no_repeats }
+import ../words { Word, Words, has_bit, has_no_repeats }
 
 const steps_worth_a_thread = 500_000
 

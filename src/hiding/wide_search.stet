@@ -1,8 +1,9 @@
-// Finds a group of shares that has some bits between them, however many bits there are.
-part proofs/first_cover
+// Finds a group of shares that has some bits between them, however many bits there are. It's slower
+// than the narrow search, but it says which group, and that's the one that `check` names.
+part proofs/wide_search
 
-import ./covers { Covers }
-import ./groups
+import ./narrow_search { NarrowSearch }
+import ./proofs/counting
 import ./wide { Wide }
 
 pub spec fn holds(shares: [Wide], rival: Int, bit: Int) -> Bool {
@@ -36,7 +37,7 @@ pub fn find(
   seats: Int,
   rivals: [Size],
   shares: [Wide],
-  edit narrow: Covers,
+  edit narrow: NarrowSearch,
 ) -> List<Size>? {
   require seats >= 0
   claim if has_cover(uncovered, seats, rivals, shares) { result is not none }
@@ -117,13 +118,13 @@ spec fn can_cover_all(bits: [Size], seats: Int, rivals: [Size], shares: [Wide]) 
   }
 }
 
-// Packs up to 64 bits into one machine word, to ask the faster enumeration about them.
+// Packs up to 64 bits into one machine word, to ask the narrow search about them.
 fn covers_all(
   bits: [Size],
   seats: Int,
   rivals: [Size],
   shares: [Wide],
-  edit narrow: Covers,
+  edit narrow: NarrowSearch,
 ) -> Bool {
   require 1 <= bits.size <= 64
   claim if can_cover_all(bits, seats, rivals, shares) { result }
@@ -141,10 +142,16 @@ fn covers_all(
   }
 
   proof packing_keeps_a_cover(narrow, bits, seats, rivals, shares)
-  narrow.exists(bits.size, seats)
+  narrow.finds_a_cover(bits.size, seats)
 }
 
-spec fn is_packed(narrow: Covers, bits: [Size], rivals: [Size], shares: [Wide], end: Int) -> Bool {
+spec fn is_packed(
+  narrow: NarrowSearch,
+  bits: [Size],
+  rivals: [Size],
+  shares: [Wide],
+  end: Int,
+) -> Bool {
   end <= rivals.size and every number in 0..end {
     every place in 0..bits.size {
       if holds(shares, rivals[number], bits[place]) { narrow.has(number, place) }

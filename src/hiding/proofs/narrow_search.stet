@@ -1,6 +1,6 @@
-// Why the enumeration misses no group. Throughout, `live` has the shares that were untried when the
-// choices from `start` on were pushed.
-part of covers
+// Why the narrow search misses no group. Throughout, `live` has the shares that were untried when
+// the choices from `start` on were pushed.
+part of narrow_search
 
 spec fn is_untried(stripes: [Stripe], share: Int) -> Bool {
   0 <= share < stripes.size * mask_bits
@@ -20,7 +20,7 @@ spec fn untried_shares(shares: [u64], stripes: [Stripe]) -> [u64] {
     .map(i => if is_untried(stripes, i) { shares.get(i) else 0 } else { u64(0) })
 }
 
-spec fn Covers.is_back_to(self, before: Covers) -> Bool {
+spec fn NarrowSearch.is_back_to(self, before: NarrowSearch) -> Bool {
   @shares == before.shares
     and @choices == before.choices
     and untried_shares(@shares, @stripes) == untried_shares(before.shares, before.stripes)
@@ -225,7 +225,7 @@ proof fn with_or_without_choice(
   }
 
   (before, member) = (without(live, choices, start, at), choices[at].share)
-  covering.with_or_without(before, member, wanted, seats)
+  cover_lemmas.with_or_without(before, member, wanted, seats)
 }
 
 proof fn a_lesser_share_fails_too(
@@ -254,7 +254,7 @@ proof fn a_lesser_share_fails_too(
       not can_cover(others, uncovered & ~share, seats - 1)
     }
   } by {
-    covering.easier_to_cover(
+    cover_lemmas.easier_to_cover(
       others,
       uncovered & ~share,
       seats - 1,
@@ -352,7 +352,7 @@ proof fn later_choices_cover_little(
   surplus_shrinks(choices, start, at, seats, others_gain)
   if seats > 0 {
     share = live[choices[at].share]
-    covering.a_share_covers_its_gain(share, uncovered, wanted)
+    cover_lemmas.a_share_covers_its_gain(share, uncovered, wanted)
     later_choices_cover_little(
       live,
       choices,
@@ -385,7 +385,7 @@ proof fn the_rest_fall_short(
   share = live[choices[at].share]
   a_choice_is_needed(live, choices, start, uncovered, seats, others_gain)
   with_or_without_choice(live, choices, start, at, uncovered, seats)
-  covering.a_share_covers_its_gain(share, uncovered, uncovered)
+  cover_lemmas.a_share_covers_its_gain(share, uncovered, uncovered)
   later_choices_cover_little(
     live,
     choices,
