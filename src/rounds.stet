@@ -3,7 +3,7 @@ part proofs/rounds
 
 import ./dealing { Dealer, all_go_into, is_set_of }
 import ./hiding/groups { can_be_hidden }
-import ./plan { Plan, goes_into, is_ascending }
+import ./plan { Plan, goes_into }
 import ./planner { TestCount }
 import ./screening { Reading, Verdict, is_alone_in, reads }
 

@@ -40,15 +40,15 @@ pub proof fn more_pools_hide_no_more(earlier: Plan, later: Plan, batch: Int) {
   }
 }
 
-// How many of these pools the batch is in.
-pub spec fn times_in(plan: Plan, pools: [u32], batch: Int) -> Int {
-  pools.count(pool => plan.words.has(batch, pool))
+// How many of these pools the batch is in. If they're another batch's word, that's their overlap.
+pub spec fn times_in(words: Words, pools: [u32], batch: Int) -> Int {
+  pools.count(pool => words.has(batch, pool))
 }
 
 // A batch is safe if no other is in an equal part of some of its pools.
 pub proof fn small_overlaps_hide_nothing(plan: Plan, batch: Int, pools: [u32], most: Int) {
   require every pool in pools { plan.words.has(batch, pool) }
-  require every other: Int { other == batch or times_in(plan, pools, other) <= most }
+  require every other: Int { other == batch or times_in(plan.words, pools, other) <= most }
   require most >= 0, plan.positives * most < pools.size
   claim not can_be_hidden(plan, batch)
 
@@ -56,7 +56,7 @@ pub proof fn small_overlaps_hide_nothing(plan: Plan, batch: Int, pools: [u32], m
     if hides(plan.words, group, batch) { group.size > plan.positives }
   } by {
     prove every member in group { pools.count(pool => plan.words.has(member, pool)) <= most } by {
-      unfold times_in(plan, pools, member)
+      unfold times_in(plan.words, pools, member)
     }
 
     counting.some_member_has_an_equal_part(

@@ -108,7 +108,8 @@ fn first_pools_protect(plan: Plan, batch: Size, rivals: Rivals) -> Bool {
     // No other batch is in more of the pools so far than has been counted.
     invariant every other: Int {
       other == batch
-        or times_in(plan, own_pools[..at], other) <= (times_met.get(rivals.share_of(other)) else 0)
+        or times_in(plan.words, own_pools[..at], other)
+          <= (times_met.get(rivals.share_of(other)) else 0)
     }
 
     members = plan.pools[pool]
@@ -116,7 +117,8 @@ fn first_pools_protect(plan: Plan, batch: Size, rivals: Rivals) -> Bool {
       invariant most >= 0 and every times in times_met { times <= most }
       invariant every other: Int {
         other == batch
-          or times_in(plan, own_pools[..at], other) + Int(any i in 0..done { members[i] == other })
+          or times_in(plan.words, own_pools[..at], other)
+              + Int(any i in 0..done { members[i] == other })
             <= (times_met.get(rivals.share_of(other)) else 0)
       }
 

@@ -6,7 +6,7 @@ part proofs/overlaps
 import bitset { BitSet }
 import parallel
 import cpu/simd512
-import ./groups { can_be_hidden, hides }
+import ./groups { can_be_hidden, times_in }
 import ../plan { Plan }
 import ./tally { Mask, mask_bits }
 import ../words { Word, Words, has_bit, has_no_repeats }
@@ -50,15 +50,11 @@ pub fn doubtful_batches(plan: Plan) -> BitSet {
   exposed
 }
 
-// How many pools two batches share.
-spec fn shared_count(words: Words, batch: Int, other: Int) -> Int {
-  opaque
-  if 0 <= batch < words.count() { words.at(batch).count(pool => words.has(other, pool)) } else { 0 }
-}
-
 spec fn has_rival(words: Words, batch: Int, overlap: Int) -> Bool {
+  require 0 <= batch < words.count()
+
   any other in 0..words.count() {
-    other != batch and shared_count(words, batch, other) >= overlap
+    other != batch and times_in(words, words.at(batch), other) >= overlap
   }
 }
 
@@ -254,7 +250,7 @@ fn tally_part(plan: Plan, overlap: Int, stripes: Int, parts: Int, part: Int) -> 
 spec fn is_tallied(words: Words, stripe: Int, overlap: Int, found: BitSet) -> Bool {
   every later in 0..words.count() {
     every earlier in 0..later {
-      if later / mask_bits == stripe and shared_count(words, earlier, later) >= overlap {
+      if later / mask_bits == stripe and times_in(words, words.at(earlier), later) >= overlap {
         found.has(earlier) and found.has(later)
       }
     }
@@ -279,7 +275,7 @@ simd fn tally_stripe(plan: Plan, stripe: Size, overlap: Int, edit found: BitSet)
 
     invariant every later in first..end {
       every earlier in batch..later {
-        if shared_count(plan.words, earlier, later) >= overlap {
+        if times_in(plan.words, plan.words.at(earlier), later) >= overlap {
           found.has(earlier) and tally.has(overlapped, later - first)
         }
       }
@@ -288,7 +284,9 @@ simd fn tally_stripe(plan: Plan, stripe: Size, overlap: Int, edit found: BitSet)
     word = plan.words.at(batch)
     rivals = overlapping(word, members, overlap)
     prove every later in max(first, batch + 1)..end {
-      if shared_count(plan.words, batch, later) >= overlap { tally.has(rivals, later - first) }
+      if times_in(plan.words, plan.words.at(batch), later) >= overlap {
+        tally.has(rivals, later - first)
+      }
     } by {
       masks_count_shared_pools(members, plan.words, first, batch, later)
     }

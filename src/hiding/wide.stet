@@ -13,7 +13,7 @@ pub spec fn has(mask: [u64], bit: Int) -> Bool {
 }
 
 // How many of the mask's bits the share has too.
-pub spec fn shared_count(share: [u64], mask: [u64]) -> Int {
+pub spec fn common_bits(share: [u64], mask: [u64]) -> Int {
   opaque
   range_list(0, 64 * mask.size).count(bit => has(share, bit) and has(mask, bit))
 }
@@ -87,8 +87,8 @@ pub inline fn overlaps(share: [u64], mask: [u64]) -> Bool {
   false
 }
 
-pub inline fn count_shared(share: [u64], mask: [u64]) -> Int {
-  claim result == shared_count(share, mask)
+pub inline fn count_common_bits(share: [u64], mask: [u64]) -> Int {
+  claim result == common_bits(share, mask)
 
   var count = 0
   for at, limb in mask {
@@ -121,6 +121,6 @@ test "it agrees with lists of bits" (mine: List<u8>, yours: List<u8>) {
   bits = list(full(256)).filter(bit => mine.has(u8(bit)))
   expect list(one) == bits and bits.is_sorted() and bits.size == Set.of(mine).size
   expect list(without(one, other)) == bits.filter(bit => not yours.has(u8(bit)))
-  expect count_shared(one, other) == bits.count(bit => yours.has(u8(bit)))
+  expect count_common_bits(one, other) == bits.count(bit => yours.has(u8(bit)))
   expect overlaps(one, other) == bits.any(bit => is_set(other, bit))
 }

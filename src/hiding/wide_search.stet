@@ -99,10 +99,10 @@ fn has_large_share(uncovered: [u64], seats: Int, rivals: [Size], shares: [Wide])
   proved require any bit in 0..64 * uncovered.size { wide.has(uncovered, bit) }
   claim if has_cover(uncovered, seats, rivals, shares) { result }
 
-  width = wide.count_shared(uncovered, uncovered)
+  width = wide.count_common_bits(uncovered, uncovered)
   equal_part = width.ceil_div(seats)
   for rival in rivals {
-    if wide.count_shared(shares[rival], uncovered) >= equal_part { return true }
+    if wide.count_common_bits(shares[rival], uncovered) >= equal_part { return true }
   }
 
   proof small_shares_fall_short(uncovered, seats, rivals, shares, equal_part - 1)

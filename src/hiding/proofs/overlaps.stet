@@ -23,7 +23,7 @@ proof fn rivals_meet_again(plan: Plan, batch: Int) {
 
   words = plan.words
   prove every other in 0..words.count() {
-    if other != batch and shared_count(words, batch, other) >= 2 {
+    if other != batch and times_in(words, words.at(batch), other) >= 2 {
       any pool in 0..plan.pool_count { meets_again(words, batch, pool) }
     }
   } by {
@@ -46,10 +46,10 @@ proof fn stripes_have_every_pair(
 
   words = plan.words
   prove every other in 0..words.count() {
-    if other != batch and shared_count(words, batch, other) >= overlap { found.has(batch) }
+    if other != batch and times_in(words, words.at(batch), other) >= overlap { found.has(batch) }
   } by {
     sharing_is_mutual(words.at(batch), words.at(other))
-    prove shared_count(words, other, batch)
+    prove times_in(words, words.at(other), batch)
       == words.at(other).count(pool => has_bit(words.at(batch), pool))
     prove is_tallied(words, max(batch, other) / mask_bits, overlap, found)
   }
@@ -76,5 +76,6 @@ proof fn masks_count_shared_pools(
   require 0 <= batch < later < words.count(), first <= later < first + mask_bits
   require has_joined(members, words, first, batch + 1),
     every pool in words.at(batch) { pool < members.size }
-  claim times_marked(words.at(batch), members, later - first) == shared_count(words, batch, later)
+  claim times_marked(words.at(batch), members, later - first)
+    == times_in(words, words.at(batch), later)
 }

@@ -53,9 +53,9 @@ proof fn small_shares_fall_short(
 ) {
   require uncovered.size <= Size.max_items(),
     most >= 0,
-    seats * most < wide.shared_count(uncovered, uncovered)
+    seats * most < wide.common_bits(uncovered, uncovered)
   require every rival in rivals {
-    rival < shares.size and wide.shared_count(shares[rival], uncovered) <= most
+    rival < shares.size and wide.common_bits(shares[rival], uncovered) <= most
   }
 
   claim not has_cover(uncovered, seats, rivals, shares)
@@ -69,7 +69,7 @@ proof fn small_shares_fall_short(
     } by {
       if is_among(rivals, member) {
         prove bits.count(bit => is_among(rivals, member) and holds(shares, member, bit))
-          == wide.shared_count(shares[member], uncovered)
+          == wide.common_bits(shares[member], uncovered)
       }
     }
 
