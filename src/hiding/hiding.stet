@@ -1,16 +1,26 @@
 // A group hides a batch if the OR of the group's words has every bit of that batch's word. If the
 // group were contaminated, all of the batch's pools would be positive, whether it's clean or not.
 //
-// The check enumerates subsets for each batch in turn. It grows a group one member at a time, and
-// only passes over the groups that can be seen not to work.
+// The check enumerates subsets for each batch in turn, and only passes over the groups that can be
+// seen not to work. It has four steps, and each takes the batches that the ones before it left:
+//
+// 1. overlaps takes the whole plan at once. It passes each batch that has a pool to itself, or that
+//    no other overlaps much. That's usually all of a plan with no retests.
+// 2. first_pools passes a batch that no other overlaps much in its lowest-numbered pools. That's
+//    the rest of any plan that `plan` made and `retest` extended.
+// 3. narrow_search tries the groups for a batch that's in at most 64 pools, and passes it if none
+//    of them hides it.
+// 4. wide_search takes a batch that step 3 couldn't pass, to name its group, and any batch that's
+//    in over 64 pools. It has the last word.
 part proofs/hiding
 
-import ./narrow_search { NarrowSearch }
-import ./wide_search { holds }
-import ./groups { can_be_hidden, hides, times_in }
-import ./overlaps
 import ../plan { Plan }
+import ./first_pools
+import ./groups { can_be_hidden, hides }
+import ./narrow_search { NarrowSearch }
+import ./overlaps
 import ./wide { Wide }
+import ./wide_search { holds }
 
 pub data Hiding { batch: Size, group: List<Size> }
 
@@ -28,15 +38,58 @@ pub fn find(plan: Plan) -> Hiding? {
 
   if plan.positives == 0 { return none }
   var rivals = Rivals.new(plan.words.count()), narrow = NarrowSearch.new()
+  var counters = List.filled(plan.words.count(), first_pools.Counter {})
   doubtful = overlaps.doubtful_batches(plan)
   for batch in 0..plan.words.count() {
-    if not doubtful.has(batch) { continue }
+    if not doubtful.has(batch) or first_pools.protect(plan, batch, edit counters) { continue }
     if group_that_hides(plan, batch, edit rivals, edit narrow) is some(group) {
       return Hiding { batch, group: group.sorted() }
     }
   }
 
   none
+}
+
+// Takes steps 3 and 4. `rivals` and `narrow` are only space that's reused from one batch to the
+// next.
+fn group_that_hides(
+  plan: Plan,
+  batch: Size,
+  edit rivals: Rivals,
+  edit narrow: NarrowSearch,
+) -> List<Size>? {
+  require batch < plan.words.count()
+  claim if can_be_hidden(plan, batch) { result is not none }
+  claim if result is some(group) {
+    group.size <= plan.positives and hides(plan.words, group, batch)
+  }
+
+  own_pools = smallest_first(plan, plan.words.at(batch))
+  rivals.renumber(plan.pools, batch, own_pools)
+  if own_pools.size <= 64 {
+    add_shares(plan.pools, batch, own_pools, rivals, edit narrow)
+    proof hiding_is_a_narrow_cover(plan, batch, own_pools, rivals, narrow)
+    if not narrow.finds_a_cover(own_pools.size, plan.positives) { return none }
+  }
+
+  shares = wide_shares(plan.pools, batch, own_pools, rivals)
+  everything = wide.full(own_pools.size)
+  everyone: List<Size> = List.filled_by(shares.size, rival => rival)
+  proof hiding_is_a_wide_cover(plan, batch, own_pools, rivals, everything, everyone, shares)
+  cover = try wide_search.find(everything, plan.positives, everyone, shares, edit narrow)
+  group = cover.map(rival => Size(rivals.batches[rival]))
+  proof a_cover_hides(plan, batch, own_pools, rivals, shares, cover, group)
+  group
+}
+
+// The smallest pools come first, since they leave the fewest members to choose from.
+fn smallest_first(plan: Plan, pools: [u32]) -> List<u32> {
+  claim every pool in result { pools.has(pool) }
+  claim every pool in pools { result.has(pool) }
+
+  var keys = pools.map(pool => (u64(plan.pools[pool].size) << 32) | pool)
+  keys.sort()
+  keys.map(key => u32.wrap(key))
 }
 
 // A batch's rivals are the others in its pools. Bit k of a rival's share is set if it's in the k-th
@@ -60,92 +113,6 @@ spec fn Rivals.share_of(self, batch: Int) -> Int { Int(@numbers.get(batch) else 
 fn Rivals.new(batch_count: Size) -> Rivals {
   zeros = List.filled(batch_count, u32(0))
   Rivals { batches: zeros, numbers: zeros }
-}
-
-// `rivals` and `narrow` are only space that's reused from one batch to the next.
-fn group_that_hides(
-  plan: Plan,
-  batch: Size,
-  edit rivals: Rivals,
-  edit narrow: NarrowSearch,
-) -> List<Size>? {
-  require batch < plan.words.count()
-  claim if can_be_hidden(plan, batch) { result is not none }
-  claim if result is some(group) {
-    group.size <= plan.positives and hides(plan.words, group, batch)
-  }
-
-  own_pools = smallest_first(plan, plan.words.at(batch))
-  rivals.renumber(plan.pools, batch, own_pools)
-  if first_pools_protect(plan, batch, rivals) { return none }
-  if own_pools.size <= 64 {
-    add_shares(plan.pools, batch, own_pools, rivals, edit narrow)
-    proof hiding_is_a_narrow_cover(plan, batch, own_pools, rivals, narrow)
-    if not narrow.finds_a_cover(own_pools.size, plan.positives) { return none }
-  }
-
-  shares = wide_shares(plan.pools, batch, own_pools, rivals)
-  everything = wide.full(own_pools.size)
-  everyone: List<Size> = List.filled_by(shares.size, rival => rival)
-  proof hiding_is_a_wide_cover(plan, batch, own_pools, rivals, everything, everyone, shares)
-  cover = try wide_search.find(everything, plan.positives, everyone, shares, edit narrow)
-  group = cover.map(rival => Size(rivals.batches[rival]))
-  proof a_cover_hides(plan, batch, own_pools, rivals, shares, cover, group)
-  group
-}
-
-// Returns true if each rival is in so few of the batch's first pools, up to some point, that no
-// group could cover those. That's how every design protects a batch, and a round only adds pools
-// after the design's. So however much the retests overlap, no groups need be tried.
-fn first_pools_protect(plan: Plan, batch: Size, rivals: Rivals) -> Bool {
-  require batch < plan.words.count(), plan.positives >= 1
-  claim if result { not can_be_hidden(plan, batch) }
-
-  own_pools = plan.words.at(batch).sorted()
-  equal_part = own_pools.size.ceil_div(plan.positives)
-  var times_met = List.filled(rivals.count, 0), most = 0
-  for at, pool in own_pools {
-    // No other batch is in more of the pools so far than has been counted.
-    invariant every other: Int {
-      other == batch
-        or times_in(plan.words, own_pools[..at], other)
-          <= (times_met.get(rivals.share_of(other)) else 0)
-    }
-
-    members = plan.pools[pool]
-    for done, rival in members {
-      invariant most >= 0 and every times in times_met { times <= most }
-      invariant every other: Int {
-        other == batch
-          or times_in(plan.words, own_pools[..at], other)
-              + Int(any i in 0..done { members[i] == other })
-            <= (times_met.get(rivals.share_of(other)) else 0)
-      }
-
-      if rival == batch { continue }
-      edit times = times_met[rivals.numbers[rival] - 1]
-      times += 1
-      most = max(most, times)
-    }
-
-    if most >= equal_part { return false }
-    if most * plan.positives <= at {
-      proof groups.small_overlaps_hide_nothing(plan, batch, own_pools[..at + 1], most)
-      return true
-    }
-  }
-
-  false
-}
-
-// The smallest pools come first, since they leave the fewest members to choose from.
-fn smallest_first(plan: Plan, pools: [u32]) -> List<u32> {
-  claim every pool in result { pools.has(pool) }
-  claim every pool in pools { result.has(pool) }
-
-  var keys = pools.map(pool => (u64(plan.pools[pool].size) << 32) | pool)
-  keys.sort()
-  keys.map(key => u32.wrap(key))
 }
 
 fn Rivals.renumber(edit self, pools: [List<u32>], batch: Size, own_pools: [u32]) {

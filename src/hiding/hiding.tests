@@ -1,7 +1,6 @@
 import random
 import ../plain
 import ./plain_hiding
-import ../planner { Request }
 
 fn plan_of(pools_of: [List<Size>], pool_count: Size, positives: Size) -> Plan {
   Plan.new(plain.words_of(pools_of), pool_count, 1000, positives)
@@ -94,21 +93,4 @@ test "it finds the one batch that's hidden among thousands" {
   found = find(plan) else panic("the hidden batch is missed")
   expect found.batch == hidden and found.group.size <= 3
   expect plain.hides(plain.pools_by_batch(plan.words), found.group, hidden)
-}
-
-test "a planned batch's first pools protect it, whatever pools are added" (seed: u64) {
-  var rng = random.new(seed)
-  (batches, positives) = (rng.between(2, 150), rng.between(1, 6))
-  dilution = if rng.below(2) == 0 { batches } else { rng.between(2, 12) }
-  var plan = planner.make_plan(Request { batches, tests: batches, dilution, positives })
-
-  // The same batches meet in every round, which is as much as retests can overlap.
-  pool_of: List<Size?> = List.filled_by(batches, batch => some(Size(batch / dilution)))
-  for _ in 0..rng.below(12) { plan = plan.with_pools(batches.ceil_div(dilution), pool_of) }
-
-  var rivals = Rivals.new(batches)
-  for batch in 0..batches {
-    rivals.renumber(plan.pools, batch, plan.words.at(batch))
-    expect first_pools_protect(plan, batch, rivals)
-  }
 }

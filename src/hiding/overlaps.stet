@@ -1,6 +1,6 @@
-// The enumeration's first step, taken for all the batches at once. Some member of a group that
-// hides a batch is in at least an equal part of its pools. In a well-made plan no batch has such a
-// rival.
+// The check's first step, taken for all the batches at once. Some member of a group that hides a
+// batch is in at least an equal part of its pools, so a batch with no such rival is safe. The
+// designs keep overlaps small, but retests don't, and leave batches for the later steps.
 part proofs/overlaps
 
 import bitset { BitSet }
