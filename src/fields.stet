@@ -142,7 +142,13 @@ inline fn short_number(bytes: u64) -> (u32, Size)? {
   claim if result is some((_, end)) { has_digits_up_to(bytes, end) }
   claim if result is some((number, end)) { 2 <= end <= 7 and number == value_up_to(bytes, end) }
 
+  // Past the first space, 0x30 is '0', so each digit turns into its value and any other byte into
+  // 10 or more.
   values = (bytes >> 8) ^ 0x3030_3030_3030_3030
+
+  // 0x76 is 0x80 - 10, so a byte from 10 up has its top bit set either before or after that's
+  // added. A carry can only spoil the bytes after one that isn't a digit, and only the first is
+  // looked for.
   others = (values | (values +% 0x7676_7676_7676_7676)) & 0x8080_8080_8080_8080
   count = others.trailing_zeros() / 8
   if u8.wrap(bytes) != ' ' or not (1 <= count <= 6) or u8.wrap(bytes >> (8 * count + 8)) != ' ' {

@@ -87,6 +87,8 @@ inline fn with_bit(digit: u8, bit: u32) -> u8 {
   claim is_lower_case(result)
   claim every b in 0..4 { digit_has(result, b) == (digit_has(digit, b) or b == bit) }
 
+  // This reads the digit with no branch. The low four bits of '0' to '9' are their values. Those of
+  // 'a' to 'f' are 1 to 6, which is 9 too few, and only the letters have bit 6.
   value = (digit & 15) + 9 * (digit >> 6)
   "0123456789abcdef".bytes[value | (u8(1) << bit)]
 }

@@ -87,6 +87,9 @@ fn smallest_first(plan: Plan, pools: [u32]) -> List<u32> {
   claim every pool in result { pools.has(pool) }
   claim every pool in pools { result.has(pool) }
 
+  // A key has the pool's size in its high half, and its number in the low half. So a plain sort of
+  // integers, with no size to look up for each comparison, orders them by size and then by number.
+  // Breaking ties another way would change which group is named.
   var keys = pools.map(pool => (u64(plan.pools[pool].size) << 32) | pool)
   keys.sort()
   keys.map(key => u32.wrap(key))

@@ -205,14 +205,14 @@ inline fn NarrowSearch.push_holders(edit self, uncovered: u64, bit: Int) {
   }
 }
 
-// Returns a stripe's untried shares that have `least_gain` of the uncovered bits, or 16.
+// Returns a stripe's untried shares that have `least_gain` of the uncovered bits, or `tally.limit`.
 inline fn NarrowSearch.large_shares(self, stripe: Size, uncovered: u64, least_gain: Int) -> Mask {
   require stripe < @stripes.size, least_gain >= 1
   claim every share in 0..@shares.size {
     if share / mask_bits == stripe {
       tally.has(result, share % mask_bits)
         == (is_untried(@stripes, share)
-          and gain_of(@shares[share], uncovered) >= min(least_gain, 16))
+          and gain_of(@shares[share], uncovered) >= min(least_gain, tally.limit))
     }
   }
 

@@ -196,7 +196,7 @@ spec fn is_paired_up(
     }
 }
 
-// Returns the batches that share `overlap` pools with another, and any that share 16.
+// Returns the batches that share `overlap` pools with another, and any that share `tally.limit`.
 fn by_tallies(plan: Plan, overlap: Int) -> BitSet {
   claim every batch in 0..plan.words.count() {
     if has_rival(plan.words, batch, overlap) { result.has(batch) }
@@ -315,20 +315,22 @@ spec fn times_marked(word: Word, members: [Mask], bit: Int) -> Int {
   word.count(pool => pool < members.size and tally.has(members[pool], bit))
 }
 
-// Returns the bits that the masks of `overlap` of the word's pools have, or of 16.
+// Returns the bits that the masks of `overlap` of the word's pools have, or of `tally.limit`.
 inline fn overlapping(word: Word, members: [Mask], overlap: Int) -> Mask {
   require overlap >= 1
   claim every pool in word { pool < members.size }
   claim every bit in 0..mask_bits {
-    tally.has(result, bit) == (times_marked(word, members, bit) >= min(overlap, 16))
+    tally.has(result, bit) == (times_marked(word, members, bit) >= min(overlap, tally.limit))
   }
 
   var counts = tally.start(overlap)
   for pair in 0..word.size / 2 {
     invariant every i in 0..2 * pair { word[i] < members.size }
     invariant every bit in 0..mask_bits {
-      tally.level(counts, bit)
-        == min(16 - min(overlap, 16) + times_marked(word[..2 * pair], members, bit), 16)
+      tally.level(counts, bit) == min(
+        tally.limit - min(overlap, tally.limit) + times_marked(word[..2 * pair], members, bit),
+        tally.limit,
+      )
     }
 
     tally.add_two(edit counts, members[word[2 * pair]], members[word[2 * pair + 1]])

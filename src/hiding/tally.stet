@@ -9,18 +9,22 @@ pub const full: Mask = [u64.max_value(); 8]
 // The counters have four bits, and the fifth mask says which of them have overflowed.
 pub type Tally = [Mask; 5]
 
+// The count at which four bits overflow, and so the highest goal that a tally can tell has been
+// reached. With a higher goal it finds too many bits, which costs its callers only time.
+pub const limit = 16
+
 pub spec fn has(mask: Mask, bit: Int) -> Bool {
   opaque
   0 <= bit < mask_bits and has_bit(mask[bit / 64], bit % 64)
 }
 
-// What one bit's counter has reached, where 16 stands for any overflow.
+// What one bit's counter has reached, where `limit` stands for any overflow.
 pub spec fn level(tally: Tally, bit: Int) -> Int {
   opaque
 
-  claim 0 <= result <= 16
+  claim 0 <= result <= limit
 
-  if has(tally[4], bit) { return 16 }
+  if has(tally[4], bit) { return limit }
   Int(has(tally[0], bit))
     + 2 * Int(has(tally[1], bit))
     + 4 * Int(has(tally[2], bit))
@@ -43,12 +47,13 @@ pub inline fn clear(edit mask: Mask, bit: Size) {
   mask[bit / 64] &= ~(u64(1) << (bit % 64))
 }
 
-// Returns counters that overflow when they reach `goal`, or 16 if that's less.
+// Returns counters that overflow when they reach `goal`, or `limit` if that's less. They get a head
+// start, so that the overflow mask is the answer and nothing has to be compared.
 pub inline fn start(goal: Int) -> Tally {
   require goal >= 1
-  claim every bit in 0..mask_bits { level(result, bit) == 16 - min(goal, 16) }
+  claim every bit in 0..mask_bits { level(result, bit) == limit - min(goal, limit) }
 
-  head_start = u64(16 - min(goal, 16))
+  head_start = u64(limit - min(goal, limit))
   var tally = [[u64(0); 8]; 5]
   for plane in 0..4 {
     bits = 0 -% ((head_start >> plane) & 1)
@@ -61,7 +66,7 @@ pub inline fn start(goal: Int) -> Tally {
 // Taking two masks at a time halves the work of carrying.
 pub inline fn add_two(edit tally: Tally, a: Mask, b: Mask) {
   claim every bit in 0..mask_bits {
-    level(tally, bit) == min(level(old tally, bit) + Int(has(a, bit)) + Int(has(b, bit)), 16)
+    level(tally, bit) == min(level(old tally, bit) + Int(has(a, bit)) + Int(has(b, bit)), limit)
   }
 
   var carry = [u64(0); 8]
@@ -95,7 +100,7 @@ spec fn is_limb_sum(sum: Tally, tally: Tally, a: Mask, b: Mask, k: Int) -> Bool 
 proof fn limbs_add_up(sum: Tally, tally: Tally, a: Mask, b: Mask) {
   require every k in 0..8 { is_limb_sum(sum, tally, a, b, k) }
   claim every bit in 0..mask_bits {
-    level(sum, bit) == min(level(tally, bit) + Int(has(a, bit)) + Int(has(b, bit)), 16)
+    level(sum, bit) == min(level(tally, bit) + Int(has(a, bit)) + Int(has(b, bit)), limit)
   } by {
     bit_adds_up(sum, tally, a, b, bit)
   }
@@ -103,7 +108,7 @@ proof fn limbs_add_up(sum: Tally, tally: Tally, a: Mask, b: Mask) {
 
 proof fn bit_adds_up(sum: Tally, tally: Tally, a: Mask, b: Mask, bit: Int) {
   require 0 <= bit < mask_bits, is_limb_sum(sum, tally, a, b, bit / 64)
-  claim level(sum, bit) == min(level(tally, bit) + Int(has(a, bit)) + Int(has(b, bit)), 16)
+  claim level(sum, bit) == min(level(tally, bit) + Int(has(a, bit)) + Int(has(b, bit)), limit)
 
   is_odd = has(a, bit) != has(b, bit)
   twos = (has(a, bit) and has(b, bit)) or (is_odd and has(tally[0], bit))
@@ -123,7 +128,7 @@ proof fn bit_adds_up(sum: Tally, tally: Tally, a: Mask, b: Mask, bit: Int) {
 // Returns those of the bits `among` whose counters have reached their goal.
 pub inline fn reached(tally: Tally, among: Mask) -> Mask {
   claim every bit in 0..mask_bits {
-    has(result, bit) == (level(tally, bit) == 16 and has(among, bit))
+    has(result, bit) == (level(tally, bit) == limit and has(among, bit))
   }
 
   both(tally[4], among)
@@ -169,7 +174,7 @@ test "it finds the bits that enough masks have" (pairs: List<(Mask, Mask)>, goal
   for limb in 0..8 {
     for bit in [0, 1, 2, 31, 63] {
       count = pairs.sum(((a, b)) => Int((a[limb] >> bit) & 1) + Int((b[limb] >> bit) & 1))
-      expect ((found[limb] >> bit) & 1 == 1) == (count >= min(goal, 16))
+      expect ((found[limb] >> bit) & 1 == 1) == (count >= min(goal, limit))
     }
   }
 }

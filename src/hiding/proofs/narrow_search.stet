@@ -42,8 +42,11 @@ spec fn has_counted(
   every share in 0..shares.size {
     if share / mask_bits == stripe {
       tally.level(counts, share % mask_bits) == min(
-        16 - min(goal, 16) + gain_of(shares[share], uncovered) - gain_of(shares[share], bits),
-        16,
+        tally.limit
+          - min(goal, tally.limit)
+          + gain_of(shares[share], uncovered)
+          - gain_of(shares[share], bits),
+        tally.limit,
       )
     }
   }
