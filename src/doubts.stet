@@ -1,56 +1,25 @@
 // Works out which result to doubt in a contradiction. That changes no verdict, but it can keep a
 // cleared batch off the release sheet.
 import bitset { BitSet }
+import ./evidence { Evidence, is_alone_in, negatives_holding }
 import ./plan { Plan }
 import ./ranges
-import ./screening {
-  Reading, interpret, is_alone_in, negative_pools_by_batch, negatives_holding, reads, tested_alone,
-}
+import ./screening { Reading, interpret, reads }
 
 pub type Doubt =
   | negatives(pools: List<Size>)  // These pools cleared a batch that's positive on its own.
   | positive                      // Each of this pool's batches is negative twice, once on its own.
   | undecided
 
-// What the results say about each batch. It's gathered once, since one batch may be in many
-// contradictions.
-pub type Evidence {
-  negative_pools: List<List<Size>>,
-  negative_alone: BitSet,
-  positive_alone: BitSet,
-  pub readonly plan: ProofOnly<Plan>,
-  pub readonly readings: ProofOnly<List<Reading>>,
-}
-  claim every batch, pools in @negative_pools {
-    negatives_holding(@plan, @readings, batch, @readings.size) == pools
-  }
-  claim every batch: Int {
-    @negative_alone.has(batch) == is_alone_in(@plan, @readings, batch, :negative)
-      and @positive_alone.has(batch) == is_alone_in(@plan, @readings, batch, :positive)
-  }
-
-pub fn Evidence.new(plan: Plan, readings: [Reading]) -> Evidence {
-  require readings.size == plan.pool_count
-  claim identical(result.plan, plan) and result.readings == readings
-
-  Evidence {
-    negative_pools: negative_pools_by_batch(plan, readings),
-    negative_alone: tested_alone(plan, readings, :negative),
-    positive_alone: tested_alone(plan, readings, :positive),
-    plan: proof_only(plan),
-    readings: proof_only(readings),
-  }
-}
-
 // Takes the members of a pool that's a contradiction.
-pub fn Evidence.doubt_about(self, members: [u32]) -> Doubt {
-  if members.size == 1 { return :negatives(@negative_pools[members[0]]) }
+pub fn doubt_about(evidence: Evidence, members: [u32]) -> Doubt {
+  if members.size == 1 { return :negatives(evidence.negative_pools[members[0]]) }
 
   // Against just one negative result, the positive one is as likely to be right.
   all_clean = members.all(batch => {
-    @negative_alone.has(batch)
-      and not @positive_alone.has(batch)
-      and @negative_pools[batch].size >= 2
+    evidence.negative_alone.has(batch)
+      and not evidence.positive_alone.has(batch)
+      and evidence.negative_pools[batch].size >= 2
   })
 
   if members.size > 1 and all_clean { :positive } else { :undecided }
@@ -66,25 +35,46 @@ pub spec fn outweigh_a_positive(plan: Plan, readings: [Reading], members: [Int])
   }
 }
 
-pub fn doubted_negatives(plan: Plan, readings: [Reading]) -> BitSet {
-  require readings.size == plan.pool_count
+// Returns all the negative pools that `doubt_about` names. It only names any for a pool of one
+// batch, so it's asked once for each batch that's positive on its own.
+pub fn doubted_negatives(evidence: Evidence) -> BitSet {
   claim every pool: Int {
-    result.has(pool) == is_doubted_negative(plan, readings, pool)
+    result.has(pool) == is_doubted_negative(evidence.plan, evidence.readings, pool)
   }
 
-  positive_alone = tested_alone(plan, readings, :positive)
   var doubted = BitSet.new()
-  for pool, members in plan.pools {
-    invariant every p: Int {
-      doubted.has(p) == (p < pool and is_doubted_negative(plan, readings, p))
-    }
+  for batch in 0..evidence.negative_pools.size {
+    invariant every pool: Int { doubted.has(pool) == is_named(evidence, batch, pool) }
 
-    if readings[pool] == :negative and members.any(batch => positive_alone.has(batch)) {
+    if not evidence.positive_alone.has(batch) { continue }
+    :negatives(pools) = doubt_about(evidence, [u32(batch)]) else continue
+    prove pools == evidence.negative_pools[batch]
+    for at, pool in pools {
+      invariant every p: Int {
+        doubted.has(p) == (is_named(evidence, batch, p) or any i in 0..at { pools[i] == p })
+      }
+
       doubted.add(pool)
     }
   }
 
+  prove every pool: Int {
+    every batch, pools in evidence.negative_pools {
+      (any named in pools { named == pool })
+        == (reads(evidence.readings, pool, :negative) and evidence.plan.words.has(batch, pool))
+    }
+  } by {
+    ranges.range_has(0, evidence.readings.size - 1, pool)
+  }
+
   doubted
+}
+
+// Says that it's a negative pool of one of the batches before `end` that are positive on their own.
+spec fn is_named(evidence: Evidence, end: Int, pool: Int) -> Bool {
+  any batch, pools in evidence.negative_pools {
+    batch < end and evidence.positive_alone.has(batch) and any named in pools { named == pool }
+  }
 }
 
 // Says that the pool is negative, though it holds a batch that's positive on its own.

@@ -2,10 +2,11 @@
 part proofs/report
 
 import bitset { BitSet }
-import ./doubts { Evidence, outweigh_a_positive }
+import ./doubts { doubt_about, outweigh_a_positive }
+import ./evidence { Evidence, negatives_holding }
 import ./plan { Plan }
 import ./ranges { numbers_in }
-import ./screening { Findings, Reading, Verdict, negatives_holding }
+import ./screening { Findings, Reading, Verdict }
 
 spec type Heading = cleared | implicated | uncertain
 
@@ -174,7 +175,7 @@ fn list_contradictions(plan: Plan, readings: [Reading], contradictions: BitSet) 
 fn advice_on(pool: Size, members: [u32], evidence: Evidence) -> Text {
   claim result.bytes == doubt_line(evidence.plan, evidence.readings, pool, members)
 
-  match evidence.doubt_about(members) {
+  match doubt_about(evidence, members) {
     :negatives(pools) => "\n    doubt negative {list_of(:pool, pools)}"
     :positive => "\n    doubt positive pool {pool + 1}"
     :undecided => ""

@@ -2,10 +2,11 @@
 part proofs/rounds
 
 import ./dealing { Dealer, all_go_into, is_set_of }
+import ./evidence { is_alone_in, tested_alone }
 import ./hiding/groups { can_be_hidden }
 import ./plan { Plan, goes_into }
 import ./planner { TestCount }
-import ./screening { Reading, Verdict, is_alone_in, reads }
+import ./screening { Reading, Verdict, reads }
 
 pub type Refusal = nothing_to_retest | too_few_tests(needed: Int)
 
@@ -175,7 +176,7 @@ fn needs_of(plan: Plan, readings: [Reading], verdicts: [Verdict], confirm: Bool)
       and (result[batch] == :further_pool) == (verdict is :unresolved)
   }
 
-  confirmed = screening.tested_alone(plan, readings, :positive)
+  confirmed = tested_alone(plan, readings, :positive)
   List.filled_by(verdicts.size, batch => {
     need_of(verdicts[batch], confirm and not confirmed.has(batch))
   })

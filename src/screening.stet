@@ -75,47 +75,6 @@ pub fn interpret(plan: Plan, readings: [Reading]) -> Findings {
   Findings { verdicts, contradictions }
 }
 
-// Returns the batches that have a pool to themselves with this reading.
-pub fn tested_alone(plan: Plan, readings: [Reading], wanted: Reading) -> BitSet {
-  require readings.size == plan.pool_count
-  claim every batch: Int {
-    result.has(batch) == is_alone_in(plan, readings, batch, wanted)
-  }
-
-  var batches = BitSet.new()
-  for pool, members in plan.pools {
-    if members.size == 1 and readings[pool] == wanted { batches.add(members[0]) }
-  }
-
-  batches
-}
-
-pub fn negative_pools_by_batch(plan: Plan, readings: [Reading]) -> List<List<Size>> {
-  require readings.size == plan.pool_count
-  claim result.size == plan.words.count()
-  claim every batch, pools in result {
-    negatives_holding(plan, readings, batch, readings.size) == pools
-  }
-
-  var found = List.filled(plan.words.count(), List<Size>())
-  for pool, members in plan.pools {
-    invariant every b, pools in found { negatives_holding(plan, readings, b, pool) == pools }
-
-    if readings[pool] != :negative { continue }
-    for at, batch in members {
-      invariant every b, pools in found {
-        negatives_holding(plan, readings, b, pool)
-            + (if any i in 0..at { members[i] == b } { [pool] } else { [] })
-          == pools
-      }
-
-      found[batch].push(pool)
-    }
-  }
-
-  found
-}
-
 inline fn touches(word: Word, pools: BitSet) -> Bool { word.any(pool => pools.has(pool)) }
 
 fn pools_that_read(readings: [Reading], wanted: Reading) -> BitSet {
@@ -210,18 +169,6 @@ fn verdict_on_suspect(word: Word, telling: BitSet) -> Verdict {
 
 pub spec fn reads(readings: [Reading], pool: Int, reading: Reading) -> Bool {
   0 <= pool < readings.size and readings[pool] == reading
-}
-
-pub spec fn is_alone_in(plan: Plan, readings: [Reading], batch: Int, reading: Reading) -> Bool {
-  any pool, members in plan.pools {
-    members.size == 1 and members[0] == batch and reads(readings, pool, reading)
-  }
-}
-
-// The negative pools before `end` that hold the batch, in ascending order.
-pub spec fn negatives_holding(plan: Plan, readings: [Reading], batch: Int, end: Int) -> [Int] {
-  range_list(0, end)
-    .filter(pool => reads(readings, pool, :negative) and plan.words.has(batch, pool))
 }
 
 spec fn is_in_negative_pool(words: Words, readings: [Reading], batch: Int) -> Bool {

@@ -1,7 +1,8 @@
 // Writes the release sheet, which the warehouse ships from, and says which batches to hold back.
-import ./doubts { is_doubted_negative }
+import ./doubts { doubted_negatives, is_doubted_negative }
+import ./evidence { Evidence, negatives_holding }
 import ./plan { Plan }
-import ./screening { Findings, Reading, Verdict, interpret, negatives_holding, reads }
+import ./screening { Findings, Reading, Verdict, interpret, reads }
 
 // An earlier sheet may have had the batches that are held back.
 pub data Release { sheet: Text, held_back: List<Size> }
@@ -61,15 +62,15 @@ pub fn write(plan: Plan, readings: [Reading], findings: Findings) -> Release {
   claim result.sheet.bytes == text_of(plan, readings, findings)
   claim left_off(plan, readings, findings.verdicts, plan.words.count()) == result.held_back
 
-  negative_pools = screening.negative_pools_by_batch(plan, readings)
-  doubted = doubts.doubted_negatives(plan, readings)
+  evidence = Evidence.new(plan, readings)
+  doubted = doubted_negatives(evidence)
   var text = "batch,negative pools\n", held_back = List<Size>()
   for batch, verdict in findings.verdicts {
     invariant text.bytes
       == "batch,negative pools\n".bytes + lines(plan, readings, findings.verdicts, batch)
     invariant left_off(plan, readings, findings.verdicts, batch) == held_back
 
-    pools = negative_pools[batch]
+    pools = evidence.negative_pools[batch]
     may_ship = verdict is :cleared and pools.any(pool => not doubted.has(pool))
     prove may_ship == is_released(plan, readings, findings.verdicts, batch)
     if may_ship {
