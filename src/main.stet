@@ -204,7 +204,7 @@ fn run_release(plan: Plan, results: cli.FileOrDash) -> u8 {
           and parsed == text
           and io.printed() == sheet.text_of(plan, given, screening.interpret(plan, given))
           and has_warned_of(
-            sheet.left_off(
+            sheet.held_back_batches(
               plan,
               given,
               screening.interpret(plan, given).verdicts,

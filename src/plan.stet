@@ -36,9 +36,9 @@ spec fn is_tested(word: Word, pool_count: Int) -> Bool {
   word.size > 0 and every pool in word { pool < pool_count }
 }
 
-pub spec fn is_ascending(members: [u32]) -> Bool {
-  every j in 0..members.size {
-    every i in 0..j { members[i] < members[j] }
+pub spec fn is_ascending(items: [Int]) -> Bool {
+  every j in 0..items.size {
+    every i in 0..j { items[i] < items[j] }
   }
 }
 

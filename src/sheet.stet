@@ -1,10 +1,11 @@
 // Writes the release sheet, which the warehouse ships from, and says which batches to hold back.
 import ./doubts { doubted_negatives, is_doubted_negative }
 import ./evidence { Evidence, negatives_holding }
-import ./plan { Plan }
+import ./plan { Plan, is_ascending }
 import ./screening { Findings, Reading, Verdict, interpret, reads }
 
-// An earlier sheet may have had the batches that are held back.
+// A batch is released if it has a line on the sheet. It's held back if it's in a negative pool but
+// isn't released, since an earlier sheet may have had it.
 pub data Release { sheet: Text, held_back: List<Size> }
 
 pub spec fn text_of(plan: Plan, readings: [Reading], findings: Findings) -> [u8] {
@@ -13,17 +14,22 @@ pub spec fn text_of(plan: Plan, readings: [Reading], findings: Findings) -> [u8]
 }
 
 spec fn lines(plan: Plan, readings: [Reading], verdicts: [Verdict], end: Int) -> [u8] {
-  listed(plan, readings, verdicts, end)
+  released_batches(plan, readings, verdicts, end)
     .flat_map(batch => line(batch, negatives_holding(plan, readings, batch, readings.size)))
 }
 
-// Those of the batches before `end` that get a line.
-spec fn listed(plan: Plan, readings: [Reading], verdicts: [Verdict], end: Int) -> [Int] {
+// Those of the batches before `end` that are released.
+spec fn released_batches(plan: Plan, readings: [Reading], verdicts: [Verdict], end: Int) -> [Int] {
   range_list(0, end).filter(batch => is_released(plan, readings, verdicts, batch))
 }
 
-// Those that are in a negative pool, but get no line.
-pub spec fn left_off(plan: Plan, readings: [Reading], verdicts: [Verdict], end: Int) -> [Int] {
+// Those that are held back.
+pub spec fn held_back_batches(
+  plan: Plan,
+  readings: [Reading],
+  verdicts: [Verdict],
+  end: Int,
+) -> [Int] {
   range_list(0, end).filter(batch => {
     negatives_holding(plan, readings, batch, readings.size).size > 0
       and not is_released(plan, readings, verdicts, batch)
@@ -51,16 +57,10 @@ spec fn numbers(pools: [Int], end: Int) -> [u8] {
   if end == 1 { "{pools[0] + 1}" } else { numbers(pools, end - 1) + " {pools[end - 1] + 1}" }
 }
 
-spec fn ascends(items: [Int]) -> Bool {
-  every j in 0..items.size {
-    every i in 0..j { items[i] < items[j] }
-  }
-}
-
 pub fn write(plan: Plan, readings: [Reading], findings: Findings) -> Release {
   require readings.size == plan.pool_count, findings.verdicts.size == plan.words.count()
   claim result.sheet.bytes == text_of(plan, readings, findings)
-  claim left_off(plan, readings, findings.verdicts, plan.words.count()) == result.held_back
+  claim held_back_batches(plan, readings, findings.verdicts, plan.words.count()) == result.held_back
 
   evidence = Evidence.new(plan, readings)
   doubted = doubted_negatives(evidence)
@@ -68,12 +68,12 @@ pub fn write(plan: Plan, readings: [Reading], findings: Findings) -> Release {
   for batch, verdict in findings.verdicts {
     invariant text.bytes
       == "batch,negative pools\n".bytes + lines(plan, readings, findings.verdicts, batch)
-    invariant left_off(plan, readings, findings.verdicts, batch) == held_back
+    invariant held_back_batches(plan, readings, findings.verdicts, batch) == held_back
 
     pools = evidence.negative_pools[batch]
-    may_ship = verdict is :cleared and pools.any(pool => not doubted.has(pool))
-    prove may_ship == is_released(plan, readings, findings.verdicts, batch)
-    if may_ship {
+    released = verdict is :cleared and pools.any(pool => not doubted.has(pool))
+    prove released == is_released(plan, readings, findings.verdicts, batch)
+    if released {
       add_line(edit text, batch, pools)
     } else if not pools.is_empty() {
       held_back.push(batch)
@@ -101,25 +101,25 @@ pub proof fn each_released_batch_is_listed_once(
   readings: [Reading],
   verdicts: [Verdict],
 ) {
-  spec batches = listed(plan, readings, verdicts, verdicts.size)
+  spec batches = released_batches(plan, readings, verdicts, verdicts.size)
   claim every batch: Int {
     batches.has(batch) == is_released(plan, readings, verdicts, batch)
   }
 
-  claim ascends(batches)
+  claim is_ascending(batches)
 }
 
-// A batch that's in a negative pool is on the sheet or held back, and not both. No other is either.
+// A batch that's in a negative pool is released or held back, and not both. No other is either.
 pub proof fn no_batch_is_dropped_in_silence(
   plan: Plan,
   readings: [Reading],
   verdicts: [Verdict],
   batch: Int,
 ) {
-  spec is_listed = listed(plan, readings, verdicts, plan.words.count()).has(batch)
-  spec is_held_back = left_off(plan, readings, verdicts, plan.words.count()).has(batch)
-  claim not (is_listed and is_held_back)
-  claim (is_listed or is_held_back) == any pool: Int {
+  spec released = released_batches(plan, readings, verdicts, plan.words.count()).has(batch)
+  spec held_back = held_back_batches(plan, readings, verdicts, plan.words.count()).has(batch)
+  claim not (released and held_back)
+  claim (released or held_back) == any pool: Int {
     reads(readings, pool, :negative) and plan.words.has(batch, pool)
   }
 
@@ -132,7 +132,7 @@ pub proof fn a_line_has_just_the_negative_pools(plan: Plan, readings: [Reading],
     pools.has(pool) == (reads(readings, pool, :negative) and plan.words.has(batch, pool))
   }
 
-  claim ascends(pools)
+  claim is_ascending(pools)
 }
 
 // Whichever results are wrong, the warehouse never ships all of a positive pool. So it never ships
@@ -141,7 +141,8 @@ pub proof fn a_positive_pool_is_never_shipped_whole(plan: Plan, readings: [Readi
   require readings.size == plan.pool_count
   require reads(readings, pool, :positive), plan.pools[pool].size > 0
   claim any batch in plan.pools[pool] {
-    not listed(plan, readings, interpret(plan, readings).verdicts, plan.words.count()).has(batch)
+    not released_batches(plan, readings, interpret(plan, readings).verdicts, plan.words.count())
+      .has(batch)
   }
 
   prove any batch in plan.pools[pool] {
