@@ -8,6 +8,7 @@ import ./lines { Mistake }
 import ./plan { Dilution, Plan, Positives }
 import ./plan_file
 import ./planner { BatchCount, Refusal, Request, TestCount }
+import ./ranges
 import ./report
 import ./results_file
 import ./rounds
@@ -121,7 +122,7 @@ fn run_check(plan: Plan) -> u8 {
       searched == plan
         and io.printed()
           == "Batch {hidden.batch + 1} can be hidden by ".bytes
-            + report.listing(:batch, hidden.group)
+            + ranges.listing(:batch, hidden.group)
             + ".\n"
     }
   }
@@ -131,7 +132,7 @@ fn run_check(plan: Plan) -> u8 {
     return 0
   }
 
-  print("Batch {found.batch + 1} can be hidden by {report.list_of(:batch, found.group)}.\n")
+  print("Batch {found.batch + 1} can be hidden by {ranges.list_of(:batch, found.group)}.\n")
   answer_is_no
 }
 
@@ -191,7 +192,7 @@ fn run_retest(plan: Plan, results: cli.FileOrDash, options: RetestOptions) -> u8
 
 fn round_heading(first_pool: Size, pool_count: Size, tests: TestCount) -> Text {
   added: List<Size> = List.filled_by(pool_count - first_pool, at => first_pool + at)
-  "# This round takes {added.size} of {available_tests(tests)}: {report.list_of(:pool, added)}.\n"
+  "# This round takes {added.size} of {available_tests(tests)}: {ranges.list_of(:pool, added)}.\n"
 }
 
 fn run_release(plan: Plan, results: cli.FileOrDash) -> u8 {
@@ -233,7 +234,7 @@ fn warn_of(held_back: [Size]) {
   if held_back.is_empty() { return }
 
   // `io.report` would cut a long list short.
-  batches = report.list_of(:batch, held_back)
+  batches = ranges.list_of(:batch, held_back)
   io.print_error("poolscreen: hold back {batches}, whatever an earlier sheet says")
 }
 
@@ -242,7 +243,7 @@ spec fn has_warned_of(held_back: [Int]) -> Bool {
     and every io.print_error(warning) returned _ {
       warning.bytes
         == "poolscreen: hold back ".bytes
-          + report.listing(:batch, held_back)
+          + ranges.listing(:batch, held_back)
           + ", whatever an earlier sheet says"
     }
 }

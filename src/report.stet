@@ -5,7 +5,7 @@ import bitset { BitSet }
 import ./doubts { doubt_about, outweigh_a_positive }
 import ./evidence { Evidence, negatives_holding }
 import ./plan { Plan }
-import ./ranges { numbers_in }
+import ./ranges { list_of, listing }
 import ./screening { Findings, Reading, Verdict }
 
 spec type Heading = cleared | implicated | uncertain
@@ -205,49 +205,4 @@ fn add_short_section(edit text: Text, title: Str, advice: Str, batches: [Size]) 
 
   text.add("{title}: {batches.size}\n")
   if not batches.is_empty() { text.add("  {advice}{list_of(:batch, batches)}\n") }
-}
-
-pub table Noun | singular: Str | plural: Str {
-  batch        | "batch"       | "batches"
-  pool         | "pool"        | "pools"
-}
-
-// Names the batches or the pools, with a range for each run of them, as in "batches 1-3 5".
-pub fn list_of(noun: Noun, items: [Size]) -> Text {
-  claim result.bytes == listing(noun, items)
-
-  // Whoever reads it gets the numbers of just these items, each once.
-  claim numbers_listed(result) == items.map(item => item + 1)
-
-  var text: Text = if items.size == 1 { noun.singular } else { noun.plural }
-  for at, item in items {
-    starts_run = at == 0 or items[at - 1] != item - 1
-    ends_run = at == items.size - 1 or items[at + 1] != item + 1
-    if starts_run { text.add(" {item + 1}") } else if ends_run { text.add("-{item + 1}") }
-  }
-
-  proof listing_reads_back(noun, items, items.size)
-  text
-}
-
-spec fn numbers_listed(text: [u8]) -> [Int] { text.parts(' ').flat_map(field => numbers_in(field)) }
-
-pub spec fn listing(noun: Noun, items: [Int]) -> [u8] { listing_up_to(noun, items, items.size) }
-
-spec fn listing_up_to(noun: Noun, items: [Int], end: Int) -> [u8] {
-  require 0 <= end <= items.size
-  decreases end
-
-  if end == 0 {
-    return if items.size == 1 { noun.singular } else { noun.plural }
-  }
-
-  (before, number) = (listing_up_to(noun, items, end - 1), items[end - 1] + 1)
-  if is_break(items, end - 1) { return before + " {number}" }
-  if is_break(items, end) { before + "-{number}" } else { before }
-}
-
-// Says that no run goes on from the item before this position to the one at it.
-spec fn is_break(items: [Int], at: Int) -> Bool {
-  not (0 < at < items.size and items[at] == items[at - 1] + 1)
 }

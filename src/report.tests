@@ -2,11 +2,6 @@ import bitset { BitSet }
 import ./plain
 import ./screening { Verdict }
 
-expect list_of(:batch, [4]) == "batch 5"
-expect list_of(:batch, [0, 1, 2, 4, 6, 7]) == "batches 1-3 5 7-8"
-expect list_of(:pool, [1]) == "pool 2"
-expect list_of(:pool, [1, 3, 4]) == "pools 2 4-5"
-
 fn report_on(pools_of: [List<Size>], readings: [Reading]) -> Text {
   plan = Plan.new(plain.words_of(pools_of), readings.size, pools_of.size, 1)
   write(plan, readings, screening.interpret(plan, readings))
