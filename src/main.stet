@@ -5,9 +5,10 @@ import system
 import ./hiding/groups { can_be_hidden }
 import ./hiding/hiding
 import ./lines { Mistake }
+import ./messages
 import ./plan { Dilution, Plan, Positives }
 import ./plan_file
-import ./planner { BatchCount, Refusal, Request, TestCount }
+import ./planner { BatchCount, Request, TestCount }
 import ./ranges
 import ./report
 import ./results_file
@@ -67,20 +68,12 @@ fn run_plan(options: PlanOptions) -> u8 {
   PlanOptions { batches, tests, dilution, positives } = options
   request = Request { batches, tests, dilution, positives }
   plan = planner.make_plan(request) catch refusal {
-    fail Stop { message: explain(refusal, request), exit_code: answer_is_no }
+    fail Stop { message: messages.plan_refusal(refusal, request), exit_code: answer_is_no }
   }
 
-  heading = "# This plan takes {plan.pool_count} of {available_tests(tests)}.\n"
-  print_plan("{heading}# {no_hiding(positives)}\n", plan)
+  print_plan(messages.plan_heading(plan, tests), plan)
   0
 }
-
-// Unlike `with_noun`, this puts no commas in the number.
-fn counted(count: Int, noun: Str) -> Text {
-  if count == 1 { "1 {noun}" } else { "{count} {noun}s" }
-}
-
-fn available_tests(tests: TestCount) -> Text { counted(tests, "available test") }
 
 fn print_plan(heading: Str, plan: Plan) {
   claim if succeeds { io.printed() == heading.bytes + plan_file.whole_text(plan) }
@@ -96,17 +89,6 @@ fn print_plan(heading: Str, plan: Plan) {
     if end == plan_file.part_count(plan) { return }
     piece.clear()
     written = end
-  }
-}
-
-fn explain(refusal: Refusal, request: Request) -> Text {
-  available = counted(request.tests, "test")
-  match refusal {
-    :no_room(needed) =>
-      "{available} can't hold every batch within the dilution limit. That alone takes {needed}."
-    :too_few_tests(needed, fits) =>
-      "the smallest plan found for {counted(request.positives, "positive")} takes {needed} tests. "
-        + "With {available}, there's a plan for --positives {fits}."
   }
 }
 
@@ -128,11 +110,11 @@ fn run_check(plan: Plan) -> u8 {
   }
 
   found = hiding.find(plan) else {
-    print("{no_hiding(plan.positives)}\n")
+    print("{messages.no_hiding(plan.positives)}\n")
     return 0
   }
 
-  print("Batch {found.batch + 1} can be hidden by {ranges.list_of(:batch, found.group)}.\n")
+  print("{messages.hidden_batch(found)}\n")
   answer_is_no
 }
 
@@ -168,7 +150,7 @@ fn run_retest(plan: Plan, results: cli.FileOrDash, options: RetestOptions) -> u8
             and used == given
             and tests == options.tests
             and confirm == options.confirm
-            and any round_heading returned top {
+            and any messages.round_heading returned top {
               io.printed() == top.bytes + plan_file.whole_text(made)
             }
         }
@@ -178,21 +160,11 @@ fn run_retest(plan: Plan, results: cli.FileOrDash, options: RetestOptions) -> u8
 
   readings = read_results(results, plan)
   next = rounds.add_round(plan, readings, options.tests, options.confirm) catch refusal {
-    message = match refusal {
-      :nothing_to_retest => "nothing to retest"
-      :too_few_tests(needed) => "this round needs {needed} tests"
-    }
-
-    fail Stop { message, exit_code: answer_is_no }
+    fail Stop { message: messages.round_refusal(refusal), exit_code: answer_is_no }
   }
 
-  print_plan(round_heading(plan.pool_count, next.pool_count, options.tests), next)
+  print_plan(messages.round_heading(plan.pool_count, next.pool_count, options.tests), next)
   0
-}
-
-fn round_heading(first_pool: Size, pool_count: Size, tests: TestCount) -> Text {
-  added: List<Size> = List.filled_by(pool_count - first_pool, at => first_pool + at)
-  "# This round takes {added.size} of {available_tests(tests)}: {ranges.list_of(:pool, added)}.\n"
 }
 
 fn run_release(plan: Plan, results: cli.FileOrDash) -> u8 {
@@ -222,20 +194,14 @@ fn run_release(plan: Plan, results: cli.FileOrDash) -> u8 {
   proof screening.all_clear_means_no_positive(plan, readings)
   release = sheet.write(plan, readings, findings)
 
-  // The warning comes first, since it's needed even if the sheet can't be written.
-  warn_of(release.held_back)
+  // The warning comes first, since it's needed even if the sheet can't be written. It doesn't go
+  // through `io.report`, which would cut a long list short.
+  if not release.held_back.is_empty() {
+    io.print_error("poolscreen: {messages.hold_back(release.held_back)}")
+  }
+
   print(release.sheet)
   if findings.is_all_clear() { 0 } else { answer_is_no }
-}
-
-fn warn_of(held_back: [Size]) {
-  claim has_warned_of(held_back)
-
-  if held_back.is_empty() { return }
-
-  // `io.report` would cut a long list short.
-  batches = ranges.list_of(:batch, held_back)
-  io.print_error("poolscreen: hold back {batches}, whatever an earlier sheet says")
 }
 
 spec fn has_warned_of(held_back: [Int]) -> Bool {
@@ -246,14 +212,6 @@ spec fn has_warned_of(held_back: [Int]) -> Bool {
           + ranges.listing(:batch, held_back)
           + ", whatever an earlier sheet says"
     }
-}
-
-fn no_hiding(positives: Positives) -> Text {
-  match positives {
-    0 => "No positives are expected, so any that turns up may need retests."
-    1 => "No single batch can hide another."
-    else => "No group of up to {positives} batches can hide another batch."
-  }
 }
 
 fn read_plan(file: cli.File) -> Plan {
