@@ -13,7 +13,7 @@ import ./ranges
 import ./report
 import ./results_file
 import ./rounds
-import ./screening { Reading }
+import ./screening { Findings, Reading, interpret }
 import ./sheet
 
 // Plans pooled screening of food batches, and works out what the results mean.
@@ -119,42 +119,30 @@ fn run_check(plan: Plan) -> u8 {
 }
 
 fn run_decode(plan: Plan, results: cli.FileOrDash) -> u8 {
-  // It prints the report on the results that it read, and exits with 0 just when all is clear.
+  // It prints the report on the results that it read.
   claim if succeeds {
-    any read_text(path) returned text {
-      any results_file.read(parsed, _) returned given {
-        identical(path, results.path())
-          and parsed == text
-          and io.printed() == report.text_of(plan, given, screening.interpret(plan, given))
-          and (result == 0) == screening.all_test_negative(plan, given)
-      }
+    any results_file.read returned given {
+      has_decoded(plan, results, given, result)
+        and io.printed() == report.text_of(plan, given, interpret(plan, given))
     }
   }
 
-  readings = read_results(results, plan)
-  findings = screening.interpret(plan, readings)
-  proof screening.all_clear_means_no_positive(plan, readings)
+  Decoded { readings, findings, exit_code } = decode(plan, results)
   print(report.write(plan, readings, findings))
-  if findings.is_all_clear() { 0 } else { answer_is_no }
+  exit_code
 }
 
 fn run_retest(plan: Plan, results: cli.FileOrDash, options: RetestOptions) -> u8 {
   // After its heading, it prints just the round for the options and the results that it read.
   claim if succeeds {
-    result == 0 and any read_text(path) returned text {
-      any results_file.read(parsed, _) returned given {
-        any rounds.add_round(earlier, used, tests, confirm) returned made {
-          identical(path, results.path())
-            and parsed == text
-            and earlier == plan
-            and used == given
-            and tests == options.tests
-            and confirm == options.confirm
-            and any messages.round_heading returned top {
-              io.printed() == top.bytes + plan_file.whole_text(made)
-            }
+    result == 0 and any rounds.add_round(earlier, used, tests, confirm) returned made {
+      earlier == plan
+        and has_read(results, used)
+        and tests == options.tests
+        and confirm == options.confirm
+        and any messages.round_heading returned top {
+          io.printed() == top.bytes + plan_file.whole_text(made)
         }
-      }
     }
   }
 
@@ -168,30 +156,19 @@ fn run_retest(plan: Plan, results: cli.FileOrDash, options: RetestOptions) -> u8
 }
 
 fn run_release(plan: Plan, results: cli.FileOrDash) -> u8 {
-  // It prints the sheet and the warning for the results that it read, and exits with 0 just when
-  // all is clear.
+  // It prints the sheet and the warning for the results that it read.
   claim if succeeds {
-    any read_text(path) returned text {
-      any results_file.read(parsed, _) returned given {
-        identical(path, results.path())
-          and parsed == text
-          and io.printed() == sheet.text_of(plan, given, screening.interpret(plan, given))
-          and has_warned_of(
-            sheet.held_back_batches(
-              plan,
-              given,
-              screening.interpret(plan, given).verdicts,
-              plan.words.count(),
-            )
-          )
-          and (result == 0) == screening.all_test_negative(plan, given)
-      }
+    any results_file.read returned given {
+      findings = interpret(plan, given)
+      has_decoded(plan, results, given, result)
+        and io.printed() == sheet.text_of(plan, given, findings)
+        and has_warned_of(
+          sheet.held_back_batches(plan, given, findings.verdicts, plan.words.count())
+        )
     }
   }
 
-  readings = read_results(results, plan)
-  findings = screening.interpret(plan, readings)
-  proof screening.all_clear_means_no_positive(plan, readings)
+  Decoded { readings, findings, exit_code } = decode(plan, results)
   release = sheet.write(plan, readings, findings)
 
   // The warning comes first, since it's needed even if the sheet can't be written. It doesn't go
@@ -201,7 +178,7 @@ fn run_release(plan: Plan, results: cli.FileOrDash) -> u8 {
   }
 
   print(release.sheet)
-  if findings.is_all_clear() { 0 } else { answer_is_no }
+  exit_code
 }
 
 spec fn has_warned_of(held_back: [Int]) -> Bool {
@@ -212,6 +189,26 @@ spec fn has_warned_of(held_back: [Int]) -> Bool {
           + ranges.listing(:batch, held_back)
           + ", whatever an earlier sheet says"
     }
+}
+
+// What `decode` and `release` both work from.
+data Decoded { readings: List<Reading>, findings: Findings, exit_code: u8 }
+
+fn decode(plan: Plan, results: cli.FileOrDash) -> Decoded {
+  readings = read_results(results, plan)
+  findings = interpret(plan, readings)
+  proof screening.all_clear_means_no_positive(plan, readings)
+  Decoded { readings, findings, exit_code: if findings.is_all_clear() { 0 } else { answer_is_no } }
+}
+
+// Says that these are the file's readings, and that the exit code is 0 just when all is clear.
+spec fn has_decoded(
+  plan: Plan,
+  results: cli.FileOrDash,
+  readings: [Reading],
+  exit_code: u8,
+) -> Bool {
+  has_read(results, readings) and (exit_code == 0) == screening.all_test_negative(plan, readings)
 }
 
 fn read_plan(file: cli.File) -> Plan {
@@ -240,6 +237,15 @@ fn parse_plan(path: Path) -> Plan {
 fn read_results(file: cli.FileOrDash, plan: Plan) -> List<Reading> {
   results_file.read(read_text(file.path()), plan.pool_count) catch Mistake(mistake) {
     fail stop_at(file.text(), mistake)
+  }
+}
+
+// Says that the file was read, and that its text gave these readings.
+spec fn has_read(results: cli.FileOrDash, readings: [Reading]) -> Bool {
+  any read_text(path) returned text {
+    any results_file.read(parsed, _) returned given {
+      identical(path, results.path()) and parsed == text and given == readings
+    }
   }
 }
 
