@@ -1,6 +1,6 @@
 // These tests run the real main on a simulated machine.
 import server/scenarios { CommandResult, run_command, start_command, write_file }
-import ./plain
+import ./samples
 import ./plain_plan_file
 
 const plan_command = "plan --batches 6 --tests 5 --dilution 3 --positives 1"
@@ -626,7 +626,7 @@ test "release says to hold back the batches that a later round takes off the she
 
 test "each batch in a negative pool is on the sheet or held back, and never both" (seed: u64)
     with scenarios {
-  (plan, readings) = plain.random_screening(seed)
+  (plan, readings) = samples.random_screening(seed)
   var results = "", in_negative_pool = Set<Int>()
   for pool, reading in readings {
     results.add("{reading.name} {pool + 1}\n")
@@ -640,7 +640,7 @@ test "each batch in a negative pool is on the sheet or held back, and never both
     result = run_command("release plan -", input: results)
     shipped = result.stdout.lines().filter_map(line => line.cut(',').0.to_int())
     held_back = result.stderr.lines().flat_map(line => {
-      plain.numbers_listed(line.trim_prefix("poolscreen: hold back ").cut(',').0)
+      samples.numbers_listed(line.trim_prefix("poolscreen: hold back ").cut(',').0)
     })
 
     expect (shipped + held_back).sorted() == in_negative_pool.keys().sorted()

@@ -1,7 +1,7 @@
-// Plans as they were written and read before that was tuned, with the whole text in memory.
+// A slow writer and reader of plans, with the whole text in memory. The real ones have to agree.
 import bitset { BitSet }
 import ./lines { Mistake, file_mistake }
-import ./plain
+import ./samples
 import ./plan { Flaw, Plan }
 import ./words { Word, Words }
 
@@ -89,7 +89,7 @@ fn split(text: Str) -> List<Line> {
   var all = List<Line>()
   for index, line in text.trim_prefix("\u{feff}").lines() {
     (content, comment) = line.trim_end().cut('#')
-    runs_on = plain.line_breaks.any(line_break => (comment else "").contains(line_break))
+    runs_on = samples.line_breaks.any(line_break => (comment else "").contains(line_break))
     var fields = content.words().list()
     if fields.is_empty() and not runs_on { continue }
     keyword = if fields.is_empty() { "" } else { fields.remove(0) }

@@ -1,8 +1,8 @@
 import bitset { BitSet }
-import ./plain
+import ./samples
 
 fn words_of(masks: [u64]) -> Words {
-  plain.words_of(masks.map(mask => BitSet.of_words([mask]).list()))
+  samples.words_of(masks.map(mask => BitSet.of_words([mask]).list()))
 }
 
 test "a pool's members are the batches whose words have its bit" {
@@ -11,14 +11,14 @@ test "a pool's members are the batches whose words have its bit" {
 }
 
 test "a word may be wider than 64 bits" {
-  pools = Plan.new(plain.words_of([[63, 64], [64, 199]]), 200, 2, 1).pools
+  pools = Plan.new(samples.words_of([[63, 64], [64, 199]]), 200, 2, 1).pools
   expect pools[63] == [0] and pools[64] == [0, 1] and pools[199] == [1]
 }
 
 test "each flaw is named" {
   expect Plan.new(words_of([0b01, 0b00]), 2, 2, 1) fails :untested(1)
   expect Plan.new(words_of([0b001, 0b101]), 2, 2, 1) fails :no_such_pool(1, 2)
-  expect Plan.new(plain.words_of([[3, 0, 2]]), 2, 2, 1) fails :no_such_pool(0, 2)
+  expect Plan.new(samples.words_of([[3, 0, 2]]), 2, 2, 1) fails :no_such_pool(0, 2)
   expect Plan.new(Words.of_weight([0, 1, 2, 1, 0, 1], 3), 3, 3, 1) fails :repeated(1, 1)
   expect Plan.new(words_of([0b11, 0b10, 0b10]), 2, 2, 1) fails :overfull(1, 3)
 }

@@ -1,5 +1,5 @@
 import random
-import ./plain
+import ./samples
 import ./plain_plan_file
 
 fn text_of(plan: Plan) -> Text {
@@ -70,7 +70,7 @@ test "it reads an edited plan as the plain reader does" (seed: u64) {
     rng.sample(all_pools, rng.between(1, all_pools.size))
   })
 
-  text = text_of(Plan.new(plain.words_of(pools_of), all_pools.size, 12, 1))
+  text = text_of(Plan.new(samples.words_of(pools_of), all_pools.size, 12, 1))
   var bytes = text.into_bytes()
   for _ in 0..rng.below(3) {
     at = rng.below(bytes.size)
@@ -99,12 +99,12 @@ test "numbers of any length are read" (numbers: List<(u32, u8)>) {
 
 test "a plan of several pieces reads back" {
   pools_of: List<List<Size>> = List.filled_by(300, batch => [batch, 1999 - batch * 5])
-  plan = Plan.new(plain.words_of(pools_of), 2000, 2, 1)
+  plan = Plan.new(samples.words_of(pools_of), 2000, 2, 1)
   expect read(text_of(plan)).pools == plan.pools
 }
 
 test "a wide word is written in full, with its highest pool first" {
-  text = text_of(Plan.new(plain.words_of([[0, 63, 64], [4], [68]]), 69, 1, 0))
+  text = text_of(Plan.new(samples.words_of([[0, 63, 64], [4], [68]]), 69, 1, 0))
   expect text.lines().last_items(3)
     == ["batch 1: 018000000000000001", "batch 2: 000000000000000010", "batch 3: 100000000000000000"]
 }
@@ -112,7 +112,7 @@ test "a wide word is written in full, with its highest pool first" {
 type Pool = Size where it < 150
 
 test "a plan reads back as it was written" (first: Pool, others: List<(Pool, Pool)>, spare: Pool) {
-  words = plain.words_of(([(first, first)] + others).map(((a, b)) => [Size(a), Size(b)]))
+  words = samples.words_of(([(first, first)] + others).map(((a, b)) => [Size(a), Size(b)]))
   highest = words.bits.max() else panic("there's a first word")
   plan = Plan.new(words, highest + 1 + spare, words.count(), spare)
   again = read(text_of(plan))
@@ -171,7 +171,7 @@ test "pool lines that disagree with the words are refused" {
 test "a line that's false of the plan is never passed over, however the one before it ends" {
   comment = each("", "#", " # checked", "\n# Changes:")
   false_line = each("batch 2: 2", "batch 3: 4", "pool 1: 2", "dilution 5")
-  text = "{settings}{two_words.trim()}{comment}{each(plain.line_breaks)}{false_line}"
+  text = "{settings}{two_words.trim()}{comment}{each(samples.line_breaks)}{false_line}"
   expect read(text) fails Mistake { .. }
 }
 
@@ -189,7 +189,7 @@ test "a count that doesn't fit in 32 bits is refused at once" {
 }
 
 test "damage to a plan never changes its pools unnoticed" (position: u16, new_byte: u8?) {
-  plan = Plan.new(plain.words_of([[0, 4], [1, 4], [2, 3]]), 5, 2, 1)
+  plan = Plan.new(samples.words_of([[0, 4], [1, 4], [2, 3]]), 5, 2, 1)
   var bytes = text_of(plan).into_bytes()
   at = Int(position) % bytes.size
   if new_byte is some(byte) { bytes[at] = byte } else { bytes.truncate(at) }

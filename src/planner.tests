@@ -1,4 +1,4 @@
-import ./plain
+import ./hiding/plain_hiding
 import ./screening { Reading }
 
 type FewBatches = Int where 1 <= it <= 16
@@ -24,13 +24,13 @@ test "a test for each batch is always enough, and no group hides a batch" (
   dilution: SmallDilution,
   positives: FewPositives,
 ) {
-  expect plain.first_hidden(plan_for(batches, dilution, positives)) is none
+  expect plain_hiding.first_hidden(plan_for(batches, dilution, positives)) is none
 }
 
 test "every set of expected positives is found exactly, with no retests" {
   (batches, dilution, positives) = each((40, 20, 1), (40, 5, 1), (20, 6, 2), (25, 5, 3))
   plan = plan_for(batches, dilution, positives)
-  for group in plain.groups(batches, positives) {
+  for group in plain_hiding.groups(batches, positives) {
     for batch, verdict in screening.interpret(plan, true_readings(plan, group)).verdicts {
       expect if group.has(batch) { verdict is :implicated(_) } else { verdict is :cleared }
     }
@@ -41,7 +41,7 @@ test "one false negative doesn't clear a contaminated batch that has no pool to 
   (batches, dilution, positives) = each((40, 20, 1), (40, 5, 1), (25, 5, 2))
   plan = plan_for(batches, dilution, positives)
   expect plan.pools.all(members => members.size > 1)
-  for group in plain.groups(batches, positives) {
+  for group in plain_hiding.groups(batches, positives) {
     truth = true_readings(plan, group)
     for pool, reading in truth {
       if reading != :positive { continue }

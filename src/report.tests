@@ -1,9 +1,9 @@
 import bitset { BitSet }
-import ./plain
+import ./samples { plan_of }
 import ./screening { Verdict }
 
 fn report_on(pools_of: [List<Size>], readings: [Reading]) -> Text {
-  plan = Plan.new(plain.words_of(pools_of), readings.size, pools_of.size, 1)
+  plan = plan_of(pools_of, readings.size)
   write(plan, readings, screening.interpret(plan, readings))
 }
 
@@ -29,7 +29,7 @@ test "a positive pool is doubted only once each of its batches is negative twice
 }
 
 test "each contradiction gets just the advice that the rules give it" (seed: u64) {
-  (plan, readings) = plain.random_screening(seed)
+  (plan, readings) = samples.random_screening(seed)
   findings = screening.interpret(plan, readings)
   pools: List<Size> = List.filled_by(plan.pool_count, pool => pool)
   negatives = pools.filter(pool => readings[pool] == :negative)
@@ -63,7 +63,7 @@ fn listed_under(report: Str, title: Str) -> List<Int> {
       is_inside = line.starts_with("{title}: ")
       if is_inside { count = line.trim_prefix("{title}: ").to_int() }
     } else if is_inside {
-      numbers.append(plain.numbers_listed(line.trim_prefix("  test each alone:").cut(':').0))
+      numbers.append(samples.numbers_listed(line.trim_prefix("  test each alone:").cut(':').0))
     }
   }
 
@@ -72,7 +72,7 @@ fn listed_under(report: Str, title: Str) -> List<Int> {
 }
 
 test "each batch is listed once, and retested just if it's uncertain" (verdicts: List<Verdict>) {
-  plan = Plan.new(plain.words_of(verdicts.map(_ => [0])), 1, verdicts.size + 1, 0)
+  plan = plan_of(verdicts.map(_ => [0]), 1, 0)
   report = write(plan, [:invalid], Findings { verdicts, contradictions: BitSet.new() })
 
   numbers = List.filled_by(verdicts.size, batch => batch + 1)

@@ -1,5 +1,5 @@
 import random
-import ./plain
+import ./samples
 
 fn mistake_in(text: Str) -> Text {
   _ = read(text, 3) catch mistake { return "{mistake.line_number else 0}: {mistake.message}" }
@@ -44,7 +44,7 @@ test "however the lines end, each of them is true of the readings that are accep
   var rng = random.new(seed), text = ""
   said = List.filled_by(rng.between(2, 5), _ => (Reading.all[rng.below(3)], rng.below(2)))
   for (reading, pool) in said {
-    ending = plain.line_breaks[rng.below(2) * rng.below(plain.line_breaks.size)]
+    ending = samples.line_breaks[rng.below(2) * rng.below(samples.line_breaks.size)]
     text.add("{reading.name} {pool + 1}{["", "#", " # faint"][rng.below(3)]}{ending}")
   }
 

@@ -1,5 +1,5 @@
 import random
-import ./plain
+import ./samples
 import ./plain_rounds
 import ./planner { Request }
 
@@ -10,7 +10,7 @@ fn new_pools(plan: Plan, readings: [Reading], tests: TestCount, confirm: Bool) -
 }
 
 test "a round and its refusals are those of the plain version" (seed: u64, confirm: Bool) {
-  (plan, readings) = plain.random_screening(seed)
+  (plan, readings) = samples.random_screening(seed)
   by_tests = List.filled_by(plan.words.count() + 2, tests => {
     plain_rounds.new_pools(plan, readings, tests, confirm)
   })
@@ -34,7 +34,7 @@ fn tests_asked_for(plan: Plan, readings: [Reading], tests: TestCount, confirm: B
 }
 
 test "a refusal asks for more tests than were given, even if fewer would do" {
-  plan = Plan.new(plain.words_of([[0], [1], [1, 2, 3], [2], [4], [0, 3, 4]]), 5, 9, 0)
+  plan = Plan.new(samples.words_of([[0], [1], [1, 2, 3], [2], [4], [0, 3, 4]]), 5, 9, 0)
   readings = List.filled(5, Reading.positive)
   expect tests_asked_for(plan, readings, 1, false) == 2
   expect tests_asked_for(plan, readings, 2, false) is none
@@ -42,7 +42,7 @@ test "a refusal asks for more tests than were given, even if fewer would do" {
 }
 
 test "any number of tests to spare are left unused" {
-  plan = Plan.new(plain.words_of([[0], [0]]), 1, Int.max_value(), 0)
+  plan = Plan.new(samples.words_of([[0], [0]]), 1, Int.max_value(), 0)
   expect new_pools(plan, [:positive], Int.max_value(), true) == [[0], [1]]
 }
 

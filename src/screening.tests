@@ -1,8 +1,8 @@
 import random
-import ./plain
+import ./samples { plan_of }
 
 fn findings_for(pools_of: [List<Size>], readings: [Reading]) -> Findings {
-  interpret(Plan.new(plain.words_of(pools_of), readings.size, 1000, 1), readings)
+  interpret(plan_of(pools_of, readings.size), readings)
 }
 
 // Pools 0 and 1 are the rows, and 2 and 3 the columns.

@@ -1,8 +1,8 @@
-import ./plain
+import ./samples { plan_of }
 import ./report
 
 fn sheet_for(pools_of: [List<Size>], readings: [Reading]) -> Text {
-  plan = Plan.new(plain.words_of(pools_of), readings.size, pools_of.size, 1)
+  plan = plan_of(pools_of, readings.size)
   write(plan, readings, screening.interpret(plan, readings)).sheet
 }
 
@@ -32,12 +32,14 @@ fn doubted_in_report(plan: Plan, readings: [Reading]) -> List<Int> {
   report.write(plan, readings, screening.interpret(plan, readings))
     .lines()
     .filter_map(text => text.strip_prefix("    doubt negative "))
-    .flat_map(list => plain.numbers_listed(list))
+    .flat_map(list => samples.numbers_listed(list))
 }
 
-test "it agrees with the words of the ticket and the spec, on any results" (seed: u64) {
-  (plan, readings) = plain.random_screening(seed)
-  pools_of = plain.pools_by_batch(plan.words)
+test "it has just the cleared batches with a negative pool that the report doesn't doubt" (
+  seed: u64,
+) {
+  (plan, readings) = samples.random_screening(seed)
+  pools_of = samples.pools_by_batch(plan.words)
   negatives = pools_of.map(pools => pools.sorted().filter(pool => readings[pool] == :negative))
   doubted = doubted_in_report(plan, readings)
 

@@ -1,6 +1,6 @@
 #!/bin/sh
 # The search's attempts run at the same time, and finish in any order. On any number of cores, the
-# built program, $PROGRAM, has to print what it did when it made them one by one.
+# built program, $PROGRAM, has to print the plan that making them one by one gives.
 set -eu
 
 # expect_plan BATCHES TESTS DILUTION POSITIVES CHECKSUM

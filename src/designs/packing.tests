@@ -1,5 +1,5 @@
 import random
-import ../plain
+import ../samples
 
 // Returns the number of pools and the words, if the search beats `to_beat`.
 fn design(batches: Size, dilution: Int, positives: Int, to_beat: Size) -> (Size, Words)? {
@@ -20,7 +20,7 @@ test "it reaches the bound, keeps the limit, and no two batches share two pools"
   )
   (pool_count, words) =
     design(batches, dilution, positives, batches) else panic("there's a smaller layout")
-  all = plain.pools_by_batch(words)
+  all = samples.pools_by_batch(words)
   expect pool_count == fewest and all.size == batches
   for pool in 0..fewest { expect all.count(pools => pools.has(pool)) <= dilution }
   for batch, own in all {

@@ -1,5 +1,4 @@
-// The search as it was before it was tuned, which tries one trade at a time. The fast one has to
-// make the same trades.
+// A plain search, which tries one trade at a time. The fast one has to make the same trades.
 import random { Rng }
 
 // One trade in this many may add a clash, which gets the search out of dead ends.

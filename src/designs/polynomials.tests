@@ -1,4 +1,4 @@
-import ../plain
+import ../samples
 
 fn pool_count_for(batches: Size, dilution: Int, positives: Int) -> Size? {
   design(batches, dilution, positives, batches).map(shape => shape.pool_count(batches))
@@ -21,7 +21,7 @@ test "it gives nothing if pooling saves no tests" { expect pool_count_for(100, 1
 test "the pools keep the limit, and no two batches share too many" {
   (batches, dilution, positives) = (each(20, 66, 130), each(5, 9, 20), each(2, 3))
   shape = design(batches, dilution, positives, 2 * batches) else panic("there's room for one")
-  all = plain.pools_by_batch(shape.lay_out(batches))
+  all = samples.pools_by_batch(shape.lay_out(batches))
   expect all.size == batches
   for pool in 0..shape.pool_count(batches) {
     expect 1 <= all.count(pools => pools.has(pool)) <= dilution
@@ -46,7 +46,7 @@ test "each batch goes into the pools for its polynomial's values" {
   order = each(5, 8, 9)
   words = Shape { order, points: 5, leading_run: none, pooled: 700 }.lay_out(700)
   arithmetic = Field.new(order)
-  for batch, pools in plain.pools_by_batch(words) {
+  for batch, pools in samples.pools_by_batch(words) {
     expect pools
       == List.filled_by(5, point => point * order + value_at(point, batch, order, arithmetic))
   }

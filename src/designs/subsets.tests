@@ -1,6 +1,6 @@
-import ../plain
+import ../samples
 
-// The layout as it was before it was tuned, which keeps a set of the subsets so far.
+// A plain version of the layout, which keeps a set of the subsets so far.
 fn plain_layout(batches: Size, pool_count: Size, weight: Size) -> List<List<Size>> {
   require 1 <= weight < pool_count
 
@@ -30,7 +30,7 @@ test "any number of the subsets can be chosen, with even loads" {
   (pool_count, weight, most) = each((4, 2, 6), (6, 3, 20), (7, 3, 35), (8, 4, 70), (9, 3, 84))
   for batches in 1..=most {
     words = Shape { pool_count, weight }.lay_out(batches)
-    subsets = plain.pools_by_batch(words).map(pools => pools.map(pool => Size(pool)).sorted())
+    subsets = samples.pools_by_batch(words).map(pools => pools.map(pool => Size(pool)).sorted())
     expect subsets == plain_layout(batches, pool_count, weight)
     expect subsets.size == batches and Set.of(subsets).size == batches
     expect subsets.all(subset => Set.of(subset).size == weight)

@@ -1,10 +1,6 @@
 import random
-import ../plain
+import ../samples { plan_of }
 import ./plain_hiding
-
-fn plan_of(pools_of: [List<Size>], pool_count: Size, positives: Size) -> Plan {
-  Plan.new(plain.words_of(pools_of), pool_count, 1000, positives)
-}
 
 test "in a grid, one batch hides nothing, but two on a diagonal do" {
   grid: List<List<Size>> = [[0, 2], [0, 3], [1, 2], [1, 3]]
@@ -44,15 +40,15 @@ test "it agrees with trying every group" (seed: u64) {
   for positives in 0..=4 {
     plan = plan_of(pools_of, all_pools.size, positives)
     found = find(plan)
-    expect found?.batch == plain.first_hidden(plan)
+    expect found?.batch == plain_hiding.first_hidden(plan)
     if found is some(hiding) {
       expect hiding.group.size <= positives
-      expect plain.hides(plain.pools_by_batch(plan.words), hiding.group, hiding.batch)
+      expect plain_hiding.hides(samples.pools_by_batch(plan.words), hiding.group, hiding.batch)
     }
   }
 }
 
-fn expect_as_before(plan: Plan) {
+fn expect_same_as_plain(plan: Plan) {
   expect find(plan).map(found => (found.batch, found.group)) == plain_hiding.find(plan)
 }
 
@@ -66,7 +62,7 @@ test "it names the batch and the group that the plain enumeration does" (seed: u
   }
 
   for positives in 1..=6 {
-    expect_as_before(plan_of(pools_of, all_pools.size, positives))
+    expect_same_as_plain(plan_of(pools_of, all_pools.size, positives))
   }
 }
 
@@ -76,21 +72,21 @@ test "it does so with words of about 64 pools, and with over 512 rivals" {
   var rng = random.new(batches)
   all_pools: List<Size> = List.filled_by(pool_count, pool => pool)
   pools_of = List.filled_by(batches, _ => rng.sample(all_pools, weight + rng.below(4)))
-  expect_as_before(plan_of(pools_of, pool_count, positives))
+  expect_same_as_plain(plan_of(pools_of, pool_count, positives))
 }
 
 test "it does so with words of several limbs" (seed: u64) {
   var rng = random.new(seed)
   all_pools: List<Size> = List.filled_by(rng.between(140, 220), pool => pool)
   pools_of = List.filled_by(rng.between(2, 9), _ => rng.sample(all_pools, rng.between(60, 135)))
-  expect_as_before(plan_of(pools_of, all_pools.size, rng.between(1, 7)))
+  expect_same_as_plain(plan_of(pools_of, all_pools.size, rng.between(1, 7)))
 }
 
 test "it finds the one batch that's hidden among thousands" {
   (batches, weight, prime) = each((4200, 4, 67), (2100, 9, 47))
   hidden = each(0, 511, 512, batches - 1)
-  plan = plain.plan_that_hides(hidden, [1, 1023, batches - 2], batches, weight, prime)
+  plan = samples.plan_that_hides(hidden, [1, 1023, batches - 2], batches, weight, prime)
   found = find(plan) else panic("the hidden batch is missed")
   expect found.batch == hidden and found.group.size <= 3
-  expect plain.hides(plain.pools_by_batch(plan.words), found.group, hidden)
+  expect plain_hiding.hides(samples.pools_by_batch(plan.words), found.group, hidden)
 }

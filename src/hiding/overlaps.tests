@@ -1,5 +1,6 @@
 import random
-import ../plain
+import ../samples { plan_of }
+import ./plain_hiding
 
 test "both ways find just the batches that overlap another" (seed: u64) {
   var rng = random.new(seed)
@@ -10,7 +11,7 @@ test "both ways find just the batches that overlap another" (seed: u64) {
   var pools_of: List<List<Size>> = List.filled_by(count, batch => [all_pools.size + batch])
   pooled = Set.of(List.filled_by(rng.below(12), _ => rng.below(count))).keys().sorted()
   for batch in pooled { pools_of[batch] = rng.sample(all_pools, rng.between(1, 8)) }
-  plan = Plan.new(plain.words_of(pools_of), all_pools.size + count, 1000, 1)
+  plan = plan_of(pools_of, all_pools.size + count)
 
   overlap = rng.between(2, 4)
   expected = pooled.filter(a => {
@@ -27,17 +28,20 @@ test "a batch that can be hidden is doubtful, and one with a pool to itself isn'
   var rng = random.new(seed)
   all_pools: List<Size> = List.filled_by(rng.between(9, 20), pool => pool)
   (weight, spread) = (rng.between(1, 7), rng.between(1, 3))
-  words = plain.words_of(
+  words = samples.words_of(
     List.filled_by(rng.between(1, 9), _ => rng.sample(all_pools, weight + rng.below(spread)))
   )
 
-  pools_of = plain.pools_by_batch(words)
+  pools_of = samples.pools_by_batch(words)
   for positives in 1..=4 {
     plan = Plan.new(words, all_pools.size, 1000, positives)
     doubtful = doubtful_batches(plan)
-    groups = plain.groups(pools_of.size, positives)
+    groups = plain_hiding.groups(pools_of.size, positives)
     for batch, pools in pools_of {
-      if groups.any(group => plain.hides(pools_of, group, batch)) { expect doubtful.has(batch) }
+      if groups.any(group => plain_hiding.hides(pools_of, group, batch)) {
+        expect doubtful.has(batch)
+      }
+
       if pools.any(pool => plan.pools[pool].size == 1) { expect not doubtful.has(batch) }
     }
   }
@@ -56,7 +60,7 @@ test "a batch is doubtful just when a rival has an equal part of its pools, or 1
 
     largest = weight.ceil_div(rivals)
     is_doubtful = largest * positives >= weight or largest >= 16
-    plan = Plan.new(plain.words_of(pools_of), weight + rivals, 2, positives)
+    plan = Plan.new(samples.words_of(pools_of), weight + rivals, 2, positives)
     expect doubtful_batches(plan).list() == List.filled(Int(is_doubtful), Size(0))
   }
 }
@@ -66,6 +70,6 @@ test "a batch is doubtful just when a rival has an equal part of its pools, or 1
 test "the one batch that's hidden among thousands is the only doubtful one" {
   (batches, weight, prime) = each((3200, 3, 59), (4700, 5, 2309), (1100, 4, 37), (2100, 7, 47))
   (hidden, first, second) = each((0, batches - 1, 700), (512, 511, 3), (batches - 1, 0, 1024))
-  plan = plain.plan_that_hides(hidden, [first, second], batches, weight, prime)
+  plan = samples.plan_that_hides(hidden, [first, second], batches, weight, prime)
   expect doubtful_batches(plan).list() == [hidden]
 }

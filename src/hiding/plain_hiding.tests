@@ -1,6 +1,34 @@
-// The enumeration as it was before it was tuned. The fast one has to name the same batch and group.
+// Two slow versions of the check against hiding, which call none of its code. `first_hidden` tries
+// every group, straight from the spec. `find` is a plain enumeration that copes with larger plans,
+// and the real one has to name the same batch and group.
 import bitset { BitSet }
 import ../plan { Plan }
+import ../samples
+
+pub fn hides(pools_of: [List<Int>], group: [Size], batch: Int) -> Bool {
+  not group.has(batch) and pools_of[batch].all(p => group.any(member => pools_of[member].has(p)))
+}
+
+// Returns every subset of the batches that has at most `largest` members.
+pub fn groups(batches: Size, largest: Int) -> List<List<Size>> {
+  var all = [List<Size>()].map(group => copy group)
+  for batch in 0..batches {
+    all.append(all.filter(group => group.size < largest).map(group => group + [batch]))
+  }
+
+  all
+}
+
+// Returns the first batch that can be hidden, by trying every group.
+pub fn first_hidden(plan: Plan) -> Int? {
+  pools_of = samples.pools_by_batch(plan.words)
+  candidates = groups(pools_of.size, plan.positives)
+  for batch in 0..pools_of.size {
+    if candidates.any(group => hides(pools_of, group, batch)) { return batch }
+  }
+
+  none
+}
 
 // Returns the first batch that a group of at most `plan.positives` others hides, and such a group.
 pub fn find(plan: Plan) -> (Size, List<Size>)? {

@@ -1,5 +1,5 @@
-// Slow and obvious versions of the rules, written from the spec. They work on lists of numbers, and
-// call none of the code that they check.
+// The helpers that tests share, which build plans, draw screenings and read answers back. The slow
+// versions of the rules are in the plain_*.tests files.
 import random
 import ./plan { Plan }
 import ./screening { Reading }
@@ -22,6 +22,11 @@ pub fn words_of(pools_of: [List<Size>]) -> Words {
   var words = Words.new()
   for pools in pools_of { words.add(Set.of(pools).map(pool => u32(pool))) }
   words
+}
+
+// Returns the plan whose batches go into these pools. Its dilution limit rules out none of them.
+pub fn plan_of(pools_of: [List<Size>], pool_count: Size, positives: Size = 1) -> Plan {
+  Plan.new(words_of(pools_of), pool_count, max(pools_of.size, 1), positives)
 }
 
 // Returns each batch's pools.
@@ -62,30 +67,6 @@ pub fn numbers_listed(list: Str) -> List<Int> {
   numbers
 }
 
-pub fn hides(pools_of: [List<Int>], group: [Size], batch: Int) -> Bool {
-  not group.has(batch) and pools_of[batch].all(p => group.any(member => pools_of[member].has(p)))
-}
-
-// Returns every subset of the batches that has at most `largest` members.
-pub fn groups(batches: Size, largest: Int) -> List<List<Size>> {
-  var all = [List<Size>()].map(group => copy group)
-  for batch in 0..batches {
-    all.append(all.filter(group => group.size < largest).map(group => group + [batch]))
-  }
-
-  all
-}
-
-pub fn first_hidden(plan: Plan) -> Int? {
-  pools_of = pools_by_batch(plan.words)
-  candidates = groups(pools_of.size, plan.positives)
-  for batch in 0..pools_of.size {
-    if candidates.any(group => hides(pools_of, group, batch)) { return batch }
-  }
-
-  none
-}
-
 // Returns a plan in which `group` hides one batch, and no group of that size hides any other.
 //
 // The batches are lines across `weight` rows of `prime` pools, so two of them share at most one
@@ -113,5 +94,5 @@ pub fn plan_that_hides(
   }
 
   pools_of[hidden] = word
-  Plan.new(words_of(pools_of), pool_count, batches, group.size)
+  plan_of(pools_of, pool_count, group.size)
 }
