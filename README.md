@@ -1,13 +1,60 @@
 # poolscreen
-Plans pooled screening of food batches, and works out which batches the results clear, implicate or
-leave uncertain. Then it plans their retests, a round at a time, and prints a release sheet for the
-warehouse. Build it with `stet build -o tmp/poolscreen`, and put that on your PATH.
+poolscreen helps a baby food laboratory to screen batches for traces of an unwanted allergen. Nearly
+all batches are clean, so testing each one alone wastes tests. Instead, samples from several batches
+are mixed into a *pool*, which takes one test. A negative pool clears its batches, and the pattern of
+positive pools points to the contaminated ones. A pool can only hold so many batches before a trace is
+too dilute to detect, and that number is the *dilution limit*.
 
-## Planning
-Give the number of batches, the tests available, the most batches that a pool may hold, and the most
-positives that you expect.
+The program plans the pools, works out what their results mean, plans any retests, and prints a
+release sheet for the warehouse. It's proved that if the results are right, no contaminated batch is
+cleared. It's only tested that a plan is found, and that it's small. [How sure it is](#how-sure-it-is)
+has the rest, and [Limits](#limits) says what can go unnoticed.
+
+## A first screening
+Build the program with `stet build -o tmp/poolscreen`, and put that on your PATH.
+
+Suppose that you have six batches and five tests, that a pool may hold three batches, and that you
+expect at most one to be contaminated. Make a plan, and see which batches go into each pool.
 
     $ poolscreen plan --batches 6 --tests 5 --dilution 3 --positives 1 > plan.txt
+    $ grep '^pool ' plan.txt
+    pool 1: 1 3 6
+    pool 2: 2 3 5
+    pool 3: 1 4 5
+    pool 4: 2 4 6
+
+Mix and test those four pools. Say that the first two are positive. Write the results down, and ask what
+they mean.
+
+    $ printf 'positive 1 2\nnegative 3-4\n' > results.txt
+    $ poolscreen decode plan.txt results.txt
+    Cleared: 5
+      batches 1-2 4-6
+    Implicated: 1
+      batch 3: nothing else explains positive pool 1
+    Uncertain: 0
+    Retests: 0
+
+Batch 3 is the contaminated one, and nothing needs a retest. Print the sheet, which lists the batches
+that may be shipped, each with the negative pools that cleared it.
+
+    $ poolscreen release plan.txt results.txt
+    batch,negative pools
+    1,3
+    2,4
+    4,3 4
+    5,3
+    6,4
+
+Both of those commands exit with 1 here, because a batch isn't cleared.
+
+## Planning
+    poolscreen plan --batches N --tests N --dilution N --positives N
+
+Give the number of batches, the tests available, the most batches that a pool may hold, and the most
+positives that you expect. The plan lists each pool's batches, and then each batch's *word*, a number
+with a bit for each of its pools. Here is the whole of the plan above.
+
     $ cat plan.txt
     # This plan takes 4 of 5 available tests.
     # No single batch can hide another.
@@ -47,22 +94,23 @@ puts each batch in one pool, and leaves the rest to retests.
 | 500 | 250 | 1 | 12 |
 | 999 | 999 | 3 | 75 |
 
-To check a plan that you wrote or changed, which may leave out the `pool` lines:
+Use `check` on a plan that you wrote or changed. Such a plan may leave out the `pool` lines.
 
     $ poolscreen check plan.txt
     No single batch can hide another.
 
 ## Reading the results
-List every pool once, as `negative`, `positive` or `invalid` (its test failed). Ranges such as `5-9`
-and `#` comments are allowed. Name a file, or `-` for standard input.
+    poolscreen decode PLAN RESULTS
 
-    $ printf 'positive 1 2\nnegative 3-4\n' | poolscreen decode plan.txt -
-    Cleared: 5
-      batches 1-2 4-6
-    Implicated: 1
-      batch 3: nothing else explains positive pool 1
-    Uncertain: 0
-    Retests: 0
+List every pool once, as `negative`, `positive` or `invalid` (its test failed). Ranges such as `5-9`
+and `#` comments are allowed. Name a file, or `-` for standard input. Each batch gets one verdict.
+
+- It's *cleared* if it's in a negative pool, and that clearance isn't withdrawn.
+- It's *implicated* if it's in no negative pool, and nothing else explains one of its positive pools.
+- Otherwise it's *uncertain*, and is listed for a retest.
+
+A positive pool whose batches are all in negative pools is a *contradiction*, since some result has to
+be wrong. Those batches' clearances are *withdrawn*.
 
     $ printf 'positive 1\nnegative 2-4\n' | poolscreen decode plan.txt -
     Contradictions: 1
@@ -99,7 +147,7 @@ name, since `>` empties its file before the program can read it.
 If those steps fail, it says `this round needs M tests`, where M is the least number above N for which
 they succeed. If no batch needs a pool, it says `nothing to retest`.
 
-### A whole screening
+### A screening with retests
 Twelve batches go into three pools, and the second is positive.
 
     $ poolscreen plan --batches 12 --tests 3 --dilution 4 --positives 0 > round1.txt
@@ -185,14 +233,6 @@ batch has a line, unless `decode` doubts every one of its negative pools. The li
 number and those of all its negative pools, doubted or not. The exit code is the one that `decode`
 gives, and the sheet is printed whether that's 0 or 1.
 
-    $ printf 'positive 1 2\nnegative 3-4\n' | poolscreen release plan.txt -
-    batch,negative pools
-    1,3
-    2,4
-    4,3 4
-    5,3
-    6,4
-
 If any batches are in a negative pool but aren't on the sheet, one line on standard error names them.
 An earlier sheet may have had them, so tell the warehouse to stop them. For one, a batch whose
 clearance is withdrawn is left off until its contradiction is settled.
@@ -249,7 +289,7 @@ exponentially with the positives, and it's slowest when each batch is in over 64
 batches in 384 pools, 4 positives take 0.2 s if each batch is in 96 of them, and 14 s if it's in 128.
 
 A plan that `plan` made and `retest` extended has no such worst case. With 999 batches and 25
-positives, `check` takes 6 ms after eight rounds, and about 0.1 s after sixty.
+positives, `check` takes under 6 ms after eight rounds, and at most about 0.1 s after sixty.
 
 A round of retests takes a few milliseconds for hundreds of batches, and 50 ms for 30,000. A refusal
 tries each number of tests in turn, so a plan can be written to slow it. With a positive pool for every
@@ -323,36 +363,47 @@ an answer's text is proved, it's only tested that the program prints nothing els
   batch that can be hidden. The designs aren't proved, so a slip in one would stop the program.
   `decode`, `retest` and `release` don't look for hidden batches, so run `check` on a plan of your own.
 
-**Only tested:**
-- That a plan is found, how small it is, and that it's the same on any number of cores.
-- That a round is made whenever its steps succeed, how many pools it has, their order, and which
-  further pool each batch goes into. The tests compare all that with a plain version of the steps.
-- The numbers that a refusal suggests.
-- That a good file is accepted, including a plan that `plan` or `retest` printed.
-- That a file is refused if it has only some of its pool lines, has a word of the wrong width, gives a
-  pool the same reading twice, or has a comment that runs on past a line break.
-- Reading the options, opening the files, and passing each line of a plan's file to the parser.
-- What a plan's or a round's heading says, including how many tests it takes and which pools are new.
-- The wording of `check`'s answer when a plan passes and of the error messages, and which of the exit
-  codes above 0 is given.
-- Which group `check` names when there are several, and which pool implicates a batch.
-- That `check` needs to try no groups on a plan that `plan` made and `retest` extended.
-- That the tuned search makes just the trades that its plain version does.
+**Only tested,** and not proved:
+- The planner finds plans, which are as small as this page says, and the same on any number of cores.
+- A round is made whenever its steps succeed. The tests compare its pools, their order and their members
+  with those of a plain version of the steps.
+- The numbers that a refusal suggests are right.
+- A good file is accepted, including a plan that `plan` or `retest` printed.
+- A file is refused if it has only some of its pool lines, has a word of the wrong width, gives a pool
+  the same reading twice, or has a comment that runs on past a line break.
+- The options are read rightly, the files are opened, and each line of a plan's file reaches the parser.
+- A plan's or a round's heading is right, including how many tests it takes and which pools are new.
+- The error messages and `check`'s answer when a plan passes are worded as they should be, and the right
+  one of the exit codes above 0 is given.
+- When several groups hide a batch, `check` names the one that a plain enumeration does. When several
+  pools implicate a batch, `decode` names the first.
+- `check` needs to try no groups on a plan that `plan` made and `retest` extended.
+- The tuned search for a plan makes just the trades that its plain version does.
 
 ## The code
-src/words.stet and src/plan.stet have the words, and src/screening.stet the verdicts.
-src/doubts.stet says which result to doubt. src/rounds.stet adds a round of retests, whose further
-pools src/dealing.stet fills. src/sheet.stet writes the release sheet, and lists the batches to hold back.
+Start at src/main.stet, which reads the options and the files, and runs the commands. The other modules
+are in src/ too.
 
-src/groups.stet defines hiding, and src/hiding.stet runs the enumeration. src/overlaps.stet first rules
-out the batches that no other overlaps enough, and src/covers.stet tries the groups for the rest, unless
-their first pools are enough to protect them. Both count with the bit masks of src/tally.stet.
-src/first_cover.stet names the group, and takes the batches that are in over 64 pools.
+| For | Open |
+|-|-|
+| What a plan is | words.stet and plan.stet |
+| Making a plan | planner.stet, which takes the smallest layout from designs/: balanced subsets for one positive, and polynomial codes or a search for more |
+| The check against hiding | hiding/hiding.stet, which lists its four steps and says which batches each takes. hiding/groups.stet defines hiding |
+| The verdicts | screening.stet |
+| Which result to doubt | doubts.stet, which goes by the facts that evidence.stet gathers |
+| A round of retests | rounds.stet, whose further pools dealing.stet fills |
+| The plan's file | plan_file.stet, with fields.stet and hex_words.stet. For the proofs, plan_lines.stet says what its lines mean |
+| The results' file | results_file.stet. lines.stet has what it shares with the plan's reader |
+| The answers | report.stet for `decode`, sheet.stet for `release`, and messages.stet for headings, refusals and the warning. ranges.stet writes lists such as `1-3 5` |
 
-src/plan_file.stet, src/results_file.stet and src/report.stet read and write the text. For the proofs,
-src/plan_lines.stet says what a plan's lines mean, and src/ranges.stet what a range does. Most lemmas
-are in src/proofs/ and src/covering.stet.
+A claim stands beside the code that it's about. The folders src/proofs/ and src/hiding/proofs/ have
+lemmas, and no running code.
 
-src/planner.stet takes the smallest layout from src/designs/: balanced subsets for one positive, and
-polynomial codes or a search for more. The plain versions of the tuned code are in the plain_*.tests
-files.
+A module's tests are in the .tests file of its name. src/main.tests and src/command_tests/ run whole
+commands on a simulated machine, and src/samples.tests builds plans for tests. The plain_*.tests files
+are slow versions of the code, which tests compare it with. Never merge one of those, or a claim's
+spec function, with the code that it checks, since one slip would then change both. The scripts in
+test/ run the built program on large inputs.
+
+Before you commit a change, run `stet prove --thorough` and `stet test --thorough --scripts`. NOTES.md
+has the rules that it has to keep.
