@@ -48,7 +48,6 @@ pub fn Dealer.deal(self, pool_count: Size) -> List<Size?>? {
   var pool_of = List<Size?>()
   for batch, waits in @is_waiting {
     invariant pool_of.size == batch
-    invariant every b, pool in pool_of { (pool is not none) == @is_waiting[b] }
 
     // Only its last batch could complete a set, and that one is barred from the others' pool.
     invariant every set in @sets {

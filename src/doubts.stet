@@ -48,7 +48,6 @@ pub fn doubted_negatives(evidence: Evidence) -> BitSet {
 
     if not evidence.positive_alone.has(batch) { continue }
     :negatives(pools) = doubt_about(evidence, [u32(batch)]) else continue
-    prove pools == evidence.negative_pools[batch]
     for at, pool in pools {
       invariant every p: Int {
         doubted.has(p) == (is_named(evidence, batch, p) or any i in 0..at { pools[i] == p })

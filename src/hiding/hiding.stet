@@ -169,6 +169,7 @@ inline fn add_shares(
   for bit, pool in own_pools {
     members = pools[pool]
     for rival in members {
+      // The earlier pools' bits stay in the shares while this one's are added.
       invariant narrow.is_fresh() and are_added(narrow, pools, batch, own_pools, rivals, bit)
 
       if rival != batch { narrow.add(rivals.numbers[rival] - 1, bit) }

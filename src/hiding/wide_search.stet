@@ -133,10 +133,6 @@ fn covers_all(
   for number, rival in rivals {
     share = shares[rival]
     for place, bit in bits {
-      invariant every p in 0..place {
-        if holds(shares, rival, bits[p]) { narrow.has(number, p) }
-      }
-
       if wide.is_set(share, bit) { narrow.add(number, place) }
     }
   }

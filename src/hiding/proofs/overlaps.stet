@@ -49,8 +49,6 @@ proof fn stripes_have_every_pair(
     if other != batch and times_in(words, words.at(batch), other) >= overlap { found.has(batch) }
   } by {
     sharing_is_mutual(words.at(batch), words.at(other))
-    prove times_in(words, words.at(other), batch)
-      == words.at(other).count(pool => has_bit(words.at(batch), pool))
     prove is_tallied(words, max(batch, other) / mask_bits, overlap, found)
   }
 }
