@@ -47,7 +47,8 @@ pub fn doubted_negatives(evidence: Evidence) -> BitSet {
     invariant every pool: Int { doubted.has(pool) == is_named(evidence, batch, pool) }
 
     if not evidence.positive_alone.has(batch) { continue }
-    :negatives(pools) = doubt_about(evidence, [u32(batch)]) else continue
+    :negatives(pools) = doubt_about(evidence, [u32(batch)])
+      else panic("a pool of one batch always casts doubt on its negative pools")
     for at, pool in pools {
       invariant every p: Int {
         doubted.has(p) == (is_named(evidence, batch, p) or any i in 0..at { pools[i] == p })
