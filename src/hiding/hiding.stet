@@ -37,9 +37,11 @@ pub fn find(plan: Plan) -> Hiding? {
   }
 
   if plan.positives == 0 { return none }
+  doubtful = overlaps.doubtful_batches(plan)
+  if doubtful.first_from(0) is none { return none }
+
   var rivals = Rivals.new(plan.words.count()), narrow = NarrowSearch.new()
   var counters = List.filled(plan.words.count(), first_pools.Counter {})
-  doubtful = overlaps.doubtful_batches(plan)
   for batch in 0..plan.words.count() {
     if not doubtful.has(batch) or first_pools.protect(plan, batch, edit counters) { continue }
     if group_that_hides(plan, batch, edit rivals, edit narrow) is some(group) {
